@@ -1,0 +1,26 @@
+# Notes
+
+## Open questions
+SPEC.md doesn't settle these. Each has the answer that the program goes by.
+
+- **Is the same text on two routes one notice?** No. A notice is its route and its text, so that
+  replacing "Service suspended" on one route doesn't take it off another. A feed lists a notice
+  once for each route that it affects.
+- **How does a replacement name its target?** By quoting its text, in any spacing, since one
+  agency's ids mean nothing in another's feed. So any feed may replace any notice.
+- **What if a replacement goes back to a withdrawn text?** If B replaced A, and A then replaces B,
+  the spec's rules collide: A can't return, and withdrawing B would leave neither active. That
+  replacement is ignored, and B stays. The agency has to reword it.
+- **Does a notice end when its feeds stop listing it?** No, only a replacement withdraws it. And
+  once withdrawn, the same words can't be used on that route again, even months later.
+
+## Rules that must always hold
+1. I never see one notice twice because feeds spaced it differently, and notices that differ in
+   anything else are never merged.
+2. Tidying a notice's spacing trims its ends, turns each run of whitespace into one space and
+   changes nothing else. Tidying it again changes nothing.
+3. When a notice is replaced, I see the old one or the new one: never both, and never neither.
+4. A withdrawn notice never comes back, whatever a feed sends later, and even after a restart.
+5. A notice stays up until a replacement on its own route withdraws it.
+6. A slow or broken feed doesn't hold up the other feeds, or the readers.
+7. The log tells me which feed first carried each notice, and which copies were dropped.
