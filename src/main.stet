@@ -5,13 +5,14 @@ import server/auth
 import server/http { Anyone }
 import server/verbs { Verbs }
 import ./board { Board }
+import ./spacing
 
 shared port Notices = Board { active_on }
 
 data ActiveNotices is Json { notices: List<Text> }
 
 fn show_notices(_: Anyone, route: http.WithSlashes) -> ActiveNotices {
-  ActiveNotices { notices: Notices.active_on(route.text) }
+  ActiveNotices { notices: Notices.active_on(spacing.normalize(route.text)) }
 }
 
 fn main() {
