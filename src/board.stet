@@ -2,17 +2,55 @@
 import ./notice { Notice }
 
 pub type Board { routes: Map<Text, Route> = Map() }
+  // A withdrawn notice never becomes active again.
+  claim every method {
+    every route: Text, text: Text {
+      if (old self).is_withdrawn(route, text) {
+        @is_withdrawn(route, text) and not @is_active(route, text)
+      }
+    }
+  }
 
-// The keys are the notices' texts.
-type Route { first_feeds: Map<Text, Text> = Map(), active: Set<Text> = Set() }
+// The keys are the notices' texts. A notice can be withdrawn before any feed has carried it.
+type Route {
+  first_feeds: Map<Text, Text> = Map(),
+  active: Set<Text> = Set(),
+  withdrawn: Map<Text, Withdrawal> = Map(),
+}
+  claim every text in @active { @first_feeds.has(text) and not @withdrawn.has(text) }
+  claim every text, _ in @first_feeds { @active.has(text) or @withdrawn.has(text) }
 
-// What receiving a notice did. `earlier_feed` is the feed that first carried it, if it's a copy.
-pub data Receipt { earlier_feed: Text? }
+  // Each successor is active or was withdrawn later, so following them ends at an active notice.
+  claim every _, withdrawal in @withdrawn {
+    withdrawal.number < @withdrawn.size
+      and (@active.has(withdrawal.successor)
+        or (@withdrawn.get(withdrawal.successor) is some(next) and next.number > withdrawal.number))
+  }
+
+// `number` counts a route's withdrawals in the order that they happened.
+data Withdrawal { number: Size, successor: Text }
+
+// What receiving a notice did.
+pub data Receipt {
+  earlier_feed: Text?,  // the feed that first carried it, if it's a copy
+  is_active: Bool,
+  effect: Effect,
+}
+
+// What happened to the notice's target.
+pub type Effect =
+  | nothing  // There's no target, or it was withdrawn already.
+  | withdrew
+  | refused  // The notice is an earlier version of its target, so the target has to stay.
 
 pub fn Board.new() -> Board { Board {} }
 
 spec fn Board.is_active(self, route: Str, text: Str) -> Bool {
   @routes.get(route) is some(known) and known.active.has(text)
+}
+
+spec fn Board.is_withdrawn(self, route: Str, text: Str) -> Bool {
+  @routes.get(route) is some(known) and known.withdrawn.has(text)
 }
 
 spec fn Board.first_feed(self, route: Str, text: Str) -> Text? {
@@ -29,15 +67,93 @@ pub fn Board.active_on(self, route: Str) -> List<Text> {
 }
 
 pub fn Board.receive(edit self, feed: Str, notice: Notice) -> Receipt {
+  // A notice is active unless it had been withdrawn, and then its target is withdrawn.
   claim @is_active(notice.route, notice.text)
+    == not (old self).is_withdrawn(notice.route, notice.text)
+  claim if notice.target is some(target)
+      and target != notice.text
+      and @is_active(notice.route, notice.text) {
+    @is_withdrawn(notice.route, target) and not @is_active(notice.route, target)
+  }
+
+  // No other notice appears, or is withdrawn.
+  claim every route: Text, text: Text {
+    if route != notice.route or (text != notice.text and text != notice.target) {
+      @is_active(route, text) == (old self).is_active(route, text)
+        and @is_withdrawn(route, text) == (old self).is_withdrawn(route, text)
+    }
+  }
+
+  // No replacement, however late or circular, leaves its route looking free of disruption.
+  claim @routes.get(notice.route) is some(known) and not known.active.is_empty()
 
   // The first feed to carry a notice keeps the credit.
   claim result.earlier_feed == (old self).first_feed(notice.route, notice.text)
-  claim @first_feed(notice.route, notice.text) == (result.earlier_feed else feed)
+  claim every route: Text, text: Text {
+    @first_feed(route, text)
+      == if route == notice.route and text == notice.text {
+        some(result.earlier_feed else feed)
+      } else {
+        (old self).first_feed(route, text)
+      }
+  }
+
+  // The receipt, which is what gets logged, tells the truth.
+  claim result.is_active == @is_active(notice.route, notice.text)
+  claim (result.effect is :withdrew)
+    == (notice.target is some(target)
+      and @is_withdrawn(notice.route, target)
+      and not (old self).is_withdrawn(notice.route, target))
 
   edit route = @routes.get_or_insert(notice.route, Route {})
-  earlier_feed = copy route.first_feeds.get(notice.text)
-  if earlier_feed is none { route.first_feeds[notice.text] = feed }
-  route.active.add(notice.text)
-  Receipt { earlier_feed }
+  earlier_feed = route.add(feed, notice.text)
+  effect: Effect = if notice.target is some(target) {
+    route.replace(target, notice.text)
+  } else {
+    :nothing
+  }
+
+  prove route.active.has(route.latest_version(notice.text))
+  Receipt { earlier_feed, is_active: route.active.has(notice.text), effect }
+}
+
+// Returns the feed that had already carried the text, if one had.
+fn Route.add(edit self, feed: Str, text: Str) -> Text? {
+  if @first_feeds.get(text) is some(earlier_feed) { return earlier_feed }
+  @first_feeds[text] = feed
+  if not @withdrawn.has(text) { @active.add(text) }
+  none
+}
+
+// Feeds lag, so the replacement may itself have been replaced by now. Its latest version then takes
+// the target's place.
+fn Route.replace(edit self, target: Str, replacement: Str) -> Effect {
+  proved require @first_feeds.has(replacement)
+
+  if @withdrawn.has(target) { return :nothing }
+  successor = @latest_version(replacement)
+  if successor == target { return :refused }
+
+  @active.swap_remove(target)
+  @withdrawn[target] = Withdrawal { number: @withdrawn.size, successor }
+  :withdrew
+}
+
+fn Route.latest_version(self, text: Str) -> Text {
+  proved require @first_feeds.has(text)
+  claim terminates
+  claim never panics
+  claim @active.has(result)
+  claim if @active.has(text) { result == text }
+
+  var version = text
+  while @withdrawn.get(version) is some(withdrawal) {
+    invariant @active.has(version) or @withdrawn.has(version)
+    invariant if @active.has(text) { version == text }
+    decreases @withdrawn.size - (@withdrawn.get(version)?.number else @withdrawn.size)
+
+    version = withdrawal.successor
+  }
+
+  version
 }

@@ -17,3 +17,46 @@ test "each route has its own notices, sorted, and one copy of each" {
   expect board.active_on("40") == ["Delays"]
   expect board.active_on("7").is_empty()
 }
+
+// Each step is a text, or "B<A" for B replacing A. Returns the notices that are left active.
+fn active_after(steps: Str) -> Text {
+  var board = Board.new()
+  for step in steps.words() {
+    (text, target) = step.cut('<')
+    _ = board.receive("rail", Notice("12", text, target else ""))
+  }
+
+  board.active_on("12").join(" ")
+}
+
+test "a replacement takes its target's place, and late copies change nothing" {
+  expect active_after("A X B<A") == "B X"
+  expect active_after("A B<A A") == "B"
+  expect active_after("A B<A C<B B<A A B") == "C"
+}
+
+test "a chain of replacements ends the same way in whatever order it arrives" {
+  var steps: List<Text> = ["A", "B<A", "C<B", "D<C"], order = List<Text>()
+  while not steps.is_empty() { order.push(steps.remove(each(0..steps.size))) }
+  expect active_after(order.join(" ")) == "D"
+}
+
+test "a replacement that was first carried as a plain notice still withdraws its target" {
+  expect active_after("A B B<A") == "B"
+}
+
+test "two replacements of one notice are both active" { expect active_after("A B<A C<A") == "B C" }
+
+test "going back to an earlier version is refused, since nothing would be left" {
+  expect active_after("A B<A A<B") == "B"
+  expect active_after("A B<A C<B A<C") == "C"
+  expect active_after("A B<A A<B C<B") == "C"
+  expect active_after("A A<A") == "A"
+}
+
+test "a replacement leaves the same text alone on other routes" {
+  var board = Board.new()
+  for route in ["12", "40"] { _ = board.receive("rail", Notice(route, "Suspended")) }
+  expect board.receive("bus", Notice("12", "Running", "Suspended")).effect is :withdrew
+  expect board.active_on("12") == ["Running"] and board.active_on("40") == ["Suspended"]
+}

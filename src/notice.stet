@@ -1,22 +1,39 @@
 // One notice from a feed. Its spacing is normalized, so two copies have the same route and text.
 import ./spacing { normalize }
 
-pub type Notice { pub readonly route: Text, pub readonly text: Text }
+pub type Notice {
+  pub readonly route: Text,
+  pub readonly text: Text,
+  // If it's a replacement, the text of the notice that it withdraws from the same route.
+  pub readonly target: Text?,
+}
 
 pub table Invalid | message: LogLine {
   blank_route     | "its route is blank"
   blank_text      | "its text is blank"
 }
 
-pub fn Notice.new(route: Str, text: Str) -> Notice {
+// A notice that replaces a blank text, or only respaces its own, isn't a replacement.
+pub fn Notice.new(route: Str, text: Str, replaces: Str = "") -> Notice {
   claim fails == (normalize(route).is_empty() or normalize(text).is_empty())
   claim if succeeds {
     result.route == normalize(route) and result.text == normalize(text)
   }
 
-  notice = Notice { route: normalize(route), text: normalize(text) }
+  claim if succeeds {
+    if result.target is some(target) {
+      target == normalize(replaces)
+    } else {
+      normalize(replaces).is_empty() or normalize(replaces) == result.text
+    }
+  }
+
+  var notice = Notice { route: normalize(route), text: normalize(text), target: none }
   if notice.route.is_empty() { fail Invalid.blank_route }
   if notice.text.is_empty() { fail Invalid.blank_text }
+
+  target = normalize(replaces)
+  if not target.is_empty() and target != notice.text { notice.target = target }
   notice
 }
 
@@ -24,3 +41,6 @@ expect Notice(" 12", "Lift\n  closed") == Notice("12", "Lift closed")
 expect Notice("12", "Lift closed") != Notice("12", "lift closed")
 expect Notice("\t", "Lift closed") fails :blank_route
 expect Notice("12", " \u{a0}") fails :blank_text
+expect Notice("12", "Lift open", replaces: "Lift\nclosed").target == "Lift closed"
+expect Notice("12", "Lift open", replaces: "Lift  open").target is none
+expect Notice("12", "Lift open", replaces: " ").target is none
