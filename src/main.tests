@@ -1,9 +1,123 @@
 // These tests run the real main on a simulated network, disk and clock.
-import server/scenarios { anonymous }
+import json
+import server/scenarios {
+  FakeResponse, PeerRequest, Peers, anonymous, checkpoint, peer_address, run_command, set_peer,
+  wait, write_file,
+}
+
+// What each feed is serving, by its name.
+shared type Agencies { documents: Map<Text, Text> = Map() }
+
+Agencies is Peers {
+  fn respond(edit self, request: PeerRequest) -> FakeResponse {
+    if request.route is not ["GET", "notices.json"] or request.query.get("key") != "k" {
+      return FakeResponse { status: 404 }
+    }
+
+    FakeResponse { body: @documents.get(request.peer) else `{"notices":[]}` }
+  }
+}
+
+with Peers = Agencies {}
+
+const one_poll = 11s
+
+fn with_reconciler(scene: fn()) {
+  feeds = ["rail", "bus"].map(
+    name => json.object()
+      .put("name", name)
+      .put("url", "{peer_address(name)}/notices.json?key=k")
+      .finish()
+  )
+  config = "\{\"feeds\": [{feeds.join(",")}], \"seconds_between_polls\": 10}"
+  scenarios.run(main, settings: ["feeds.json"], files: [("feeds.json", config)], scene)
+}
+
+fn serve(feed: Str, entries: [Str]) {
+  Peers.documents[feed] = "\{\"notices\": [{entries.join(",")}]}"
+}
+
+fn notices_on(route: Str) -> List<Text> {
+  json.decode<ActiveNotices>(anonymous().get("/routes/{route}/notices").body).notices
+}
+
+const closed = `{"route": "12", "text": "Lift closed"}`
+const closed_respaced = `{"route": "12", "text": " Lift\r\n  closed"}`
+const reopened = `{"route": "12", "text": "Lift open", "replaces": "Lift  closed"}`
+const delays = `{"route": "N 1/2", "text": "Delays", "replaces": null, "agency": "Buses Ltd"}`
 
 test "a route that no feed has mentioned has no notices" with scenarios {
-  scenarios.run(main, () => {
+  with_reconciler(() => {
     reply = anonymous().get("/routes/12/notices")
     expect reply.status() == 200 and reply.body == `{"notices":[]}`
+  })
+}
+
+test "two feeds' copies are one notice, which a replacement withdraws for good" with scenarios {
+  with_reconciler(() => {
+    serve("rail", [closed])
+    serve("bus", [closed_respaced, delays])
+    wait(one_poll)
+    expect notices_on("12") == ["Lift closed"]
+    expect notices_on("N%20%201%2F2") == ["Delays"]
+
+    serve("rail", [reopened])
+    wait(one_poll)
+    expect notices_on("12") == ["Lift open"]
+
+    serve("rail", [closed])
+    serve("bus", [])
+    wait(one_poll)
+    expect notices_on("12") == ["Lift open"] and notices_on("N%201%2F2") == ["Delays"]
+  })
+}
+
+test "a feed that hangs or fails holds up nobody, and is read once it recovers" with scenarios {
+  with_reconciler(() => {
+    serve("rail", [reopened])
+    set_peer("rail", each(:stall, :down, :status(500)))
+    wait(one_poll)
+
+    serve("bus", [closed])
+    wait(one_poll)
+    expect notices_on("12") == ["Lift closed"]
+
+    set_peer("rail", :ok)
+    wait(one_poll * 2)
+    expect notices_on("12") == ["Lift open"]
+  })
+}
+
+test "a bad entry is skipped, and a bad document changes nothing" with scenarios {
+  with_reconciler(() => {
+    since = checkpoint()
+    serve("rail", [
+      `{"route": "12"}`,
+      `{"route": "12", "text": " ", "replaces": "Lift closed"}`,
+      "7",
+      closed,
+    ])
+    Peers.documents["bus"] = "\{\"notices\": [{reopened}"
+    wait(one_poll)
+    expect notices_on("12") == ["Lift closed"]
+    expect since.was_logged("skipped an entry feed=\"rail\" position=1 problem=its text is blank")
+    expect since.was_logged("a poll failed feed=\"bus\"")
+  })
+}
+
+fn expect_refused(config: Str, message: Str) {
+  write_file("feeds.json", config)
+  result = run_command("feeds.json")
+  expect result.exit_code != 0 and result.stderr.contains(message)
+}
+
+test "a bad config is refused with the reason" with scenarios {
+  scenarios.run(main, autostart: false, () => {
+    rail = `{"name": "rail", "url": "http://rail.example/"}`
+    expect_refused("\{\"feeds\": [{rail}, {rail}]}", "two feeds are named")
+    expect_refused(`{"feeds": [{"name": "rail", "url": "rail"}]}`, "isn't an http or https URL")
+    expect_refused(`{"feeds": [], "seconds_between_polls": 0}`, "seconds_between_polls")
+    expect run_command("").exit_code == 2
+    expect run_command("--help").exit_code == 0
   })
 }

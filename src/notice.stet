@@ -13,6 +13,10 @@ pub table Invalid | message: LogLine {
   blank_text      | "its text is blank"
 }
 
+pub Invalid is Shown {
+  fn text(self) -> LogLine { @message }
+}
+
 // A notice that replaces a blank text, or only respaces its own, isn't a replacement.
 pub fn Notice.new(route: Str, text: Str, replaces: Str = "") -> Notice {
   claim fails == (normalize(route).is_empty() or normalize(text).is_empty())

@@ -1,0 +1,39 @@
+// The command line, and the config file that it names.
+import cli
+import error
+import json { Json }
+import settings
+import system
+import ./feeds { Feed }
+
+pub data Config { feeds: List<Feed>, pause: Duration }
+
+// Polls the feeds that CONFIG lists, and serves each route's active notices at HOST and PORT.
+data Options { config: cli.File }
+
+Options is cli.Cli { config as "CONFIG" }
+
+type Seconds = Int where it >= 1
+type Name = Text where not it.is_blank(), "can't be blank"
+
+data ConfigFile is Json { feeds: List<FeedEntry>, seconds_between_polls: Seconds = 30 }
+data FeedEntry is Json { name: Name, url: system.Setting }
+
+pub fn load() -> Config {
+  _ = cli.read<Options>("reconciler")
+  file = settings.load(() => settings.read_json<ConfigFile>(cli.given<Options>().config.path()))
+
+  var feeds = List<Feed>()
+  for entry in file.feeds {
+    // The log tells feeds apart by name.
+    if feeds.any(feed => feed.name == entry.name) {
+      fail error.other("two feeds are named {entry.name}")
+    }
+
+    url = settings.parse_url(entry.url)
+      else fail error.other("the url of {entry.name} isn't an http or https URL")
+    feeds.push(Feed { name: entry.name, url })
+  }
+
+  Config { feeds, pause: Duration.from_seconds(file.seconds_between_polls) }
+}

@@ -1,0 +1,16 @@
+// The board that the pollers and the readers share.
+import ./board { Board }
+import ./notice { Notice }
+import ./spacing
+
+pub shared port Notices = Board { receive, active_on }
+
+// Applies one poll's notices as a single step. A reader therefore can't see a replacement without
+// its target's withdrawal, or a notice that the same poll goes on to replace.
+pub fn publish(feed: Str, notices: [Notice]) {
+  atomic Notices {
+    for notice in notices { _ = Notices.receive(feed, notice) }
+  }
+}
+
+pub fn active_on(route: Str) -> List<Text> { Notices.active_on(spacing.normalize(route)) }
