@@ -8,17 +8,20 @@ import ./notice { Notice }
 
 pub data Feed { name: Text, url: Url }
 
+// A notice as one feed lists it. `raw_text` has that feed's own spacing.
+pub data Listing { notice: Notice, raw_text: Text }
+
 // Each entry is decoded by itself, so that a bad one doesn't hide the rest.
 data Document is Json { notices: List<json.RawJson> }
 data Entry is Json { route: Text, text: Text, replaces: Text? }
 
 const request = web.Request { timeout: 10s, max_body: 16 << 20, decompress: true, max_redirects: 3 }
 
-pub fn Feed.fetch(self) -> List<Notice> {
+pub fn Feed.fetch(self) -> List<Listing> {
   response = web.send(@url, request).require_success(request)
-  var notices = List<Notice>()
+  var listings = List<Listing>()
   for position, raw in json.decode<Document>(response.body).notices {
-    notice = parse_entry(raw) catch e {
+    listing = parse_entry(raw) catch e {
       logging.warn("skipped an entry", [
         ("feed", "{@name}"),
         ("position", "{position}"),
@@ -27,13 +30,13 @@ pub fn Feed.fetch(self) -> List<Notice> {
       continue
     }
 
-    notices.push(notice)
+    listings.push(listing)
   }
 
-  notices
+  listings
 }
 
-fn parse_entry(raw: json.RawJson) -> Notice {
+fn parse_entry(raw: json.RawJson) -> Listing {
   entry = raw.decode<Entry>()
-  Notice(entry.route, entry.text, entry.replaces else "")
+  Listing { notice: Notice(entry.route, entry.text, entry.replaces else ""), raw_text: entry.text }
 }

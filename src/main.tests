@@ -105,6 +105,33 @@ test "a bad entry is skipped, and a bad document changes nothing" with scenarios
   })
 }
 
+// Has a feed serve these entries, and returns what's logged in the next few polls.
+fn logged_after(feed: Str, entries: [Str]) -> List<Text> {
+  since = checkpoint()
+  serve(feed, entries)
+  wait(one_poll * 3)
+  since.log_lines()
+}
+
+test "the log says once who first carried a notice, and which copies were dropped" with scenarios {
+  with_reconciler(() => {
+    expect logged_after("rail", [closed])
+      == [`info: first carried text="Lift closed" status=active feed="rail" route="12"`]
+    expect logged_after("bus", [closed_respaced]) == [
+      `info: dropped a copy text=" Lift\x0d\x0a  closed" status=active first_feed="rail" feed="bus" route="12"`,
+    ]
+    expect logged_after("bus", [closed_respaced, reopened]) == [
+      `info: first carried text="Lift open" status=active feed="bus" route="12"`,
+      `info: withdrew text="Lift closed" replacement="Lift open" feed="bus" route="12"`,
+    ]
+    expect logged_after("rail", [`{"route": "12", "text": "Lift closed", "replaces": "Lift open"}`])
+      == [
+        `info: dropped a copy text="Lift closed" status=withdrawn first_feed="rail" feed="rail" route="12"`,
+        `warn: refused to go back to a withdrawn notice text="Lift open" replacement="Lift closed" feed="rail" route="12"`,
+      ]
+  })
+}
+
 fn expect_refused(config: Str, message: Str) {
   write_file("feeds.json", config)
   result = run_command("feeds.json")

@@ -1,13 +1,15 @@
 // Polls one feed over and over. Each feed has its own task, so a slow one delays no other.
 import logging
 import tasks
-import ./feeds { Feed }
+import ./board { Receipt }
+import ./feeds { Feed, Listing }
 import ./reconciler
 
 // Runs until its task is canceled.
 pub fn follow(feed: Feed, pause: Duration) {
+  var previous = Set<Listing>()
   loop {
-    poll(feed) catch e {
+    poll(feed, edit previous) catch e {
       if tasks.is_canceled() { return }
       logging.warn("a poll failed", [("feed", "{feed.name}"), ("problem", "{e}")])
     }
@@ -16,4 +18,37 @@ pub fn follow(feed: Feed, pause: Duration) {
   }
 }
 
-fn poll(feed: Feed) { reconciler.publish(feed.name, feed.fetch()) }
+// `previous` is what the last good poll listed. A feed lists the same notices poll after poll, and
+// those repeats would change nothing but bury the real copies in the log.
+fn poll(feed: Feed, edit previous: Set<Listing>) {
+  listings = feed.fetch()
+  fresh = listings.filter(listing => not previous.has(listing))
+  receipts = reconciler.publish(feed.name, fresh.map(listing => listing.notice))
+  for i, listing in fresh { log_receipt(feed.name, listing, receipts[i]) }
+  previous = Set.of(listings)
+}
+
+fn log_receipt(feed: Str, listing: Listing, receipt: Receipt) {
+  notice = listing.notice
+  status: LogLine = if receipt.is_active { "active" } else { "withdrawn" }
+  with Log = logging.ExtraFields { fields: [("feed", "{feed}"), ("route", "{notice.route}")] } {
+    if receipt.earlier_feed is some(first) {
+      logging.info("dropped a copy", [
+        ("text", "{listing.raw_text}"),
+        ("status", status),
+        ("first_feed", "{first}"),
+      ])
+    } else {
+      logging.info("first carried", [("text", "{notice.text}"), ("status", status)])
+    }
+
+    if notice.target is some(target) {
+      pair: [(LogLine, LogLine)] = [("text", "{target}"), ("replacement", "{notice.text}")]
+      match receipt.effect {
+        :nothing => {}
+        :withdrew => logging.info("withdrew", pair)
+        :refused => logging.warn("refused to go back to a withdrawn notice", pair)
+      }
+    }
+  }
+}
