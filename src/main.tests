@@ -1,5 +1,6 @@
 // These tests run the real main on a simulated network, disk and clock.
 import json
+import tasks
 import server/scenarios {
   FakeResponse, PeerRequest, Peers, anonymous, checkpoint, peer_address, run_command, set_peer,
   wait, write_file,
@@ -102,6 +103,26 @@ test "a bad entry is skipped, and a bad document changes nothing" with scenarios
     expect notices_on("12") == ["Lift closed"]
     expect since.was_logged("skipped an entry feed=\"rail\" position=1 problem=its text is blank")
     expect since.was_logged("a poll failed feed=\"bus\"")
+  })
+}
+
+test "readers who ask during a replacement see the old notice, and then the new one"
+    with scenarios {
+  with_reconciler(() => {
+    serve("rail", [closed])
+    wait(one_poll)
+    serve("rail", [reopened])
+    serve("bus", [closed_respaced, reopened, closed])
+    histories = simulate(only: [], () => tasks.map_index(3, reader => List.filled_by(6, _ => {
+      wait(2s + 1ms * reader)
+      notices_on("12")
+    })))
+
+    for history in histories {
+      var changes = copy history
+      changes.dedup()
+      expect changes == [["Lift closed"], ["Lift open"]]
+    }
   })
 }
 
