@@ -66,6 +66,13 @@ pub fn Board.active_on(self, route: Str) -> List<Text> {
   known.active.keys().sorted()
 }
 
+// Whether receiving the notice could change anything.
+pub fn Board.is_news(self, notice: Notice) -> Bool {
+  known = @routes.get(notice.route) else return true
+  not known.first_feeds.has(notice.text)
+    or (notice.target is some(target) and not known.withdrawn.has(target))
+}
+
 pub fn Board.receive(edit self, feed: Str, notice: Notice) -> Receipt {
   // A notice is active unless it had been withdrawn, and then its target is withdrawn.
   claim @is_active(notice.route, notice.text)
@@ -104,6 +111,9 @@ pub fn Board.receive(edit self, feed: Str, notice: Notice) -> Receipt {
     == (notice.target is some(target)
       and @is_withdrawn(notice.route, target)
       and not (old self).is_withdrawn(notice.route, target))
+
+  // So the journal can leave out whatever isn't news.
+  claim if not (old self).is_news(notice) { identical(self, old self) }
 
   edit route = @routes.get_or_insert(notice.route, Route {})
   earlier_feed = route.add(feed, notice.text)

@@ -7,8 +7,8 @@ import tasks
 import server/auth
 import server/http { Anyone }
 import server/verbs { Verbs }
-import ./board { Board }
 import ./config
+import ./journal { Journal }
 import ./polling
 import ./reconciler { Notices }
 
@@ -22,8 +22,10 @@ fn main() {
   config.Config { feeds, pause } = config.load()
   host: Host = settings.host("HOST") else "127.0.0.1"
   port = settings.port("PORT") else 8080
+  folder: Path = settings.path("DATA") else "data"
 
-  with Notices = Board.new() {
+  (file, board) = journal.open(folder)
+  with Journal = take file, Notices = take board {
     http.serve(host, port, http.Config {}, auth.no_sign_in, http.json_errors, router => {
       router.background(() => tasks.each_index(feeds.size, i => polling.follow(feeds[i], pause)))
       router.read("GET /routes/:route*/notices", show_notices)

@@ -2,8 +2,9 @@
 import json
 import tasks
 import server/scenarios {
-  FakeResponse, PeerRequest, Peers, anonymous, checkpoint, peer_address, run_command, set_peer,
-  wait, write_file,
+  FakeResponse, PeerRequest, Peers, anonymous, checkpoint, count_writes_containing, kill,
+  peer_address, power_loss, run_command, send_sigterm, set_disk_fault, set_peer, start, wait,
+  write_file,
 }
 
 // What each feed is serving, by its name.
@@ -136,6 +137,9 @@ fn logged_after(feed: Str, entries: [Str]) -> List<Text> {
 
 test "the log says once who first carried a notice, and which copies were dropped" with scenarios {
   with_reconciler(() => {
+    // The first save also logs that the journal was created.
+    _ = logged_after("rail", [delays])
+
     expect logged_after("rail", [closed])
       == [`info: first carried text="Lift closed" status=active feed="rail" route="12"`]
     expect logged_after("bus", [closed_respaced]) == [
@@ -150,6 +154,75 @@ test "the log says once who first carried a notice, and which copies were droppe
         `info: dropped a copy text="Lift closed" status=withdrawn first_feed="rail" feed="rail" route="12"`,
         `warn: refused to go back to a withdrawn notice text="Lift open" replacement="Lift closed" feed="rail" route="12"`,
       ]
+  })
+}
+
+test "a withdrawal outlasts a restart, though no feed has its replacement any more" with scenarios {
+  with_reconciler(() => {
+    serve("rail", [closed, reopened])
+    wait(one_poll)
+    serve("rail", [])
+    match each(0..3) {
+      0 => kill()
+      1 => power_loss()
+      else => { _ = send_sigterm() }
+    }
+
+    start([])
+    expect notices_on("12") == ["Lift open"]
+    expect logged_after("bus", [closed]) == [
+      `info: dropped a copy text="Lift closed" status=withdrawn first_feed="rail" feed="bus" route="12"`,
+    ]
+    expect notices_on("12") == ["Lift open"]
+  })
+}
+
+test "copies that change nothing aren't saved" with scenarios {
+  with_reconciler(() => {
+    serve("rail", [closed, reopened])
+    wait(one_poll)
+    writes = count_writes_containing("Lift")
+    serve("bus", [closed_respaced, reopened])
+    wait(one_poll)
+    expect writes > 0 and count_writes_containing("Lift") == writes
+  })
+}
+
+test "a replacement that can't be saved isn't shown, and is tried again" with scenarios {
+  with_reconciler(() => {
+    serve("rail", [closed])
+    wait(one_poll)
+    set_disk_fault(each(:full, :error))
+    serve("rail", [reopened])
+    wait(one_poll)
+    expect notices_on("12") == ["Lift closed"]
+
+    set_disk_fault(:ok)
+    wait(one_poll)
+    expect notices_on("12") == ["Lift open"]
+  })
+}
+
+test "whatever fails, a reader sees one of the two notices, and the old one never returns"
+    with scenarios {
+  with_reconciler(() => {
+    serve("rail", [closed])
+    wait(one_poll)
+    serve("bus", [reopened])
+    simulate(() => wait(one_poll))
+
+    // The replacement leaves its feed, and the other feed goes on sending the old notice.
+    serve("bus", [])
+    seen = notices_on("12")
+    expect seen == ["Lift closed"] or seen == ["Lift open"]
+    power_loss()
+    start([])
+    wait(one_poll)
+    if seen == ["Lift open"] { expect notices_on("12") == seen }
+
+    serve("bus", [reopened])
+    wait(one_poll)
+    expect notices_on("12") == ["Lift open"]
   })
 }
 

@@ -1,4 +1,5 @@
 // One notice from a feed. Its spacing is normalized, so two copies have the same route and text.
+import bytes { Bytes }
 import ./spacing { normalize }
 
 pub type Notice {
@@ -7,6 +8,8 @@ pub type Notice {
   // If it's a replacement, the text of the notice that it withdraws from the same route.
   pub readonly target: Text?,
 }
+
+pub Notice is Bytes
 
 pub table Invalid | message: LogLine {
   blank_route     | "its route is blank"

@@ -1,16 +1,25 @@
 // The board that the pollers and the readers share.
 import ./board { Board, Receipt }
+import ./journal { Journal }
 import ./notice { Notice }
 import ./spacing
 
-pub shared port Notices = Board { receive, active_on }
+pub shared port Notices = Board { is_news, receive, active_on }
 
 // Applies one poll's notices as a single step. A reader therefore can't see a replacement without
 // its target's withdrawal, or a notice that the same poll goes on to replace.
+//
+// They're saved first, so that a crash can't undo what a reader has seen, and in the same step, so
+// that the journal has polls in the order that the board did. If that fails, nothing changes.
 pub fn publish(feed: Str, notices: [Notice]) -> List<Receipt> {
-  claim result.size == notices.size
+  claim if succeeds { result.size == notices.size }
+  claim if fails { Notices.receive never called }
 
-  atomic Notices { notices.map(notice => Notices.receive(feed, notice)) }
+  atomic Notices {
+    news = notices.filter(notice => Notices.is_news(notice))
+    if not news.is_empty() { Journal.append(feed, news) }
+    notices.map(notice => Notices.receive(feed, notice))
+  }
 }
 
 pub fn active_on(route: Str) -> List<Text> { Notices.active_on(spacing.normalize(route)) }

@@ -2,6 +2,15 @@ import concurrency_check { Call, Timing }
 import tasks
 import ./board { Board }
 
+// src/main.tests has the tests that use a real journal.
+shared type NoJournal {}
+
+NoJournal is Journal {
+  fn append(self, _feed: Str, _notices: [Notice]) {}
+}
+
+with Notices = Board.new(), Journal = NoJournal {}
+
 // There are few routes and texts, so that generated notices often collide.
 table Line {
   north
@@ -68,15 +77,17 @@ fn Model.explains(edit self, call: Call<Step, List<Text>>) -> Bool {
 fn perform(step: Step) -> List<Text> {
   match step {
     :poll(entries) => {
-      _ = publish("rail", entries.map(entry => entry.notice()))
+      _ = publish("rail", entries.map(entry => entry.notice())) catch _ {
+        panic("this journal never fails")
+      }
+
       []
     }
     :ask(line) => active_on(line.name)
   }
 }
 
-test "the answers match the model's after every poll" (polls: List<Poll>)
-    with Notices = Board.new() {
+test "the answers match the model's after every poll" (polls: List<Poll>) {
   var model = Model {}
   for entries in polls {
     _ = perform(:poll(entries))
@@ -85,8 +96,7 @@ test "the answers match the model's after every poll" (polls: List<Poll>)
   }
 }
 
-test "concurrent readers' answers match some order of the polls" (feeds: [[Poll; 3]; 2])
-    with Notices = Board.new() {
+test "concurrent readers' answers match some order of the polls" (feeds: [[Poll; 3]; 2]) {
   // Each route has a reader who keeps asking while the feeds are published.
   pollers = feeds.map(polls => polls.map(entries => Step.poll(entries)))
   readers = Line.all.map(line => List.filled(12, Step.ask(line)))
