@@ -1,6 +1,7 @@
 // Fetches a feed, which is JSON such as
 //
 //     {"notices": [{"route": "12", "text": "Lift open", "replaces": "Lift closed"}]}
+import cores
 import json { Json }
 import logging
 import web
@@ -17,23 +18,38 @@ data Entry is Json { route: Text, text: Text, replaces: Text? }
 
 const request = web.Request { timeout: 10s, max_body: 16 << 20, decompress: true, max_redirects: 3 }
 
+// A document's good entries, and a summary of its bad ones.
+data Contents { listings: List<Listing> = [], skipped: Int = 0, first_problem: LogLine? = none }
+
 pub fn Feed.fetch(self) -> List<Listing> {
-  response = web.send(@url, request).require_success(request)
-  var listings = List<Listing>()
-  for position, raw in json.decode<Document>(response.body).notices {
+  body = web.send(@url, request).require_success(request).body
+
+  // This runs on another thread, so that readers are answered meanwhile.
+  contents = cores.compute(() => parse(body)) else fail NoAnswer {}
+  if contents.first_problem is some(problem) {
+    logging.warn("skipped bad entries", [
+      ("feed", "{@name}"),
+      ("count", "{contents.skipped}"),
+      ("first", problem),
+    ])
+  }
+
+  contents.listings
+}
+
+fn parse(body: [u8]) -> Contents {
+  var contents = Contents {}
+  for position, raw in json.decode<Document>(body).notices {
     listing = parse_entry(raw) catch e {
-      logging.warn("skipped an entry", [
-        ("feed", "{@name}"),
-        ("position", "{position}"),
-        ("problem", "{e}"),
-      ])
+      if contents.skipped == 0 { contents.first_problem = "notices[{position}]: {e}" }
+      contents.skipped += 1
       continue
     }
 
-    listings.push(listing)
+    contents.listings.push(listing)
   }
 
-  listings
+  contents
 }
 
 fn parse_entry(raw: json.RawJson) -> Listing {

@@ -3,7 +3,6 @@
 // Polls every feed at once, and tells readers over HTTP which notices are active for a route.
 import json { Json }
 import settings
-import tasks
 import server/auth
 import server/http { Anyone }
 import server/verbs { Verbs }
@@ -27,7 +26,7 @@ fn main() {
   (file, board) = journal.open(folder)
   with Journal = take file, Notices = take board {
     http.serve(host, port, http.Config {}, auth.no_sign_in, http.json_errors, router => {
-      router.background(() => tasks.each_index(feeds.size, i => polling.follow(feeds[i], pause)))
+      for feed in feeds { router.background(() => polling.follow(feed, pause)) }
       router.read("GET /routes/:route*/notices", show_notices)
     })
   }

@@ -102,7 +102,9 @@ test "a bad entry is skipped, and a bad document changes nothing" with scenarios
     Peers.documents["bus"] = "\{\"notices\": [{reopened}"
     wait(one_poll)
     expect notices_on("12") == ["Lift closed"]
-    expect since.was_logged("skipped an entry feed=\"rail\" position=1 problem=its text is blank")
+    expect since.was_logged(
+      `skipped bad entries feed="rail" count=3 first=notices[0]: "text": is needed`
+    )
     expect since.was_logged("a poll failed feed=\"bus\"")
   })
 }

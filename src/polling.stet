@@ -24,7 +24,13 @@ fn poll(feed: Feed, edit previous: Set<Listing>) {
   listings = feed.fetch()
   fresh = listings.filter(listing => not previous.has(listing))
   receipts = reconciler.publish(feed.name, fresh.map(listing => listing.notice))
-  for i, listing in fresh { log_receipt(feed.name, listing, receipts[i]) }
+  for i, listing in fresh {
+    log_receipt(feed.name, listing, receipts[i])
+
+    // Let readers in. What has been published is still logged after a cancel.
+    _ = tasks.yield_now()
+  }
+
   previous = Set.of(listings)
 }
 
