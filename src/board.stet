@@ -142,6 +142,7 @@ fn Route.replace(edit self, target: Str, replacement: Str) -> Effect {
 
   if @withdrawn.has(target) { return :nothing }
   successor = @latest_version(replacement)
+  @shorten_chain(replacement, successor)
   if successor == target { return :refused }
 
   @active.swap_remove(target)
@@ -166,4 +167,17 @@ fn Route.latest_version(self, text: Str) -> Text {
   }
 
   version
+}
+
+// Points each withdrawn version from `text` on straight at the latest. Otherwise a feed could have
+// a long chain walked again for each of its entries, while the readers wait.
+fn Route.shorten_chain(edit self, text: Str, latest: Str) {
+  proved require @active.has(latest)
+  claim identical(self, Route { ..old self, withdrawn: @withdrawn })
+  claim every other: Text { @withdrawn.has(other) == (old @withdrawn).has(other) }
+
+  var version: Text = text
+  while edit @withdrawn.get(version) is some(withdrawal) {
+    version = replace(edit withdrawal.successor, latest)
+  }
 }

@@ -51,6 +51,7 @@ test "going back to an earlier version is refused, since nothing would be left" 
   expect active_after("A B<A A<B") == "B"
   expect active_after("A B<A C<B A<C") == "C"
   expect active_after("A B<A A<B C<B") == "C"
+  expect active_after("A B<A C<B D<C A<D B<D E<D A<E C<E") == "E"
   expect active_after("A A<A") == "A"
 }
 
