@@ -1,0 +1,141 @@
+#!/usr/bin/env python3
+"""Runs the built program against real feeds, with real readers, a kill and the largest polls."""
+import contextlib
+import http.server
+import json
+import os
+import subprocess
+import threading
+import time
+import urllib.request
+from concurrent.futures import ThreadPoolExecutor
+
+MAX_FEED_BYTES = 16 << 20
+documents = {}
+direct = urllib.request.build_opener(urllib.request.ProxyHandler({}))
+
+
+class Feeds(http.server.BaseHTTPRequestHandler):
+    def do_GET(self):
+        body = documents[self.path.strip("/")]
+        with contextlib.suppress(ConnectionError):  # The program may be killed meanwhile.
+            self.send_response(200)
+            self.send_header("content-length", str(len(body)))
+            self.end_headers()
+            self.wfile.write(body)
+
+    def log_message(self, *_):
+        pass
+
+
+def serve(feed, entries):
+    body = json.dumps({"notices": entries}, separators=(",", ":")).encode()
+    assert len(body) <= MAX_FEED_BYTES
+    documents[feed] = body
+
+
+def entry(route, text, replaces=""):
+    return {"route": route, "text": text} | ({"replaces": replaces} if replaces else {})
+
+
+def notices_on(route):
+    with direct.open(f"{os.environ['URL']}/routes/{route}/notices", timeout=60) as reply:
+        return json.load(reply)["notices"]
+
+
+def wait_until(condition):
+    deadline = time.monotonic() + 60
+    while not condition():
+        assert time.monotonic() < deadline, "timed out"
+        time.sleep(0.05)
+
+
+def was_logged(text):
+    with open("log") as log:
+        return text in log.read()
+
+
+@contextlib.contextmanager
+def reconciler():
+    with open("log", "a") as log:
+        command = [os.environ["PROGRAM"], "feeds.json"]
+        process = subprocess.Popen(command, stdout=subprocess.PIPE, stderr=log)
+    try:
+        assert process.stdout.readline().startswith(b"ready"), "it didn't start"
+        yield process
+    finally:
+        process.kill()
+        process.wait()
+
+
+def read_until_last_version():
+    versions = []
+    deadline = time.monotonic() + 60
+    while 3 not in versions:
+        assert time.monotonic() < deadline, "timed out"
+        [notice] = notices_on("12")  # Never both, and never neither.
+        versions.append(int(notice.removeprefix("Delay ")))
+    assert versions == sorted(versions), "a withdrawn notice came back"
+
+
+def check_readers_during_replacements():
+    serve("rail", [entry("12", "Delay 0")])
+    wait_until(lambda: notices_on("12") == ["Delay 0"])
+    with ThreadPoolExecutor() as pool:
+        readers = [pool.submit(read_until_last_version) for _ in range(4)]
+        for n in (1, 2, 3):
+            serve("rail", [entry("12", f"Delay {n}", f"Delay  {n - 1}")])
+            serve("bus", [entry("12", f" Delay\r\n{n - 1}")])
+            wait_until(lambda: notices_on("12") == [f"Delay {n}"])
+        for reader in readers:
+            reader.result()
+
+
+def check_late_copy_after_restart():
+    assert notices_on("12") == ["Delay 3"]
+    serve("bus", [entry("12", "Delay   1")])
+    wait_until(lambda: was_logged('copy text="Delay   1" status=withdrawn first_feed="rail"'))
+    assert notices_on("12") == ["Delay 3"]
+
+
+def check_largest_poll(route, entries, expected):
+    serve("rail", entries)
+    wait_until(lambda: notices_on(route))
+    assert notices_on(route) == expected
+
+
+def check_largest_polls():
+    texts = [f"{n:06}" for n in range(550_000)]
+    check_largest_poll("a", [entry("a", text) for text in texts], texts)
+    check_largest_poll("b", [entry("b", "x\n" * 5_500_000)], [" ".join("x" * 5_500_000)])
+    check_largest_poll("c", [7] * 8_000_000 + [entry("c", "Good")], ["Good"])
+
+    # A long chain of replacements, and then an attempt to go back to each of its versions.
+    chain = [entry("d", texts[n + 1], texts[n]) for n in range(160_000)]
+    returns = [entry("d", texts[n], texts[160_000]) for n in range(160_000)]
+    check_largest_poll("d", chain + returns, [texts[160_000]])
+
+
+def main():
+    server = http.server.ThreadingHTTPServer(("127.0.0.1", 0), Feeds)
+    threading.Thread(target=server.serve_forever, daemon=True).start()
+    feeds = []
+    for name in ("rail", "bus"):
+        serve(name, [])
+        feeds.append({"name": name, "url": f"http://127.0.0.1:{server.server_port}/{name}"})
+    with open("feeds.json", "w") as config:
+        json.dump({"feeds": feeds, "seconds_between_polls": 1}, config)
+
+    with reconciler():
+        check_readers_during_replacements()
+    serve("rail", [])
+    with reconciler() as process:
+        check_late_copy_after_restart()
+        check_largest_polls()
+        process.terminate()
+        assert process.wait(60) == 0
+    with reconciler():
+        assert len(notices_on("a")) == 550_000
+
+
+main()
