@@ -24,3 +24,24 @@ SPEC.md doesn't settle these. Each has the answer that the program goes by.
 5. A notice stays up until a replacement on its own route withdraws it.
 6. A slow or broken feed doesn't hold up the other feeds, or the readers.
 7. The log tells me which feed first carried each notice, and which copies were dropped.
+
+## Other rules
+- Whitespace is Unicode's, so a no-break space counts, and a zero-width space doesn't. A route's
+  name is normalized like a text, and case matters in both.
+- An answer is sorted by text. An unknown route has no notices, and so has every route until the
+  very first poll ends. Anyone who can reach the port may ask.
+- A replacement that arrives before its target is active at once, and the target never will be.
+- If a replacement has itself been replaced by the time it arrives, it stays withdrawn, and its
+  target is withdrawn in favor of the latest version.
+- Two different replacements of one notice are both active.
+- A `replaces` that's blank, null or the notice's own text is ignored.
+- An entry with no route or text, or one of the wrong type, is skipped, and the poll logs one
+  warning for all of those. Unknown fields are ignored.
+- A poll fails if it takes over 10 s, has over 16 MiB, isn't a JSON object with a list of `notices`,
+  or can't be saved. It's logged, changes nothing, and is tried again after the usual pause. Up to
+  three redirects are followed, on the feed's own site only.
+- An entry that its feed also listed in its last good poll isn't logged again, except once after a
+  restart, as a dropped copy. The log cuts a text off at 1,000 bytes.
+- Readers wait while a poll's changes are saved and applied, so a stalled disk stalls them too.
+- The journal is never trimmed, since withdrawals are for good. The program won't start if the
+  journal is damaged or in use, or if there's no room to recover it after a crash.

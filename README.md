@@ -1,4 +1,46 @@
 # Notice reconciler
 
-Gathers service-disruption notices from several feeds, and tells readers which are active for a
-route. SPEC.md describes it, and NOTES.md has its rules.
+Polls several agencies' feeds of service-disruption notices at once, keeps one copy of notices that
+differ only in spacing, applies replacements, and tells readers over HTTP which notices are active
+for a route. NOTES.md has its rules, and the questions that SPEC.md leaves open.
+
+## Running it
+Build it with `stet build`. Then, to try it on the two feeds in example/:
+
+    python3 -m http.server 9000 --bind 127.0.0.1 --directory example &
+    tmp/main example/config.json &
+    sleep 3
+    curl http://127.0.0.1:8080/routes/12/notices
+
+That prints `{"notices":["Buses replace trains after 22:00.","The lift at Quay Street is open again."]}`.
+
+The config lists each feed's `name` and `url`, and may set `seconds_between_polls`, which is 30 by
+default. A feed is JSON, in which a replacement quotes the text of the notice that it withdraws:
+
+    {"notices": [{"route": "12", "text": "Lift open", "replaces": "Lift closed"}]}
+
+It listens at HOST and PORT (127.0.0.1 and 8080), keeps its journal in the folder DATA (data), and
+stops at SIGTERM. The log goes to standard error, with lines such as these:
+
+    info: first carried text="Lift closed" status=active feed="rail" route="12"
+    info: dropped a copy text="Lift  closed" status=active first_feed="rail" feed="bus" route="12"
+    info: withdrew text="Lift closed" replacement="Lift open" feed="bus" route="12"
+
+## What's proved
+- Normalizing trims both ends, turns each run of whitespace into one space, and changes no other
+  character. Doing it twice is the same as doing it once.
+- A new notice's route and text are normalized, and a route's answer has each of its active texts
+  exactly once.
+- A notice that's received is active, unless it had been withdrawn. If it's an active replacement,
+  the same call leaves its target withdrawn. No other notice appears or is withdrawn.
+- While the program runs, a withdrawn notice never becomes active again.
+- No replacement, however late or circular, leaves its route with no active notice.
+- The first feed to carry a notice keeps the credit for it.
+
+## What's only tested
+- That concurrent readers' answers match some order of whole polls, by a simple model.
+- Which notice is left when replacements arrive out of order, or go back to an earlier text.
+- That notices and withdrawals outlast a kill, a power cut and a failing disk.
+- Reading the config and the feeds, carrying on past a slow or broken feed, the HTTP reply and the
+  log's lines.
+- The built program, with real sockets and 16 MiB feeds (test/run.py).
