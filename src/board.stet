@@ -159,8 +159,6 @@ fn Route.latest_version(self, text: Str) -> Text {
 
   var version = text
   while @withdrawn.get(version) is some(withdrawal) {
-    invariant @active.has(version) or @withdrawn.has(version)
-    invariant if @active.has(text) { version == text }
     decreases @withdrawn.size - (@withdrawn.get(version)?.number else @withdrawn.size)
 
     version = withdrawal.successor

@@ -20,6 +20,8 @@ pub fn normalize(text: Str) -> Text {
   }
 
   tidy = Text.from_chars(kept)
+
+  // `from_chars` only speaks of code points, which determine the characters.
   proof same_code_points(tidy.char_list(), kept)
   tidy
 }

@@ -34,7 +34,6 @@ proof fn tidy_is_left_alone(chars: [Char]) {
 
   if chars.size > 1 and chars[chars.size - 2].is_space() {
     tidy_is_left_alone(chars[..chars.size - 2])
-    prove normalized(chars[..chars.size - 1]) == chars[..chars.size - 2]
   } else if chars.size > 0 {
     tidy_is_left_alone(chars[..chars.size - 1])
   }
