@@ -11,6 +11,8 @@ SPEC.md doesn't settle these. Each has the answer that the program goes by.
 - **What if a replacement goes back to a withdrawn text?** If B replaced A, and A then replaces B,
   the spec's rules collide: A can't return, and withdrawing B would leave neither active. That
   replacement is ignored, and B stays. The agency has to reword it.
+- **What if a replacement has itself been replaced by the time it arrives?** If C replaced B, and B
+  then arrives to replace A, B stays withdrawn and A is withdrawn too. Readers see C.
 - **Does a notice end when its feeds stop listing it?** No, only a replacement withdraws it. And
   once withdrawn, the same words can't be used on that route again, even months later.
 
@@ -31,8 +33,8 @@ SPEC.md doesn't settle these. Each has the answer that the program goes by.
 - An answer is sorted by text. An unknown route has no notices, and so has every route until the
   very first poll ends. Anyone who can reach the port may ask.
 - A replacement that arrives before its target is active at once, and the target never will be.
-- If a replacement has itself been replaced by the time it arrives, it stays withdrawn, and its
-  target is withdrawn in favor of the latest version.
+- If a feed carries a replacement's text without `replaces`, it's an ordinary notice, and is shown
+  beside the old one until some feed links the two.
 - Two different replacements of one notice are both active.
 - A `replaces` that's blank, null or the notice's own text is ignored.
 - An entry with no route or text, or one of the wrong type, is skipped, and the poll logs one
