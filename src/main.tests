@@ -6,6 +6,7 @@ import server/scenarios {
   peer_address, power_loss, run_command, send_sigterm, set_disk_fault, set_peer, start, wait,
   write_file,
 }
+import ./model { Line, Model, Poll }
 
 // What each feed is serving, by its name.
 shared type Agencies { documents: Map<Text, Text> = Map() }
@@ -159,23 +160,75 @@ test "the log says once who first carried a notice, and which copies were droppe
   })
 }
 
+type Stop = kill | power_loss | sigterm
+
+fn restart(stop: Stop) {
+  match stop {
+    :kill => kill()
+    :power_loss => power_loss()
+    :sigterm => send_sigterm()
+  }
+
+  start([])
+}
+
 test "a withdrawal outlasts a restart, though no feed has its replacement any more" with scenarios {
   with_reconciler(() => {
     serve("rail", [closed, reopened])
     wait(one_poll)
     serve("rail", [])
-    match each(0..3) {
-      0 => kill()
-      1 => power_loss()
-      else => { _ = send_sigterm() }
-    }
-
-    start([])
+    restart(each(Stop.all))
     expect notices_on("12") == ["Lift open"]
     expect logged_after("bus", [closed]) == [
       `info: dropped a copy text="Lift closed" status=withdrawn first_feed="rail" feed="bus" route="12"`,
     ]
     expect notices_on("12") == ["Lift open"]
+  })
+}
+
+// Each step is a text, or "B<A" for B replacing A, on route 12.
+fn serve_steps(feed: Str, steps: Str) {
+  entries = steps.words().map(step => {
+    (text, target) = step.cut('<')
+    json.object().put("route", "12").put("text", text).put("replaces", target else "").finish()
+  })
+
+  Peers.documents[feed] = "\{\"notices\": [{entries.join(",")}]}"
+}
+
+test "a restart replays the polls, and each poll's notices, in their order" with scenarios {
+  with_reconciler(() => {
+    for steps in each("A B<A A<B", "A B<A, A<B").split(',') {
+      serve_steps("rail", steps)
+      wait(one_poll)
+    }
+
+    serve("rail", [])
+    restart(each(Stop.all))
+    expect notices_on("12") == ["B"]
+  })
+}
+
+type Agency = rail | bus
+data Round { agency: Agency, entries: Poll, stop: Stop? }
+type Rounds = List<Round> where it.size <= 5
+
+test "readers see what the model says, before and after any restarts" (rounds: Rounds)
+    with scenarios {
+  with_reconciler(() => {
+    var model = Model {}
+    for round in rounds {
+      entries = round.entries.map(entry => entry.json())
+      serve(round.agency.name, entries.map(entry => entry[..]))
+      wait(one_poll)
+      model.apply_all(round.entries)
+      for line in Line.all { expect notices_on(line.name) == model.active_on(line) }
+
+      // The feed is emptied, so only the journal can bring its notices back.
+      serve(round.agency.name, [])
+      if round.stop is some(stop) { restart(stop) }
+      for line in Line.all { expect notices_on(line.name) == model.active_on(line) }
+    }
   })
 }
 
