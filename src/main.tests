@@ -209,6 +209,20 @@ test "a restart replays the polls, and each poll's notices, in their order" with
   })
 }
 
+test "whichever of two racing feeds wins, it has still won after a restart" with scenarios {
+  with_reconciler(() => {
+    serve_steps("rail", "B<A")
+    serve_steps("bus", "A<B")
+    simulate(only: [], () => wait(one_poll))
+    seen = notices_on("12")
+    expect seen == ["A"] or seen == ["B"]
+
+    for feed in ["rail", "bus"] { serve(feed, []) }
+    restart(:kill)
+    expect notices_on("12") == seen
+  })
+}
+
 type Agency = rail | bus
 data Round { agency: Agency, entries: Poll, stop: Stop? }
 type Rounds = List<Round> where it.size <= 5

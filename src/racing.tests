@@ -1,0 +1,38 @@
+// Tasks on one core only switch at a wait, so they can't show whether `publish` holds the board
+// from its first look to its last change. These feeds race on cores of their own.
+import cores
+import ./board { Board, Receipt }
+import ./journal { Journal }
+import ./notice { Notice }
+import ./reconciler { Notices }
+
+locked type LockedBoard { board: Board = Board.new() }
+
+LockedBoard is Notices {
+  fn is_news(self, notice: Notice) -> Bool { @board.is_news(notice) }
+  fn receive(edit self, feed: Str, notice: Notice) -> Receipt { @board.receive(feed, notice) }
+  fn active_on(self, route: Str) -> List<Text> { @board.active_on(route) }
+}
+
+type NoJournal {}
+
+NoJournal is Journal {
+  fn append(self, _feed: Str, _notices: [Notice]) {}
+}
+
+with Notices = LockedBoard {}, Journal = NoJournal {}
+
+test "the journal has racing polls in the order that the board took them" {
+  // Whichever replacement is first wins, and the other is refused.
+  polls = [("rail", Notice("12", "B", "A")), ("bus", Notice("12", "A", "B"))]
+  _ = simulate(only: [], () => cores.map(polls, ((feed, notice)) => reconciler.publish(feed, [
+    notice,
+  ])))
+
+  var replayed = Board.new()
+  for call in Journal.append.calls {
+    for notice in call.args.notices { _ = replayed.receive(call.args.feed, notice) }
+  }
+
+  expect replayed == Notices.board
+}
