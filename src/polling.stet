@@ -24,12 +24,14 @@ fn poll(feed: Feed, edit previous: Set<Listing>) {
   listings = feed.fetch()
   fresh = listings.filter(listing => not previous.has(listing))
   receipts = reconciler.publish(feed.name, fresh.map(listing => listing.notice))
-  for i, listing in fresh {
-    log_receipt(feed.name, listing, receipts[i])
 
-    // Let readers in. What has been published is still logged after a cancel.
-    _ = tasks.yield_now()
-  }
+  // What has been published has to be logged, so a shutdown waits for this.
+  tasks.uncanceled(forever, () => {
+    for i, listing in fresh {
+      log_receipt(feed.name, listing, receipts[i])
+      _ = tasks.yield_now()  // Let readers in.
+    }
+  })
 
   previous = Set.of(listings)
 }

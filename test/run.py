@@ -4,6 +4,7 @@ import contextlib
 import http.server
 import json
 import os
+import re
 import subprocess
 import threading
 import time
@@ -43,11 +44,11 @@ def notices_on(route):
         return json.load(reply)["notices"]
 
 
-def wait_until(condition):
+def wait_until(condition, pause=0.05):
     deadline = time.monotonic() + 60
     while not condition():
         assert time.monotonic() < deadline, "timed out"
-        time.sleep(0.05)
+        time.sleep(pause)
 
 
 def was_logged(text):
@@ -116,6 +117,33 @@ def check_largest_polls():
     check_largest_poll("d", chain + returns, [texts[160_000]])
 
 
+def stop_during_large_poll(route, stop):
+    """Stops the program as soon as a large poll is visible, long before it has all been logged."""
+    texts = [f"{n:06}" for n in range(70_000)]
+    with reconciler() as process:
+        serve("rail", [entry(route, text) for text in texts] + [entry(f"{route}-last", "Last")])
+        wait_until(lambda: notices_on(f"{route}-last"), pause=0)
+        stop(process)
+    serve("rail", [])
+    return texts
+
+
+def first_carried(route):
+    with open("log") as log:
+        return re.findall(rf'first carried text="(\w+)".* feed="rail" route="{route}"', log.read())
+
+
+def terminate(process):
+    process.terminate()
+    assert process.wait(60) == 0
+
+
+def check_log_across_sigterm():
+    texts = stop_during_large_poll("stopped", terminate)
+    assert first_carried("stopped") == texts
+    assert not was_logged("task stopped")
+
+
 def main():
     server = http.server.ThreadingHTTPServer(("127.0.0.1", 0), Feeds)
     threading.Thread(target=server.serve_forever, daemon=True).start()
@@ -129,11 +157,11 @@ def main():
     with reconciler():
         check_readers_during_replacements()
     serve("rail", [])
+    check_log_across_sigterm()
     with reconciler() as process:
         check_late_copy_after_restart()
         check_largest_polls()
-        process.terminate()
-        assert process.wait(60) == 0
+        terminate(process)
     with reconciler():
         assert len(notices_on("a")) == 550_000
 
