@@ -44,6 +44,9 @@ SPEC.md doesn't settle these. Each has the answer that the program goes by.
   three redirects are followed, on the feed's own site only.
 - An entry that its feed also listed in its last good poll isn't logged again, except once after a
   restart, as a dropped copy. The log cuts a text off at 1,000 bytes.
+- SIGTERM waits until the polls in hand are logged. After a crash, the next start logs each poll that
+  was saved but may not have been logged in full. Those lines end in `recovered=true`, may repeat
+  earlier ones, and have normalized texts. They leave out copies of notices from earlier polls.
 - Readers wait while a poll's changes are saved and applied, so a stalled disk stalls them too.
 - The journal is never trimmed, since withdrawals are for good. The program won't start if the
   journal is damaged or in use, or if there's no room to recover it after a crash.

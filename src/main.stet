@@ -23,8 +23,9 @@ fn main() {
   port = settings.port("PORT") else 8080
   folder: Path = settings.path("DATA") else "data"
 
-  (file, board) = journal.open(folder)
+  (file, journal.Recovered { board, unlogged }) = journal.open(folder)
   with Journal = take file, Notices = take board {
+    polling.log_recovered(unlogged)
     http.serve(host, port, http.Config {}, auth.no_sign_in, http.json_errors, router => {
       for feed in feeds { router.background(() => polling.follow(feed, pause)) }
       router.read("GET /routes/:route*/notices", show_notices)

@@ -295,6 +295,67 @@ test "whatever fails, a reader sees one of the two notices, and the old one neve
   })
 }
 
+test "whatever fails, the log credits each notice to its first feed" with scenarios {
+  with_reconciler(() => {
+    since = checkpoint()
+    serve("rail", [closed, reopened])
+    simulate(() => wait(one_poll))
+    serve("rail", [])
+    restart(:kill)
+    first_feed = if notices_on("12").is_empty() { "bus" } else { "rail" }
+
+    serve("bus", [closed, reopened])
+    wait(one_poll)
+    for event in [
+      `first carried text="Lift closed"`,
+      `first carried text="Lift open"`,
+      `withdrew text="Lift closed"`,
+    ] {
+      lines = since.log_lines().filter(line => line.contains(event))
+      expect not lines.is_empty() and lines.all(line => line.contains(" feed=\"{first_feed}\""))
+      expect lines.count(line => not line.ends_with("recovered=true")) <= 1
+    }
+  })
+}
+
+// Restarts the program, and returns what it logged about route 12.
+fn logged_at_restart(stop: Stop) -> List<Text> {
+  since = checkpoint()
+  restart(stop)
+  since.log_lines().filter(line => line.contains(`route="12"`))
+}
+
+test "a poll that's known to have been logged isn't logged again at a restart" with scenarios {
+  with_reconciler(() => {
+    _ = logged_after("rail", [closed, reopened])
+    serve("rail", [])
+    expect logged_at_restart(each(Stop.all)).is_empty()
+  })
+}
+
+test "a poll that isn't known to have been logged is logged at the next start only" with scenarios {
+  with_reconciler(() => {
+    _ = logged_after("rail", [closed])
+
+    // The poll is saved, but not the record that says it was logged.
+    set_disk_fault(:error_after(1))
+    lines = logged_after("bus", [reopened])
+    expect lines.any(line => line.contains("a restart may log this poll again"))
+    expect notices_on("12") == ["Lift open"]
+
+    for feed in ["rail", "bus"] { serve(feed, []) }
+    kill()
+    set_disk_fault(:ok)
+    since = checkpoint()
+    start([])
+    expect since.log_lines().filter(line => line.contains(`route="12"`)) == [
+      `info: first carried text="Lift open" status=active feed="bus" route="12" recovered=true`,
+      `info: withdrew text="Lift closed" replacement="Lift open" feed="bus" route="12" recovered=true`,
+    ]
+    expect logged_at_restart(:kill).is_empty()
+  })
+}
+
 fn expect_refused(config: Str, message: Str) {
   write_file("feeds.json", config)
   result = run_command("feeds.json")

@@ -3,6 +3,7 @@ import logging
 import tasks
 import ./board { Receipt }
 import ./feeds { Feed, Listing }
+import ./journal { AppliedPoll, Journal }
 import ./reconciler
 
 // Runs until its task is canceled.
@@ -31,9 +32,32 @@ fn poll(feed: Feed, edit previous: Set<Listing>) {
       log_receipt(feed.name, listing, receipts[i])
       _ = tasks.yield_now()  // Let readers in.
     }
+
+    mark_logged(feed.name)
   })
 
   previous = Set.of(listings)
+}
+
+// Logs the polls that the last run saved, and may not have finished logging. It can't be known
+// which of their lines were written, so these are marked as possible repeats.
+pub fn log_recovered(take unlogged: Map<Text, AppliedPoll>) {
+  for feed, applied in take unlogged {
+    with Log = logging.ExtraFields { fields: [("recovered", "true")] } {
+      for i, notice in applied.notices {
+        log_receipt(feed, Listing { notice, raw_text: notice.text }, applied.receipts[i])
+      }
+    }
+
+    mark_logged(feed)
+  }
+}
+
+// The poll has taken effect, so a failure here isn't the poll's. The feed's next one tries again.
+fn mark_logged(feed: Str) {
+  Journal.mark_logged(feed) catch e {
+    logging.warn("a restart may log this poll again", [("feed", "{feed}"), ("problem", "{e}")])
+  }
 }
 
 fn log_receipt(feed: Str, listing: Listing, receipt: Receipt) {

@@ -18,6 +18,7 @@ type NoJournal {}
 
 NoJournal is Journal {
   fn append(self, _feed: Str, _notices: [Notice]) {}
+  fn mark_logged(self, _feed: Str) {}
 }
 
 with Notices = LockedBoard {}, Journal = NoJournal {}

@@ -8,6 +8,7 @@ shared type NoJournal {}
 
 NoJournal is Journal {
   fn append(self, _feed: Str, _notices: [Notice]) {}
+  fn mark_logged(self, _feed: Str) {}
 }
 
 with Notices = Board.new(), Journal = NoJournal {}

@@ -144,6 +144,13 @@ def check_log_across_sigterm():
     assert not was_logged("task stopped")
 
 
+def check_log_across_kill():
+    texts = stop_during_large_poll("killed", subprocess.Popen.kill)
+    with reconciler():
+        assert sorted(set(first_carried("killed"))) == texts
+    assert len(first_carried("stopped")) == len(texts), "a finished poll was logged again"
+
+
 def main():
     server = http.server.ThreadingHTTPServer(("127.0.0.1", 0), Feeds)
     threading.Thread(target=server.serve_forever, daemon=True).start()
@@ -158,6 +165,7 @@ def main():
         check_readers_during_replacements()
     serve("rail", [])
     check_log_across_sigterm()
+    check_log_across_kill()
     with reconciler() as process:
         check_late_copy_after_restart()
         check_largest_polls()
