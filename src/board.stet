@@ -1,5 +1,6 @@
 // The notices of every route. It uses no ports, so its rules can be proved.
 import ./notice { Notice }
+import ./withdrawals { Withdrawals }
 
 pub type Board { routes: Map<Text, Route> = Map() }
   // A withdrawn notice never becomes active again.
@@ -11,24 +12,19 @@ pub type Board { routes: Map<Text, Route> = Map() }
     }
   }
 
-// The keys are the notices' texts. A notice can be withdrawn before any feed has carried it.
+// The keys are the notices' texts.
 type Route {
   first_feeds: Map<Text, Text> = Map(),
   active: Set<Text> = Set(),
-  withdrawn: Map<Text, Withdrawal> = Map(),
+  withdrawn: Withdrawals = Withdrawals.new(),
 }
   claim every text in @active { @first_feeds.has(text) and not @withdrawn.has(text) }
   claim every text, _ in @first_feeds { @active.has(text) or @withdrawn.has(text) }
 
-  // Each successor is active or was withdrawn later, so following them ends at an active notice.
-  claim every _, withdrawal in @withdrawn {
-    withdrawal.number < @withdrawn.size
-      and (@active.has(withdrawal.successor)
-        or (@withdrawn.get(withdrawal.successor) is some(next) and next.number > withdrawal.number))
+  // Readers see the latest version of each withdrawn notice.
+  claim every text: Text {
+    if @withdrawn.has(text) { @active.has(@withdrawn.latest(text)) }
   }
-
-// `number` counts a route's withdrawals in the order that they happened.
-data Withdrawal { number: Size, successor: Text }
 
 // What receiving a notice did.
 pub data Receipt {
@@ -123,7 +119,7 @@ pub fn Board.receive(edit self, feed: Str, notice: Notice) -> Receipt {
     :nothing
   }
 
-  prove route.active.has(route.latest_version(notice.text))
+  prove route.active.has(route.withdrawn.latest(notice.text))
   Receipt { earlier_feed, is_active: route.active.has(notice.text), effect }
 }
 
@@ -141,41 +137,10 @@ fn Route.replace(edit self, target: Str, replacement: Str) -> Effect {
   proved require @first_feeds.has(replacement)
 
   if @withdrawn.has(target) { return :nothing }
-  successor = @latest_version(replacement)
-  @shorten_chain(replacement, successor)
+  successor = @withdrawn.find_latest(replacement)
   if successor == target { return :refused }
 
   @active.swap_remove(target)
-  @withdrawn[target] = Withdrawal { number: @withdrawn.size, successor }
+  @withdrawn.add(target, successor)
   :withdrew
-}
-
-fn Route.latest_version(self, text: Str) -> Text {
-  proved require @first_feeds.has(text)
-  claim terminates
-  claim never panics
-  claim @active.has(result)
-  claim if @active.has(text) { result == text }
-
-  var version = text
-  while @withdrawn.get(version) is some(withdrawal) {
-    decreases @withdrawn.size - (@withdrawn.get(version)?.number else @withdrawn.size)
-
-    version = withdrawal.successor
-  }
-
-  version
-}
-
-// Points each withdrawn version from `text` on straight at the latest. Otherwise a feed could have
-// a long chain walked again for each of its entries, while the readers wait.
-fn Route.shorten_chain(edit self, text: Str, latest: Str) {
-  proved require @active.has(latest)
-  claim identical(self, Route { ..old self, withdrawn: @withdrawn })
-  claim every other: Text { @withdrawn.has(other) == (old @withdrawn).has(other) }
-
-  var version: Text = text
-  while edit @withdrawn.get(version) is some(withdrawal) {
-    version = replace(edit withdrawal.successor, latest)
-  }
 }
