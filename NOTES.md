@@ -10,7 +10,9 @@ SPEC.md doesn't settle these. Each has the answer that the program goes by.
   agency's ids mean nothing in another's feed. So any feed may replace any notice.
 - **What if a replacement goes back to a withdrawn text?** If B replaced A, and A then replaces B,
   the spec's rules collide: A can't return, and withdrawing B would leave neither active. That
-  replacement is ignored, and B stays. The agency has to reword it.
+  replacement is refused, and B stays. The agency has to reword it. The same goes whenever a chain of
+  replacements leads from the withdrawn text to the target, even if A has other replacements too. The
+  chain may use any replacement that a feed has carried, whether or not it withdrew anything.
 - **What if a replacement has itself been replaced by the time it arrives?** If C replaced B, and B
   then arrives to replace A, B stays withdrawn and A is withdrawn too. Readers see C.
 - **Does a notice end when its feeds stop listing it?** No, only a replacement withdraws it. And

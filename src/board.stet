@@ -1,4 +1,5 @@
 // The notices of every route. It uses no ports, so its rules can be proved.
+import ./links { Links }
 import ./notice { Notice }
 import ./withdrawals { Withdrawals }
 
@@ -17,6 +18,7 @@ type Route {
   first_feeds: Map<Text, Text> = Map(),
   active: Set<Text> = Set(),
   withdrawn: Withdrawals = Withdrawals.new(),
+  links: Links = Links.new(),
 }
   claim every text in @active { @first_feeds.has(text) and not @withdrawn.has(text) }
   claim every text, _ in @first_feeds { @active.has(text) or @withdrawn.has(text) }
@@ -45,7 +47,7 @@ spec fn Board.is_active(self, route: Str, text: Str) -> Bool {
   @routes.get(route) is some(known) and known.active.has(text)
 }
 
-spec fn Board.is_withdrawn(self, route: Str, text: Str) -> Bool {
+pub fn Board.is_withdrawn(self, route: Str, text: Str) -> Bool {
   @routes.get(route) is some(known) and known.withdrawn.has(text)
 }
 
@@ -66,7 +68,7 @@ pub fn Board.active_on(self, route: Str) -> List<Text> {
 pub fn Board.is_news(self, notice: Notice) -> Bool {
   known = @routes.get(notice.route) else return true
   not known.first_feeds.has(notice.text)
-    or (notice.target is some(target) and not known.withdrawn.has(target))
+    or (notice.target is some(target) and not known.links.has(target, notice.text))
 }
 
 pub fn Board.receive(edit self, feed: Str, notice: Notice) -> Receipt {
@@ -136,11 +138,25 @@ fn Route.add(edit self, feed: Str, text: Str) -> Text? {
 fn Route.replace(edit self, target: Str, replacement: Str) -> Effect {
   proved require @first_feeds.has(replacement)
 
-  if @withdrawn.has(target) { return :nothing }
-  successor = @withdrawn.find_latest(replacement)
-  if successor == target { return :refused }
+  if @links.has(target, replacement) {
+    return if @withdrawn.has(target) { :nothing } else { :refused }
+  }
 
-  @active.swap_remove(target)
-  @withdrawn.add(target, successor)
-  :withdrew
+  successor = @withdrawn.find_latest(replacement)
+  effect: Effect = if @withdrawn.has(target) {
+    :nothing
+  } else if successor == target
+      or (@withdrawn.has(replacement) and @links.search(replacement, target)) {
+    :refused
+  } else {
+    :withdrew
+  }
+
+  @links.add(target, replacement)
+  if effect is :withdrew {
+    @active.swap_remove(target)
+    @withdrawn.add(target, successor)
+  }
+
+  effect
 }

@@ -55,6 +55,27 @@ test "going back to an earlier version is refused, since nothing would be left" 
   expect active_after("A A<A") == "A"
 }
 
+test "going back is refused from any of a notice's replacements, and from theirs" {
+  expect active_after("A B<A C<A A<B") == "B C"
+  expect active_after("A B<A C<A A<C") == "B C"
+  expect active_after("A B<A C C<A A<C") == "B C"
+  expect active_after("A B<A C<A D<C A<D") == "B D"
+  expect active_after("A B<A C D<C C<A A<D") == "B D"
+  expect active_after("A B<A C<B D<B E<C F<C A<D A<E A<F B<F") == "D E F"
+}
+
+test "a late replacement isn't mistaken for going back" {
+  expect active_after("A B<A X A<X") == "B"
+  expect active_after("A B<A C<A D<B B<C") == "D"
+  expect active_after("A B<A C<A D<B E<C C<D") == "E"
+}
+
+test "replacements that fork and join end the same way in whatever order they arrive" {
+  var steps: List<Text> = ["B<A", "C<A", "B<C", "D<B", "E<C"], order = List<Text>()
+  while not steps.is_empty() { order.push(steps.remove(each(0..steps.size))) }
+  expect active_after(order.join(" ")) == "D E"
+}
+
 test "a replacement leaves the same text alone on other routes" {
   var board = Board.new()
   for route in ["12", "40"] { _ = board.receive("rail", Notice(route, "Suspended")) }

@@ -12,7 +12,12 @@ pub type JournalFile { log: wal.BlockingLog, unlogged: Set<Text> }
 
 // A poll is one record, so a crash keeps all of it or none. A record with no notices only says that
 // the feed's earlier polls have been logged. So does a later poll, as a feed has one at a time.
-data SavedPoll { feed: Text, notices: List<Notice> }
+data SavedPoll {
+  feed: Text,
+  notices: List<Notice>,
+  // False in the records of the first version, which ignored a second replacement's link.
+  keeps_every_link: Bool = false,
+}
 
 SavedPoll is Bytes { is_saved = true }
 
@@ -35,8 +40,12 @@ pub fn open(folder: Path) -> (JournalFile, Recovered) {
 
 // Returns false if the record can't be read.
 fn Recovered.replay(edit self, record: [u8]) -> Bool {
-  SavedPoll { feed, notices } = bytes.try_decode<SavedPoll>(record) else return false
-  receipts = notices.map(notice => @board.receive(feed, notice))
+  SavedPoll { feed, notices, keeps_every_link } =
+    bytes.try_decode<SavedPoll>(record) else return false
+  receipts = notices.map(notice => {
+    @board.receive(feed, if keeps_every_link { notice } else { as_first_applied(@board, notice) })
+  })
+
   if notices.is_empty() {
     _ = @unlogged.swap_remove(feed)
   } else {
@@ -46,15 +55,26 @@ fn Recovered.replay(edit self, record: [u8]) -> Bool {
   true
 }
 
+// The first version didn't link a replacement to a target that was already withdrawn. With that
+// link, a replay could refuse a replacement that took effect, and so bring its target back.
+fn as_first_applied(board: Board, notice: Notice) -> Notice {
+  is_ignored = notice.target is some(target) and board.is_withdrawn(notice.route, target)
+  if is_ignored { notice.without_target() } else { notice }
+}
+
+fn encode(feed: Str, notices: [Notice]) -> List<u8> {
+  bytes.encode(SavedPoll { feed, notices: copy notices, keeps_every_link: true })
+}
+
 // Returns once the notices are safely on the disk.
 fn JournalFile.append(edit self, feed: Str, notices: [Notice]) fails error.Error {
-  @log.append(bytes.encode(SavedPoll { feed, notices: copy notices }))
+  @log.append(encode(feed, notices))
   @unlogged.add(feed)
 }
 
 // Records that the feed's polls have all been logged, so that a restart doesn't log one again.
 fn JournalFile.mark_logged(edit self, feed: Str) fails error.Error {
   if not @unlogged.has(feed) { return }
-  @log.append(bytes.encode(SavedPoll { feed, notices: [] }))
+  @log.append(encode(feed, []))
   @unlogged.swap_remove(feed)
 }

@@ -209,6 +209,25 @@ test "a restart replays the polls, and each poll's notices, in their order" with
   })
 }
 
+test "a restart remembers a link that withdrew nothing" with scenarios {
+  with_reconciler(() => {
+    for steps in ["A B<A C", "C<A"] {
+      serve_steps("rail", steps)
+      wait(one_poll)
+    }
+
+    serve("rail", [])
+    restart(each(Stop.all))
+
+    serve_steps("bus", "A<C")
+    wait(one_poll)
+    expect notices_on("12") == ["B", "C"]
+    serve("bus", [])
+    restart(:kill)
+    expect notices_on("12") == ["B", "C"]
+  })
+}
+
 test "whichever of two racing feeds wins, it has still won after a restart" with scenarios {
   with_reconciler(() => {
     serve_steps("rail", "B<A")

@@ -37,25 +37,25 @@ pub fn Entry.notice(self) -> Notice {
 
 pub type Poll = List<Entry> where it.size <= 3
 
-// A slow and obvious version of the rules, which never looks at spacing. `replacements` has only
-// those that took effect.
-pub data Model { carried: List<Entry> = [], replacements: List<Entry> = [] }
+// A slow and obvious version of the rules in NOTES.md, which never looks at spacing.
+pub data Model { carried: List<Entry> = [], withdrawn: List<(Line, Wording)> = [] }
 
-fn Model.replacement_of(self, line: Line, wording: Wording) -> Wording? {
-  @replacements.first_where(entry => entry.line == line and entry.replaces == wording)?.wording
-}
-
-fn Model.leads_to(self, line: Line, from: Wording, to: Wording) -> Bool {
-  from == to or (@replacement_of(line, from) is some(next) and @leads_to(line, next, to))
+// Whether some chain of at most `links` replacements leads from one wording to the other.
+fn Model.leads_to(self, line: Line, from: Wording, to: Wording, links: Int) -> Bool {
+  from == to
+    or (links > 0 and @carried.any(entry => {
+      entry.line == line
+        and entry.replaces == from
+        and @leads_to(line, entry.wording, to, links - 1)
+    }))
 }
 
 fn Model.apply(edit self, entry: Entry) {
   @carried.push(entry)
   target = entry.replaces else return
-  if @replacement_of(entry.line, target) is none
-      and not @leads_to(entry.line, entry.wording, target) {
-    @replacements.push(entry)
-  }
+  goes_back = @withdrawn.has((entry.line, entry.wording))
+    and @leads_to(entry.line, entry.wording, target, Wording.all.size - 1)
+  if target != entry.wording and not goes_back { @withdrawn.push((entry.line, target)) }
 }
 
 pub fn Model.apply_all(edit self, entries: [Entry]) {
@@ -65,7 +65,7 @@ pub fn Model.apply_all(edit self, entries: [Entry]) {
 pub fn Model.active_on(self, line: Line) -> List<Text> {
   Wording.all
     .filter(wording => @carried.any(entry => entry.line == line and entry.wording == wording))
-    .filter(wording => @replacement_of(line, wording) is none)
+    .filter(wording => not @withdrawn.has((line, wording)))
     .map(wording => "{wording.text}")
     .sorted()
 }

@@ -44,6 +44,8 @@ pub fn Notice.new(route: Str, text: Str, replaces: Str = "") -> Notice {
   notice
 }
 
+pub fn Notice.without_target(self) -> Notice { Notice { ..self, target: none } }
+
 expect Notice(" 12", "Lift\n  closed") == Notice("12", "Lift closed")
 expect Notice("12", "Lift closed") != Notice("12", "lift closed")
 expect Notice("\t", "Lift closed") fails :blank_route
