@@ -38,6 +38,9 @@ SPEC.md doesn't settle these. Each has the answer that the program goes by.
 - If a feed carries a replacement's text without `replaces`, it's an ordinary notice, and is shown
   beside the old one until some feed links the two.
 - Two different replacements of one notice are both active.
+- Where a notice has had two replacements, telling a late replacement from one that goes back takes
+  a search. A poll's searches follow at most a million links. After that, the poll's other
+  replacements that need a search are refused for good, so their targets stay up.
 - A `replaces` that's blank, null or the notice's own text is ignored.
 - An entry with no route or text, or one of the wrong type, is skipped, and the poll logs one
   warning for all of those. Unknown fields are ignored.

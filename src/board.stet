@@ -3,6 +3,10 @@ import ./links { Links }
 import ./notice { Notice }
 import ./withdrawals { Withdrawals }
 
+// Readers wait while a poll is applied, so this limits how many links its searches may follow.
+// Careful: saved polls are replayed under this limit, so another could give another board.
+const steps_per_poll = 1_000_000
+
 pub type Board { routes: Map<Text, Route> = Map() }
   // A withdrawn notice never becomes active again.
   claim every method {
@@ -19,6 +23,8 @@ type Route {
   active: Set<Text> = Set(),
   withdrawn: Withdrawals = Withdrawals.new(),
   links: Links = Links.new(),
+  // The active notices that may be a later version of a notice whose latest version is another.
+  forked: Set<Text> = Set(),
 }
   claim every text in @active { @first_feeds.has(text) and not @withdrawn.has(text) }
   claim every text, _ in @first_feeds { @active.has(text) or @withdrawn.has(text) }
@@ -71,7 +77,16 @@ pub fn Board.is_news(self, notice: Notice) -> Bool {
     or (notice.target is some(target) and not known.links.has(target, notice.text))
 }
 
-pub fn Board.receive(edit self, feed: Str, notice: Notice) -> Receipt {
+// Applies one poll's notices in order.
+pub fn Board.receive_all(edit self, feed: Str, notices: [Notice]) -> List<Receipt> {
+  claim result.size == notices.size
+
+  var steps_left: Size = steps_per_poll, receipts = List<Receipt>()
+  for notice in notices { receipts.push(@receive(feed, notice, edit steps_left)) }
+  receipts
+}
+
+fn Board.receive(edit self, feed: Str, notice: Notice, edit steps_left: Size) -> Receipt {
   // A notice is active unless it had been withdrawn, and then its target is withdrawn.
   claim @is_active(notice.route, notice.text)
     == not (old self).is_withdrawn(notice.route, notice.text)
@@ -116,7 +131,7 @@ pub fn Board.receive(edit self, feed: Str, notice: Notice) -> Receipt {
   edit route = @routes.get_or_insert(notice.route, Route {})
   earlier_feed = route.add(feed, notice.text)
   effect: Effect = if notice.target is some(target) {
-    route.replace(target, notice.text)
+    route.replace(target, notice.text, edit steps_left)
   } else {
     :nothing
   }
@@ -135,7 +150,7 @@ fn Route.add(edit self, feed: Str, text: Str) -> Text? {
 
 // Feeds lag, so the replacement may itself have been replaced by now. Its latest version then takes
 // the target's place.
-fn Route.replace(edit self, target: Str, replacement: Str) -> Effect {
+fn Route.replace(edit self, target: Str, replacement: Str, edit steps_left: Size) -> Effect {
   proved require @first_feeds.has(replacement)
 
   if @links.has(target, replacement) {
@@ -145,18 +160,30 @@ fn Route.replace(edit self, target: Str, replacement: Str) -> Effect {
   successor = @withdrawn.find_latest(replacement)
   effect: Effect = if @withdrawn.has(target) {
     :nothing
-  } else if successor == target
-      or (@withdrawn.has(replacement) and @links.search(replacement, target)) {
+  } else if @may_go_back(target, replacement, edit steps_left) {
     :refused
   } else {
     :withdrew
   }
 
-  @links.add(target, replacement)
   if effect is :withdrew {
     @active.swap_remove(target)
     @withdrawn.add(target, successor)
+    if @forked.swap_remove(target) { @forked.add(successor) }
+  } else if @withdrawn.find_latest(target) != successor {
+    @forked.add(successor)
   }
 
+  @links.add(target, replacement)
   effect
+}
+
+// Whether the replacement is a withdrawn, earlier version of its target. If that can't be ruled out
+// in the steps that are left, it's safer to say yes, and leave the target up.
+fn Route.may_go_back(self, target: Str, replacement: Str, edit steps_left: Size) -> Bool {
+  if @withdrawn.latest(replacement) == target { return true }
+
+  @withdrawn.has(replacement)
+    and @forked.has(target)
+    and @links.search(replacement, target, edit steps_left) is not :absent
 }

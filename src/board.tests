@@ -1,29 +1,33 @@
+fn Board.receive_one(edit self, feed: Str, notice: Notice) -> Receipt {
+  @receive_all(feed, [notice])[0]
+}
+
 test "copies that differ only in spacing are one notice, credited to the first feed" {
   var board = Board.new()
-  expect board.receive("rail", Notice("12", "Lift  closed\n")).earlier_feed is none
-  expect board.receive("bus", Notice("12", "Lift\r\nclosed")).earlier_feed == "rail"
-  expect board.receive("tram", Notice("12", "Lift closed")).earlier_feed == "rail"
+  expect board.receive_one("rail", Notice("12", "Lift  closed\n")).earlier_feed is none
+  expect board.receive_one("bus", Notice("12", "Lift\r\nclosed")).earlier_feed == "rail"
+  expect board.receive_one("tram", Notice("12", "Lift closed")).earlier_feed == "rail"
   expect board.active_on("12") == ["Lift closed"]
 }
 
 test "each route has its own notices, sorted, and one copy of each" {
   var board = Board.new()
   for text in ["Lift closed", "Delays", "Lift closed"] {
-    _ = board.receive("rail", Notice("12", text))
+    _ = board.receive_one("rail", Notice("12", text))
   }
 
-  expect board.receive("bus", Notice("40", "Delays")).earlier_feed is none
+  expect board.receive_one("bus", Notice("40", "Delays")).earlier_feed is none
   expect board.active_on("12") == ["Delays", "Lift closed"]
   expect board.active_on("40") == ["Delays"]
   expect board.active_on("7").is_empty()
 }
 
 // Each step is a text, or "B<A" for B replacing A. Returns the notices that are left active.
-fn active_after(steps: Str) -> Text {
-  var board = Board.new()
+fn active_after(steps: Str, max_links: Size = steps_per_poll) -> Text {
+  var board = Board.new(), steps_left = max_links
   for step in steps.words() {
     (text, target) = step.cut('<')
-    _ = board.receive("rail", Notice("12", text, target else ""))
+    _ = board.receive("rail", Notice("12", text, target else ""), edit steps_left)
   }
 
   board.active_on("12").join(" ")
@@ -70,6 +74,16 @@ test "a late replacement isn't mistaken for going back" {
   expect active_after("A B<A C<A D<B E<C C<D") == "E"
 }
 
+test "once a poll has run out of steps, a doubtful replacement leaves its target up" {
+  expect active_after("A B<A C<A A<C", max_links: 0) == "B C"
+  expect active_after("A B<A C<A D<B B<C", max_links: 0) == "C D"
+  expect active_after("A B<A C<A D<B B<C", max_links: 1) == "D"
+
+  // There's no doubt about an active replacement, or a target whose history has no fork.
+  expect active_after("A B<A C<A B<C", max_links: 0) == "B"
+  expect active_after("X Y<X Z<X A B<A D<C C<B", max_links: 0) == "D Y Z"
+}
+
 test "replacements that fork and join end the same way in whatever order they arrive" {
   var steps: List<Text> = ["B<A", "C<A", "B<C", "D<B", "E<C"], order = List<Text>()
   while not steps.is_empty() { order.push(steps.remove(each(0..steps.size))) }
@@ -78,7 +92,7 @@ test "replacements that fork and join end the same way in whatever order they ar
 
 test "a replacement leaves the same text alone on other routes" {
   var board = Board.new()
-  for route in ["12", "40"] { _ = board.receive("rail", Notice(route, "Suspended")) }
-  expect board.receive("bus", Notice("12", "Running", "Suspended")).effect is :withdrew
+  for route in ["12", "40"] { _ = board.receive_one("rail", Notice(route, "Suspended")) }
+  expect board.receive_one("bus", Notice("12", "Running", "Suspended")).effect is :withdrew
   expect board.active_on("12") == ["Running"] and board.active_on("40") == ["Suspended"]
 }

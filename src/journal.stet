@@ -42,9 +42,11 @@ pub fn open(folder: Path) -> (JournalFile, Recovered) {
 fn Recovered.replay(edit self, record: [u8]) -> Bool {
   SavedPoll { feed, notices, keeps_every_link } =
     bytes.try_decode<SavedPoll>(record) else return false
-  receipts = notices.map(notice => {
-    @board.receive(feed, if keeps_every_link { notice } else { as_first_applied(@board, notice) })
-  })
+  receipts = if keeps_every_link {
+    @board.receive_all(feed, notices)
+  } else {
+    notices.flat_map(notice => @board.receive_all(feed, [as_first_applied(@board, notice)]))
+  }
 
   if notices.is_empty() {
     _ = @unlogged.swap_remove(feed)

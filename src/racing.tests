@@ -10,7 +10,11 @@ locked type LockedBoard { board: Board = Board.new() }
 
 LockedBoard is Notices {
   fn is_news(self, notice: Notice) -> Bool { @board.is_news(notice) }
-  fn receive(edit self, feed: Str, notice: Notice) -> Receipt { @board.receive(feed, notice) }
+
+  fn receive_all(edit self, feed: Str, notices: [Notice]) -> List<Receipt> {
+    @board.receive_all(feed, notices)
+  }
+
   fn active_on(self, route: Str) -> List<Text> { @board.active_on(route) }
 }
 
@@ -31,9 +35,7 @@ test "the journal has racing polls in the order that the board took them" {
   ])))
 
   var replayed = Board.new()
-  for call in Journal.append.calls {
-    for notice in call.args.notices { _ = replayed.receive(call.args.feed, notice) }
-  }
+  for call in Journal.append.calls { _ = replayed.receive_all(call.args.feed, call.args.notices) }
 
   expect replayed == Notices.board
 }

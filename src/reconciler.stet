@@ -4,7 +4,7 @@ import ./journal { Journal }
 import ./notice { Notice }
 import ./spacing
 
-pub shared port Notices = Board { is_news, receive, active_on }
+pub shared port Notices = Board { is_news, receive_all, active_on }
 
 // Applies one poll's notices as a single step. A reader therefore can't see a replacement without
 // its target's withdrawal, or a notice that the same poll goes on to replace.
@@ -13,12 +13,12 @@ pub shared port Notices = Board { is_news, receive, active_on }
 // that the journal has polls in the order that the board did. If that fails, nothing changes.
 pub fn publish(feed: Str, notices: [Notice]) -> List<Receipt> {
   claim if succeeds { result.size == notices.size }
-  claim if fails { Notices.receive never called }
+  claim if fails { Notices.receive_all never called }
 
   atomic Notices {
     news = notices.filter(notice => Notices.is_news(notice))
     if not news.is_empty() { Journal.append(feed, news) }
-    notices.map(notice => Notices.receive(feed, notice))
+    Notices.receive_all(feed, notices)
   }
 }
 

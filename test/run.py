@@ -4,6 +4,7 @@ import contextlib
 import http.server
 import json
 import os
+import random
 import re
 import subprocess
 import threading
@@ -115,6 +116,17 @@ def check_largest_polls():
     chain = [entry("d", texts[n + 1], texts[n]) for n in range(160_000)]
     returns = [entry("d", texts[n], texts[160_000]) for n in range(160_000)]
     check_largest_poll("d", chain + returns, [texts[160_000]])
+
+    # The same from a second replacement, where each attempt could need a search of the whole chain.
+    chain = [entry("e", texts[n + 1], texts[n]) for n in range(160_000)]
+    fork = [entry("e", "Fork", texts[159_999])]
+    returns = [entry("e", texts[n], "Fork") for n in range(160_000)]
+    check_largest_poll("e", chain + fork + returns, [texts[160_000], "Fork"])
+
+    # Half of these are late, and none may be taken for going back.
+    chain = [entry("f", texts[n + 1], texts[n]) for n in range(320_000)]
+    random.Random(1).shuffle(chain)
+    check_largest_poll("f", chain, [texts[320_000]])
 
 
 def stop_during_large_poll(route, stop):
