@@ -1,4 +1,6 @@
 // The notices of every route. It uses no ports, so its rules can be proved.
+part proofs/board
+
 import ./links { Links }
 import ./notice { Notice }
 import ./withdrawals { Withdrawals }
@@ -9,11 +11,12 @@ const steps_per_poll = 1_000_000
 
 pub type Board { routes: Map<Text, Route> = Map() }
   // A withdrawn notice never becomes active again.
+  claim every route: Text, text: Text {
+    not (@is_withdrawn(route, text) and @is_active(route, text))
+  }
   claim every method {
     every route: Text, text: Text {
-      if (old self).is_withdrawn(route, text) {
-        @is_withdrawn(route, text) and not @is_active(route, text)
-      }
+      if (old self).is_withdrawn(route, text) { @is_withdrawn(route, text) }
     }
   }
 
@@ -29,10 +32,34 @@ type Route {
   claim every text in @active { @first_feeds.has(text) and not @withdrawn.has(text) }
   claim every text, _ in @first_feeds { @active.has(text) or @withdrawn.has(text) }
 
-  // Readers see the latest version of each withdrawn notice.
+  // Never both: a replacement and its target aren't active together.
+  claim every target: Text, replacement: Text {
+    if @links.has(target, replacement) {
+      @first_feeds.has(replacement)
+        and (target == replacement or @withdrawn.has(target) or @withdrawn.has(replacement))
+    }
+  }
+
+  // Never neither: each withdrawn notice has a later version that's active.
   claim every text: Text {
     if @withdrawn.has(text) { @active.has(@withdrawn.latest(text)) }
   }
+
+  claim leads_to_latest(@links, @withdrawn)
+  claim marks_every_fork(@forked, @links, @withdrawn)
+
+spec fn leads_to_latest(all: Links, withdrawn: Withdrawals) -> Bool {
+  every text: Text { all.leads(text, withdrawn.latest(text)) }
+}
+
+spec fn marks_every_fork(forked: Set<Text>, all: Links, withdrawn: Withdrawals) -> Bool {
+  every target: Text, replacement: Text {
+    if all.has(target, replacement) {
+      withdrawn.latest(target) == withdrawn.latest(replacement)
+        or forked.has(withdrawn.latest(replacement))
+    }
+  }
+}
 
 // What receiving a notice did.
 pub data Receipt {
@@ -59,6 +86,41 @@ pub fn Board.is_withdrawn(self, route: Str, text: Str) -> Bool {
 
 spec fn Board.first_feed(self, route: Str, text: Str) -> Text? {
   (try @routes.get(route)).first_feeds.get(text)
+}
+
+// Whether a feed has carried that replacement.
+spec fn Board.has_link(self, route: Str, target: Str, replacement: Str) -> Bool {
+  @routes.get(route) is some(known) and known.links.has(target, replacement)
+}
+
+// Whether the two are the same, or a chain of the feeds' replacements leads from one to the other.
+spec fn Board.leads(self, route: Str, earlier: Str, later: Str) -> Bool {
+  earlier == later or (@routes.get(route) is some(known) and known.links.leads(earlier, later))
+}
+
+// Whether the notice is its own target, or a withdrawn, earlier version of it.
+spec fn Board.goes_back(self, notice: Notice) -> Bool {
+  notice.target is some(target)
+    and (target == notice.text
+      or (@is_withdrawn(notice.route, notice.text) and @leads(notice.route, notice.text, target)))
+}
+
+pub proof fn never_both(board: Board, route: Text, target: Text, replacement: Text) {
+  require board.has_link(route, target, replacement), target != replacement
+  claim not (board.is_active(route, target) and board.is_active(route, replacement))
+}
+
+// Readers see the replacement, or a later version of it. No unrelated notice will do.
+pub proof fn never_neither(board: Board, route: Text, target: Text, replacement: Text) {
+  require board.has_link(route, target, replacement)
+  claim any later: Text {
+    board.is_active(route, later) and board.leads(route, replacement, later)
+  }
+
+  if board.routes.get(route) is some(known) {
+    later = known.withdrawn.latest(replacement)
+    prove board.is_active(route, later) and board.leads(route, replacement, later)
+  }
 }
 
 // Sorted, so that the answer doesn't depend on which feed was quickest.
@@ -96,6 +158,30 @@ fn Board.receive(edit self, feed: Str, notice: Notice, edit steps_left: Size) ->
     @is_withdrawn(notice.route, target) and not @is_active(notice.route, target)
   }
 
+  // A replacement that goes back withdraws nothing. Any other, even one that's withdrawn itself,
+  // withdraws its target when it's first received, unless the poll has run out of steps.
+  claim if notice.target is some(target) {
+    if (old self).goes_back(notice) {
+      @is_withdrawn(notice.route, target) == (old self).is_withdrawn(notice.route, target)
+    } else if steps_left > 0 and not (old self).has_link(notice.route, target, notice.text) {
+      @is_withdrawn(notice.route, target)
+    }
+  }
+
+  // A target that isn't withdrawn stays as it was.
+  claim if notice.target is some(target)
+      and target != notice.text
+      and not @is_withdrawn(notice.route, target) {
+    @is_active(notice.route, target) == (old self).is_active(notice.route, target)
+  }
+
+  // The links are exactly the replacements that have been received.
+  claim every route: Text, target: Text, text: Text {
+    @has_link(route, target, text)
+      == ((old self).has_link(route, target, text)
+        or (route == notice.route and text == notice.text and target == notice.target))
+  }
+
   // No other notice appears, or is withdrawn.
   claim every route: Text, text: Text {
     if route != notice.route or (text != notice.text and text != notice.target) {
@@ -124,10 +210,15 @@ fn Board.receive(edit self, feed: Str, notice: Notice, edit steps_left: Size) ->
     == (notice.target is some(target)
       and @is_withdrawn(notice.route, target)
       and not (old self).is_withdrawn(notice.route, target))
+  claim (result.effect is :refused)
+    == (notice.target is some(target) and not @is_withdrawn(notice.route, target))
 
   // So the journal can leave out whatever isn't news.
-  claim if not (old self).is_news(notice) { identical(self, old self) }
+  claim if not (old self).is_news(notice) {
+    identical(self, old self) and steps_left == old steps_left
+  }
 
+  proof starts_at_latest()
   edit route = @routes.get_or_insert(notice.route, Route {})
   earlier_feed = route.add(feed, notice.text)
   effect: Effect = if notice.target is some(target) {
@@ -152,12 +243,31 @@ fn Route.add(edit self, feed: Str, text: Str) -> Text? {
 // the target's place.
 fn Route.replace(edit self, target: Str, replacement: Str, edit steps_left: Size) -> Effect {
   proved require @first_feeds.has(replacement)
+  claim identical(@first_feeds, old @first_feeds)
+  claim every a: Text, b: Text {
+    @links.has(a, b) == ((old @links).has(a, b) or (a == target and b == replacement))
+  }
+
+  claim every text: Text {
+    @withdrawn.has(text) == ((old @withdrawn).has(text) or (text == target and result is :withdrew))
+  }
+
+  claim (result is :nothing) == (old @withdrawn).has(target)
+  claim if (old self).goes_back(target, replacement) { result is not :withdrew }
+  claim if result is :refused {
+    (old self).goes_back(target, replacement)
+      or steps_left == 0
+      or (old @links).has(target, replacement)
+  }
+
+  claim if (old @links).has(target, replacement) {
+    identical(self, old self) and steps_left == old steps_left
+  }
 
   if @links.has(target, replacement) {
     return if @withdrawn.has(target) { :nothing } else { :refused }
   }
 
-  successor = @withdrawn.find_latest(replacement)
   effect: Effect = if @withdrawn.has(target) {
     :nothing
   } else if @may_go_back(target, replacement, edit steps_left) {
@@ -166,6 +276,7 @@ fn Route.replace(edit self, target: Str, replacement: Str, edit steps_left: Size
     :withdrew
   }
 
+  successor = @withdrawn.find_latest(replacement)
   if effect is :withdrew {
     @active.swap_remove(target)
     @withdrawn.add(target, successor)
@@ -175,12 +286,26 @@ fn Route.replace(edit self, target: Str, replacement: Str, edit steps_left: Size
   }
 
   @links.add(target, replacement)
+  proof still_leads_to_latest(old @links, old @withdrawn, @links, @withdrawn, target, replacement)
   effect
 }
 
-// Whether the replacement is a withdrawn, earlier version of its target. If that can't be ruled out
-// in the steps that are left, it's safer to say yes, and leave the target up.
+// The replacement is its target, or a withdrawn, earlier version of it.
+spec fn Route.goes_back(self, target: Str, replacement: Str) -> Bool {
+  target == replacement or (@withdrawn.has(replacement) and @links.leads(replacement, target))
+}
+
+// If going back can't be ruled out in the steps that are left, it's safer to say yes, and leave the
+// target up.
 fn Route.may_go_back(self, target: Str, replacement: Str, edit steps_left: Size) -> Bool {
+  claim if @goes_back(target, replacement) and not @withdrawn.has(target) { result }
+  claim if result {
+    @goes_back(target, replacement) or (steps_left == 0 and @withdrawn.has(replacement))
+  }
+
+  claim if not result { @withdrawn.latest(replacement) != target }
+
+  proof no_other_way_in(self, replacement, target)
   if @withdrawn.latest(replacement) == target { return true }
 
   @withdrawn.has(replacement)

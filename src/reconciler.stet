@@ -12,7 +12,10 @@ pub shared port Notices = Board { is_news, receive_all, active_on }
 // They're saved first, so that a crash can't undo what a reader has seen, and in the same step, so
 // that the journal has polls in the order that the board did. If that fails, nothing changes.
 pub fn publish(feed: Str, notices: [Notice]) -> List<Receipt> {
-  claim if succeeds { result.size == notices.size }
+  claim if succeeds {
+    last Notices.receive_all(feed, notices) returned receipts and receipts == result
+  }
+
   claim if fails { Notices.receive_all never called }
 
   atomic Notices {

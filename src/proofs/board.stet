@@ -1,0 +1,73 @@
+part of board
+
+proof fn starts_at_latest() {
+  claim leads_to_latest(Links.new(), Withdrawals.new())
+
+  prove every text: Text { Links.new().leads(text, text) } by {
+    links.leads_to_itself(Links.new(), text)
+  }
+}
+
+// A notice that isn't marked as forked is the latest version of all its earlier versions.
+proof fn no_other_way_in(route: Route, earlier: Str, later: Str) {
+  claim if route.links.leads(earlier, later)
+      and not route.withdrawn.has(later)
+      and not route.forked.has(later) {
+    route.withdrawn.latest(earlier) == later
+  }
+
+  prove every length: links.Length {
+    if route.links.leads_within(earlier, later, length.links)
+        and not route.forked.has(route.withdrawn.latest(later)) {
+      route.withdrawn.latest(earlier) == route.withdrawn.latest(later)
+    }
+  } by {
+    shares_latest(route, earlier, later, length.links)
+  }
+}
+
+proof fn shares_latest(route: Route, earlier: Str, later: Str, length: Int) {
+  require route.links.leads_within(earlier, later, length),
+    not route.forked.has(route.withdrawn.latest(later))
+  decreases length
+  claim route.withdrawn.latest(earlier) == route.withdrawn.latest(later)
+
+  if earlier != later {
+    prove every target: Text {
+      if route.links.has(target, later) and route.links.leads_within(earlier, target, length - 1) {
+        route.withdrawn.latest(earlier) == route.withdrawn.latest(later)
+      }
+    } by {
+      shares_latest(route, earlier, target, length - 1)
+    }
+  }
+}
+
+proof fn still_leads_to_latest(
+  old_links: Links,
+  old_withdrawn: Withdrawals,
+  new_links: Links,
+  new_withdrawn: Withdrawals,
+  target: Text,
+  replacement: Text,
+) {
+  require leads_to_latest(old_links, old_withdrawn)
+  require new_links.includes(old_links), new_links.has(target, replacement)
+  require every text: Text {
+    new_withdrawn.latest(text) == old_withdrawn.latest(text)
+      or (old_withdrawn.latest(text) == target
+        and new_withdrawn.latest(text) == old_withdrawn.latest(replacement))
+  }
+
+  claim leads_to_latest(new_links, new_withdrawn)
+
+  links.link_leads(new_links, target, replacement)
+  links.chains_last(old_links, new_links, replacement, old_withdrawn.latest(replacement))
+  links.chains_join(new_links, target, replacement, old_withdrawn.latest(replacement))
+  prove every text: Text { new_links.leads(text, new_withdrawn.latest(text)) } by {
+    links.chains_last(old_links, new_links, text, old_withdrawn.latest(text))
+    if old_withdrawn.latest(text) == target {
+      links.chains_join(new_links, text, target, old_withdrawn.latest(replacement))
+    }
+  }
+}
