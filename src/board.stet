@@ -133,19 +133,62 @@ pub fn Board.active_on(self, route: Str) -> List<Text> {
 }
 
 // Whether receiving the notice could change anything.
-pub fn Board.is_news(self, notice: Notice) -> Bool {
+fn Board.is_news(self, notice: Notice) -> Bool {
   known = @routes.get(notice.route) else return true
   not known.first_feeds.has(notice.text)
     or (notice.target is some(target) and not known.links.has(target, notice.text))
 }
 
+pub fn Board.news_in(self, notices: [Notice]) -> List<Notice> {
+  notices.filter(notice => @is_news(notice))
+}
+
 // Applies one poll's notices in order.
 pub fn Board.receive_all(edit self, feed: Str, notices: [Notice]) -> List<Receipt> {
   claim result.size == notices.size
+  claim (old self).becomes(self, feed, notices)
+
+  // So a feed's repeats of these notices can be skipped.
+  claim every notice in notices { not @is_news(notice) }
 
   var steps_left: Size = steps_per_poll, receipts = List<Receipt>()
-  for notice in notices { receipts.push(@receive(feed, notice, edit steps_left)) }
+  for at, notice in notices {
+    invariant progress_after(old self, feed, notices[..at]) is some(done)
+      and identical(done.board, self)
+      and done.steps_left == steps_left
+    invariant every earlier in notices[..at] { not @is_news(earlier) }
+
+    receipts.push(@receive(feed, notice, edit steps_left))
+  }
+
   receipts
+}
+
+// Whether receiving each of the notices in turn makes this board into `later`.
+pub spec fn Board.becomes(self, later: Board, feed: Str, notices: [Notice]) -> Bool {
+  progress_after(self, feed, notices) is some(done) and identical(done.board, later)
+}
+
+data Progress { board: Board, steps_left: Size }
+
+// It's none only if `receive` runs out of memory.
+spec fn progress_after(board: Board, feed: Str, notices: [Notice]) -> Progress? {
+  notice = notices.last() else return Progress { board, steps_left: steps_per_poll }
+  advanced(try progress_after(board, feed, notices[..notices.size - 1]), feed, notice)
+}
+
+fn advanced(progress: Progress, feed: Str, notice: Notice) -> Progress? {
+  var next = copy progress
+  _ = next.board.receive(feed, notice, edit next.steps_left)
+  next
+}
+
+// The journal has only a poll's news, which is enough to rebuild the board.
+pub proof fn news_is_enough(board: Board, later: Board, feed: Str, notices: [Notice]) {
+  require board.becomes(later, feed, notices)
+  claim board.becomes(later, feed, board.news_in(notices))
+
+  news_makes_the_same_progress(board, feed, notices)
 }
 
 fn Board.receive(edit self, feed: Str, notice: Notice, edit steps_left: Size) -> Receipt {
@@ -212,6 +255,11 @@ fn Board.receive(edit self, feed: Str, notice: Notice, edit steps_left: Size) ->
       and not (old self).is_withdrawn(notice.route, target))
   claim (result.effect is :refused)
     == (notice.target is some(target) and not @is_withdrawn(notice.route, target))
+
+  claim not @is_news(notice)
+  claim every other: Notice {
+    if @is_news(other) { (old self).is_news(other) }
+  }
 
   // So the journal can leave out whatever isn't news.
   claim if not (old self).is_news(notice) {

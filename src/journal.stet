@@ -40,6 +40,11 @@ pub fn open(folder: Path) -> (JournalFile, Recovered) {
 
 // Returns false if the record can't be read.
 fn Recovered.replay(edit self, record: [u8]) -> Bool {
+  claim result == (bytes.try_decode<SavedPoll>(record) is not none)
+  claim if bytes.try_decode<SavedPoll>(record) is some(poll) and poll.keeps_every_link {
+    (old @board).becomes(@board, poll.feed, poll.notices)
+  }
+
   SavedPoll { feed, notices, keeps_every_link } =
     bytes.try_decode<SavedPoll>(record) else return false
   receipts = if keeps_every_link {
@@ -59,8 +64,8 @@ fn Recovered.replay(edit self, record: [u8]) -> Bool {
 
 // The first version didn't link a replacement to a target that was already withdrawn. With that
 // link, a replay could refuse a replacement that took effect, and so bring its target back.
-fn as_first_applied(board: Board, notice: Notice) -> Notice {
-  is_ignored = notice.target is some(target) and board.is_withdrawn(notice.route, target)
+fn as_first_applied(so_far: Board, notice: Notice) -> Notice {
+  is_ignored = notice.target is some(target) and so_far.is_withdrawn(notice.route, target)
   if is_ignored { notice.without_target() } else { notice }
 }
 
@@ -70,6 +75,10 @@ fn encode(feed: Str, notices: [Notice]) -> List<u8> {
 
 // Returns once the notices are safely on the disk.
 fn JournalFile.append(edit self, feed: Str, notices: [Notice]) fails error.Error {
+  claim if succeeds {
+    wal.BlockingLog.append(record: encode(feed, notices)) returned _
+  }
+
   @log.append(encode(feed, notices))
   @unlogged.add(feed)
 }
@@ -79,4 +88,16 @@ fn JournalFile.mark_logged(edit self, feed: Str) fails error.Error {
   if not @unlogged.has(feed) { return }
   @log.append(encode(feed, []))
   @unlogged.swap_remove(feed)
+}
+
+// Replaying what was saved of a poll changes a board exactly as the whole poll did.
+pub fn replay_rebuilds_the_board(start: Board, feed: Str, notices: [Notice]) -> ProofOnly<Bool> {
+  claim result
+
+  var seen = copy start, recovered = Recovered { board: start }
+  _ = seen.receive_all(feed, notices)
+  was_read = recovered.replay(encode(feed, start.news_in(notices)))
+
+  proof board.news_is_enough(start, seen, feed, notices)
+  proof_only(was_read and identical(recovered.board, seen))
 }

@@ -11,6 +11,10 @@ import ./journal { Journal }
 import ./polling
 import ./reconciler { Notices }
 
+// Nothing else changes the board that readers see, or saves a poll.
+claim never uses Notices.receive_all except [reconciler.publish, journal.open]
+claim never uses Journal.append except [reconciler.publish]
+
 data ActiveNotices is Json { notices: List<Text> }
 
 fn show_notices(_: Anyone, route: http.WithSlashes) -> ActiveNotices {

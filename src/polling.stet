@@ -22,6 +22,11 @@ pub fn follow(feed: Feed, pause: Duration) {
 // `previous` is what the last good poll listed. A feed lists the same notices poll after poll, and
 // those repeats would change nothing but bury the real copies in the log.
 fn poll(feed: Feed, edit previous: Set<Listing>) {
+  // A poll is only marked as logged once each of its notices has been.
+  claim before mark_logged(_) {
+    last reconciler.publish(_, published) returned _ and log_receipt.calls.size == published.size
+  }
+
   listings = feed.fetch()
   fresh = listings.filter(listing => not previous.has(listing))
   receipts = reconciler.publish(feed.name, fresh.map(listing => listing.notice))

@@ -9,7 +9,7 @@ import ./reconciler { Notices }
 locked type LockedBoard { board: Board = Board.new() }
 
 LockedBoard is Notices {
-  fn is_news(self, notice: Notice) -> Bool { @board.is_news(notice) }
+  fn news_in(self, notices: [Notice]) -> List<Notice> { @board.news_in(notices) }
 
   fn receive_all(edit self, feed: Str, notices: [Notice]) -> List<Receipt> {
     @board.receive_all(feed, notices)

@@ -4,7 +4,7 @@ import ./journal { Journal }
 import ./notice { Notice }
 import ./spacing
 
-pub shared port Notices = Board { is_news, receive_all, active_on }
+pub shared port Notices = Board { news_in, receive_all, active_on }
 
 // Applies one poll's notices as a single step. A reader therefore can't see a replacement without
 // its target's withdrawal, or a notice that the same poll goes on to replace.
@@ -17,12 +17,25 @@ pub fn publish(feed: Str, notices: [Notice]) -> List<Receipt> {
   }
 
   claim if fails { Notices.receive_all never called }
+  claim Journal.append.calls.size <= 1 and Notices.receive_all.calls.size <= 1
+
+  // The board only changes once the poll's news has been saved, and nothing waits in between.
+  claim before Notices.receive_all(_, _) {
+    last Notices.news_in(notices) returned news
+      and (news.is_empty() or Journal.append(feed, news) returned _)
+  }
+
+  claim never uses tasks except [Journal.append]
 
   atomic Notices {
-    news = notices.filter(notice => Notices.is_news(notice))
+    news = Notices.news_in(notices)
     if not news.is_empty() { Journal.append(feed, news) }
     Notices.receive_all(feed, notices)
   }
 }
 
-pub fn active_on(route: Str) -> List<Text> { Notices.active_on(spacing.normalize(route)) }
+pub fn active_on(route: Str) -> List<Text> {
+  claim last Notices.active_on(spacing.normalize(route)) returned texts and texts == result
+
+  Notices.active_on(spacing.normalize(route))
+}

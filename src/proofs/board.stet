@@ -71,3 +71,19 @@ proof fn still_leads_to_latest(
     }
   }
 }
+
+proof fn news_makes_the_same_progress(board: Board, feed: Str, notices: [Notice]) {
+  claim if progress_after(board, feed, notices) is some(done) {
+    identical(
+      progress_after(board, feed, notices.filter(notice => board.is_news(notice))),
+      some(done),
+    )
+      and every other: Notice {
+        if done.board.is_news(other) { board.is_news(other) }
+      }
+  }
+
+  if notices.size > 0 {
+    news_makes_the_same_progress(board, feed, notices[..notices.size - 1])
+  }
+}
