@@ -1,3 +1,5 @@
+import ./model { Carried, Model }
+
 fn Board.receive_one(edit self, feed: Str, notice: Notice) -> Receipt {
   @receive_all(feed, [notice])[0]
 }
@@ -95,4 +97,17 @@ test "a replacement leaves the same text alone on other routes" {
   for route in ["12", "40"] { _ = board.receive_one("rail", Notice(route, "Suspended")) }
   expect board.receive_one("bus", Notice("12", "Running", "Suspended")).effect is :withdrew
   expect board.active_on("12") == ["Running"] and board.active_on("40") == ["Suspended"]
+}
+
+// Enough texts for forks that are several replacements long.
+type Letter = a | b | c | d | e | f | g
+type Replacements = List<(Letter, Letter)> where it.size <= 16
+
+test "tangled replacements leave what the model says" (replacements: Replacements) {
+  var board = Board.new(), expected = Model {}
+  for (text, target) in replacements {
+    _ = board.receive_one("rail", Notice("north", text.name, target.name))
+    expected.apply(Carried { line: :north, text: text.name, target: target.name })
+    expect board.active_on("north") == expected.active_on(:north)
+  }
 }

@@ -6,7 +6,7 @@ import server/scenarios {
   peer_address, power_loss, run_command, send_sigterm, set_disk_fault, set_peer, start, wait,
   write_file,
 }
-import ./model { Line, Model, Poll }
+import ./model { Line, Model, Poll, Wording }
 
 // What each feed is serving, by its name.
 shared type Agencies { documents: Map<Text, Text> = Map() }
@@ -262,6 +262,40 @@ test "readers see what the model says, before and after any restarts" (rounds: R
       if round.stop is some(stop) { restart(stop) }
       for line in Line.all { expect notices_on(line.name) == model.active_on(line) }
     }
+  })
+}
+
+test "the log credits each notice once, to its first feed, across any restarts" (rounds: Rounds)
+    with scenarios {
+  with_reconciler(() => {
+    since = checkpoint()
+    var first_feeds = Map<(Line, Wording), Agency>(), listed = 0
+    for round in rounds {
+      entries = round.entries.map(entry => entry.json())
+      serve(round.agency.name, entries.map(entry => entry[..]))
+      wait(one_poll)
+      for entry in round.entries {
+        _ = first_feeds.get_or_insert((entry.line, entry.wording), round.agency)
+      }
+
+      listed += entries.size
+
+      // An empty poll comes between the rounds, so that no entry is a repeat of the last poll's.
+      serve(round.agency.name, [])
+      wait(one_poll)
+      if round.stop is some(stop) { restart(stop) }
+    }
+
+    lines = since.log_lines()
+    for (line, wording), agency in first_feeds {
+      expect lines.count(logged => {
+        logged.starts_with("info: first carried text=\"{wording.text}\"")
+          and logged.ends_with(" feed=\"{agency.name}\" route=\"{line.name}\"")
+      }) == 1
+    }
+
+    expect lines.count(logged => logged.contains("first carried")) == first_feeds.size
+    expect lines.count(logged => logged.contains("dropped a copy")) == listed - first_feeds.size
   })
 }
 

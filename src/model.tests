@@ -38,34 +38,38 @@ pub fn Entry.notice(self) -> Notice {
 pub type Poll = List<Entry> where it.size <= 3
 
 // A slow and obvious version of the rules in NOTES.md, which never looks at spacing.
-pub data Model { carried: List<Entry> = [], withdrawn: List<(Line, Wording)> = [] }
+pub data Model { carried: List<Carried> = [], withdrawn: List<(Line, Text)> = [] }
+pub data Carried { line: Line, text: Text, target: Text? }
 
-// Whether some chain of at most `links` replacements leads from one wording to the other.
-fn Model.leads_to(self, line: Line, from: Wording, to: Wording, links: Int) -> Bool {
-  from == to
-    or (links > 0 and @carried.any(entry => {
-      entry.line == line
-        and entry.replaces == from
-        and @leads_to(line, entry.wording, to, links - 1)
-    }))
+// Whether some chain of replacements leads from one text to the other.
+fn Model.leads_to(self, line: Line, from: Text, to: Text) -> Bool {
+  var reached: List<Text> = [from]
+  for _ in @carried {
+    for notice in @carried {
+      if notice.line == line and notice.target is some(target) and reached.has(target) {
+        reached.push_unique(notice.text)
+      }
+    }
+  }
+
+  reached.has(to)
 }
 
-fn Model.apply(edit self, entry: Entry) {
-  @carried.push(entry)
-  target = entry.replaces else return
-  goes_back = @withdrawn.has((entry.line, entry.wording))
-    and @leads_to(entry.line, entry.wording, target, Wording.all.size - 1)
-  if target != entry.wording and not goes_back { @withdrawn.push((entry.line, target)) }
+pub fn Model.apply(edit self, notice: Carried) {
+  @carried.push(notice)
+  target = notice.target else return
+  goes_back =
+    @withdrawn.has((notice.line, notice.text)) and @leads_to(notice.line, notice.text, target)
+  if target != notice.text and not goes_back { @withdrawn.push_unique((notice.line, target)) }
 }
 
 pub fn Model.apply_all(edit self, entries: [Entry]) {
-  for entry in entries { @apply(entry) }
+  for entry in entries {
+    @apply(Carried { line: entry.line, text: entry.wording.text, target: entry.replaces?.text })
+  }
 }
 
 pub fn Model.active_on(self, line: Line) -> List<Text> {
-  Wording.all
-    .filter(wording => @carried.any(entry => entry.line == line and entry.wording == wording))
-    .filter(wording => not @withdrawn.has((line, wording)))
-    .map(wording => "{wording.text}")
-    .sorted()
+  texts = @carried.filter(notice => notice.line == line).map(notice => notice.text)
+  Set.of(texts).keys().filter(text => not @withdrawn.has((line, text))).sorted()
 }
