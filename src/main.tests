@@ -2,19 +2,25 @@
 import json
 import tasks
 import server/scenarios {
-  FakeResponse, PeerRequest, Peers, anonymous, checkpoint, count_writes_containing, kill,
-  peer_address, power_loss, run_command, send_sigterm, set_disk_fault, set_peer, start, wait,
-  write_file,
+  Behavior, FakeResponse, PeerRequest, Peers, anonymous, checkpoint, count_writes_containing, kill,
+  main_host, peer_address, power_loss, run_command, send_sigterm, set_disk_fault, set_peer,
+  set_peer_behavior, start, wait, write_file,
 }
 import ./model { Line, Model, Poll, Wording }
 
-// What each feed is serving, by its name.
-shared type Agencies { documents: Map<Text, Text> = Map() }
+// What each feed is serving, by its name. A feed first redirects to each of its `detours` in turn.
+shared type Agencies { documents: Map<Text, Text> = Map(), detours: Map<Text, List<Text>> = Map() }
 
 Agencies is Peers {
   fn respond(edit self, request: PeerRequest) -> FakeResponse {
     if request.route is not ["GET", "notices.json"] or request.query.get("key") != "k" {
       return FakeResponse { status: 404 }
+    }
+
+    hop = request.query.get("hop")?.to_int() else 0
+    if @detours.get(request.peer)?.get(hop) is some(site) {
+      location = "{site}/notices.json?key=k&hop={hop + 1}"
+      return FakeResponse { status: 302, headers: [("location", location)] }
     }
 
     FakeResponse { body: @documents.get(request.peer) else `{"notices":[]}` }
@@ -88,6 +94,39 @@ test "a feed that hangs or fails holds up nobody, and is read once it recovers" 
     set_peer("rail", :ok)
     wait(one_poll * 2)
     expect notices_on("12") == ["Lift open"]
+  })
+}
+
+test "a feed has 10 s to answer, even if it keeps sending" with scenarios {
+  with_reconciler(() => {
+    body = "\{\"notices\": [{closed}]}"
+    set_peer_behavior("rail", Behavior { body, send_duration: 12s })
+    wait(one_poll * 3)
+    expect notices_on("12").is_empty()
+
+    set_peer_behavior("rail", Behavior { body, send_duration: 9s })
+    wait(one_poll * 3)
+    expect notices_on("12") == ["Lift closed"]
+  })
+}
+
+test "up to three redirects are followed, on the feed's own site only" with scenarios {
+  with_reconciler(() => {
+    own = peer_address("rail")
+    serve("rail", [closed])
+    serve("elsewhere", [closed])
+    Peers.detours["rail"] = if each(true, false) {
+      List.filled(4, own)
+    } else {
+      [peer_address("elsewhere")]
+    }
+
+    wait(one_poll)
+    expect notices_on("12").is_empty()
+
+    Peers.detours["rail"] = List.filled(3, own)
+    wait(one_poll)
+    expect notices_on("12") == ["Lift closed"]
   })
 }
 
@@ -413,6 +452,29 @@ fn expect_refused(config: Str, message: Str) {
   write_file("feeds.json", config)
   result = run_command("feeds.json")
   expect result.exit_code != 0 and result.stderr.contains(message)
+}
+
+test "a second copy can't start on a journal that's in use" with scenarios {
+  with_reconciler(() => {
+    _ = logged_after("rail", [closed])
+    result = run_command("PORT=8091 feeds.json")
+    expect result.exit_code != 0 and result.stderr.contains("another process is using the journal")
+    expect notices_on("12") == ["Lift closed"]
+  })
+}
+
+test "it won't start on a damaged journal, which may have lost a withdrawal" with scenarios {
+  with_reconciler(() => {
+    _ = logged_after("rail", [closed])
+    _ = logged_after("rail", [reopened])
+    send_sigterm()
+    main_host().edit_disk(disk => {
+      for _, edit contents in disk.files { contents = contents.replace("Lift open", "Lift oxen") }
+    })
+
+    result = run_command("feeds.json")
+    expect result.exit_code != 0 and result.stderr.contains("the journal is damaged")
+  })
 }
 
 test "a bad config is refused with the reason" with scenarios {

@@ -129,6 +129,15 @@ def check_largest_polls():
     check_largest_poll("f", chain, [texts[320_000]])
 
 
+def check_oversized_poll():
+    body = json.dumps({"notices": [entry("g", "Padded")]}).encode()
+    documents["rail"] = body.ljust(MAX_FEED_BYTES + 1)
+    wait_until(lambda: was_logged('a poll failed feed="rail" problem=the response was too large'))
+    assert notices_on("g") == []
+    documents["rail"] = body.ljust(MAX_FEED_BYTES)
+    wait_until(lambda: notices_on("g") == ["Padded"])
+
+
 def stop_during_large_poll(route, stop):
     """Stops the program as soon as a large poll is visible, long before it has all been logged."""
     texts = [f"{n:06}" for n in range(70_000)]
@@ -180,6 +189,7 @@ def main():
     check_log_across_kill()
     with reconciler() as process:
         check_late_copy_after_restart()
+        check_oversized_poll()
         check_largest_polls()
         terminate(process)
     with reconciler():
