@@ -72,7 +72,7 @@ pub data Receipt {
 pub type Effect =
   | nothing  // There's no target, or it was withdrawn already.
   | withdrew
-  | refused  // The notice is an earlier version of its target, so the target has to stay.
+  | refused  // The notice is, or may be, an earlier version of its target, so the target stays.
 
 pub fn Board.new() -> Board { Board {} }
 
@@ -117,6 +117,7 @@ pub proof fn never_neither(board: Board, route: Text, target: Text, replacement:
     board.is_active(route, later) and board.leads(route, replacement, later)
   }
 
+  // It's the replacement's latest version.
   if board.routes.get(route) is some(known) {
     later = known.withdrawn.latest(replacement)
     prove board.is_active(route, later) and board.leads(route, replacement, later)

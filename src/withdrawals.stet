@@ -29,7 +29,6 @@ pub fn Withdrawals.latest(self, text: Str) -> Text {
 
   var version = text
   while @by_text.get(version) is some(withdrawal) {
-    invariant chain_end(@by_text, version) == chain_end(@by_text, text)
     decreases height(@by_text, version)
 
     version = withdrawal.successor

@@ -1,12 +1,6 @@
 part of board
 
-proof fn starts_at_latest() {
-  claim leads_to_latest(Links.new(), Withdrawals.new())
-
-  prove every text: Text { Links.new().leads(text, text) } by {
-    links.leads_to_itself(Links.new(), text)
-  }
-}
+proof fn starts_at_latest() { claim leads_to_latest(Links.new(), Withdrawals.new()) }
 
 // A notice that isn't marked as forked is the latest version of all its earlier versions.
 proof fn no_other_way_in(route: Route, earlier: Str, later: Str) {
@@ -64,6 +58,8 @@ proof fn still_leads_to_latest(
   links.link_leads(new_links, target, replacement)
   links.chains_last(old_links, new_links, replacement, old_withdrawn.latest(replacement))
   links.chains_join(new_links, target, replacement, old_withdrawn.latest(replacement))
+
+  // The old chains remain, and one that ended at the target goes on through the replacement.
   prove every text: Text { new_links.leads(text, new_withdrawn.latest(text)) } by {
     links.chains_last(old_links, new_links, text, old_withdrawn.latest(text))
     if old_withdrawn.latest(text) == target {

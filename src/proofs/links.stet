@@ -3,8 +3,6 @@ part of links
 pub proof fn leads_to_itself(links: Links, text: Str) {
   about links.leads(text, text)
   claim links.leads(text, text)
-
-  has_length(links, text, text, Length { links: 0 })
 }
 
 pub proof fn link_leads(links: Links, target: Text, replacement: Str) {
@@ -105,7 +103,6 @@ proof fn lasts_within(fewer: Links, more: Links, earlier: Str, later: Str, lengt
   decreases length
   claim more.leads(earlier, later)
 
-  leads_to_itself(more, earlier)
   if earlier != later {
     prove every target: Text {
       if fewer.joins(target, later) and fewer.leads_within(earlier, target, length - 1) {
