@@ -10,11 +10,14 @@ SPEC.md doesn't settle these. Each has the answer that the program goes by.
   agency's ids mean nothing in another's feed. So any feed may replace any notice.
 - **What if a replacement goes back to a withdrawn text?** If B replaced A, and A then replaces B,
   the spec's rules collide: A can't return, and withdrawing B would leave neither active. That
-  replacement is refused, and B stays. The agency has to reword it. The same goes whenever a chain of
-  replacements leads from the withdrawn text to the target, even if A has other replacements too. The
-  chain may use any replacement that a feed has carried, whether or not it withdrew anything.
+  replacement is refused, and B stays. The agency has to reword it. The same goes whenever a chain
+  of replacements leads from the withdrawn text to the target, even if A has other replacements too.
+  The chain may use any replacement that a feed has carried, whether or not it withdrew anything.
 - **What if a replacement has itself been replaced by the time it arrives?** If C replaced B, and B
   then arrives to replace A, B stays withdrawn and A is withdrawn too. Readers see C.
+- **What if the log is a pipe whose reader can't keep up?** Waiting for it would hold up the readers
+  and the feeds, so rule 7 gives way. Up to 1 MB of lines wait in memory, where a kill loses them.
+  More are dropped, and one line says how many. A file has no such limit.
 - **Does a notice end when its feeds stop listing it?** No, only a replacement withdraws it. And
   once withdrawn, the same words can't be used on that route again, even months later.
 
@@ -28,6 +31,7 @@ SPEC.md doesn't settle these. Each has the answer that the program goes by.
 5. A notice stays up until a replacement on its own route withdraws it.
 6. A slow or broken feed doesn't hold up the other feeds, or the readers.
 7. The log tells me which feed first carried each notice, and which copies were dropped.
+8. A restart takes back nothing that I've seen.
 
 ## Other rules
 - Whitespace is Unicode's, so a no-break space counts, and a zero-width space doesn't. A route's
@@ -47,11 +51,16 @@ SPEC.md doesn't settle these. Each has the answer that the program goes by.
 - A poll fails if it takes over 10 s, has over 16 MiB, isn't a JSON object with a list of `notices`,
   or can't be saved. It's logged, changes nothing, and is tried again after the usual pause. Up to
   three redirects are followed, on the feed's own site only.
+- If a crash or a failing disk leaves a poll in the journal that was never shown, a restart applies
+  it.
 - An entry that its feed also listed in its last good poll isn't logged again, except once after a
   restart, as a dropped copy. The log cuts a text off at 1,000 bytes.
-- SIGTERM waits until the polls in hand are logged. After a crash, the next start logs each poll that
-  was saved but may not have been logged in full. Those lines end in `recovered=true`, may repeat
-  earlier ones, and have normalized texts. They leave out copies of notices from earlier polls.
+- SIGTERM waits until the polls in hand are logged. After a crash, the next start logs each poll
+  that was saved but may not have been logged in full. Those lines end in `recovered=true`, may
+  repeat earlier ones, and have normalized texts. They leave out copies of notices from earlier
+  polls.
 - Readers wait while a poll's changes are saved and applied, so a stalled disk stalls them too.
 - The journal is never trimmed, since withdrawals are for good. The program won't start if the
   journal is damaged or in use, or if there's no room to recover it after a crash.
+- A journal from the first version, which could withdraw a second replacement by going back, keeps
+  those withdrawals. That version can't start on a journal that this one has written to.

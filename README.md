@@ -20,7 +20,8 @@ default. A feed is JSON, in which a replacement quotes the text of the notice th
     {"notices": [{"route": "12", "text": "Lift open", "replaces": "Lift closed"}]}
 
 It listens at HOST and PORT (127.0.0.1 and 8080), keeps its journal in the folder DATA (data), and
-stops at SIGTERM. The log goes to standard error, with lines such as these:
+stops at SIGTERM. The log goes to standard error. Send that to a file, since a pipe that's read too
+slowly loses lines. They look like these:
 
     info: first carried text="Lift closed" status=active feed="rail" route="12"
     info: dropped a copy text="Lift  closed" status=active first_feed="rail" feed="bus" route="12"
@@ -33,14 +34,29 @@ stops at SIGTERM. The log goes to standard error, with lines such as these:
   exactly once.
 - A notice that's received is active, unless it had been withdrawn. If it's an active replacement,
   the same call leaves its target withdrawn. No other notice appears or is withdrawn.
+- Once a replacement has been received, it and its target are never both active, and readers see the
+  replacement or a later version of it.
+- A withdrawn notice can't withdraw a later version of itself, by any chain of replacements. It does
+  withdraw any other target, unless a poll's searches have reached their limit (see NOTES.md). That
+  ordinary polls stay under the limit is only tested.
 - While the program runs, a withdrawn notice never becomes active again.
-- No replacement, however late or circular, leaves its route with no active notice.
-- The first feed to carry a notice keeps the credit for it.
+- The first feed to carry a notice keeps the credit for it, and a feed's repeat changes nothing.
+- Whatever a poll changes is saved before readers can see it, and nothing else changes their board.
+- Replaying a saved poll changes a board exactly as the poll did, given enough memory. That a
+  restart gets all of the saved polls back from the disk, in order, is only tested.
+
+These stop at the board and the journal's records. They don't cover reading a feed, writing a reply
+or the words in the log.
 
 ## What's only tested
 - That concurrent readers' answers match some order of whole polls, by a simple model.
-- Which notice is left when replacements arrive out of order, or go back to an earlier text.
-- That notices and withdrawals outlast a kill, a power cut and a failing disk.
-- Reading the config and the feeds, carrying on past a slow or broken feed, the HTTP reply and the
-  log's lines.
+- That the journal has racing feeds' polls in the order that the board took them.
+- That readers see the same notices after a stop, a kill or a power cut, and that withdrawals
+  outlast a failing disk. Also that a journal from the first version brings no withdrawn notice
+  back.
+- That replacements with no circle among them end the same way in whatever order they arrive.
+- That the log credits each notice to its first feed and lists the dropped copies, and that a stop
+  or a crash loses no notice's credit.
+- Reading the config and the feeds, a poll's limits, carrying on past a slow or broken feed, the
+  HTTP reply, and refusing a journal that's damaged or in use.
 - The built program, with real sockets and 16 MiB feeds (test/run.py).
