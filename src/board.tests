@@ -1,3 +1,4 @@
+import tasks
 import ./model { Carried, Model }
 
 fn Board.receive_one(edit self, feed: Str, notice: Notice) -> Receipt {
@@ -110,4 +111,27 @@ test "tangled replacements leave what the model says" (replacements: Replacement
     expected.apply(Carried { line: :north, text: text.name, target: target.name })
     expect board.active_on("north") == expected.active_on(:north)
   }
+}
+
+// Applies a poll, and fails the test if that takes far more memory or time than its size warrants.
+fn receive_within_limits(notices: [Notice]) -> Board {
+  tasks.isolated(limits: tasks.Limits { cpu: :total(5s), memory: 64 << 20 }, () => {
+    var board = Board.new()
+    _ = board.receive_all("rail", notices)
+    board
+  })
+}
+
+fn long_text() -> Text { "x".repeat(2_000_000) }
+
+test "a long notice isn't stored again for each notice that it takes the place of" {
+  late = List.filled_by(200, n => Notice("12", "A", "old {n}"))
+  board = receive_within_limits([Notice("12", long_text(), "A")] + late)
+  expect board.active_on("12") == [long_text()]
+}
+
+test "a long notice isn't read again for each other replacement of its target" {
+  others = List.filled_by(80_000, n => Notice("12", "{n}", "A"))
+  board = receive_within_limits([Notice("12", long_text(), "A")] + others)
+  expect board.active_on("12").size == others.size + 1
 }
