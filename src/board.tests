@@ -115,7 +115,7 @@ test "tangled replacements leave what the model says" (replacements: Replacement
 
 // Applies a poll, and fails the test if that takes far more memory or time than its size warrants.
 fn receive_within_limits(notices: [Notice]) -> Board {
-  tasks.isolated(limits: tasks.Limits { cpu: :total(5s), memory: 64 << 20 }, () => {
+  tasks.isolated(limits: tasks.Limits { cpu: :total(1s), memory: 64 << 20 }, () => {
     var board = Board.new()
     _ = board.receive_all("rail", notices)
     board
@@ -134,4 +134,27 @@ test "a long notice isn't read again for each other replacement of its target" {
   others = List.filled_by(80_000, n => Notice("12", "{n}", "A"))
   board = receive_within_limits([Notice("12", long_text(), "A")] + others)
   expect board.active_on("12").size == others.size + 1
+}
+
+// A flood repeats a few replacements. Its rounds share `a` and `b`, and each has its own `new`.
+type ShortText = a | b | new
+type Few = List<(ShortText, ShortText)> where 1 <= it.size <= 3
+
+fn ShortText.in_round(self, round: Int) -> Text {
+  if self is :new { "new {round}" } else { @name }
+}
+
+fn flood_round(replacements: Few, round: Int) -> List<Notice> {
+  replacements.map(((text, target)) => Notice("12", text.in_round(round), target.in_round(round)))
+}
+
+test "a poll's memory and time go by its size, wherever a long notice comes in a history" (
+  history: Few,
+  is_replaced: Bool,
+  flood: Few,
+) {
+  var notices = [Notice("12", long_text(), "a")] + flood_round(history, 0)
+  if is_replaced { notices.push(Notice("12", "b", long_text())) }
+  for round in 1..=5000 { notices.append(flood_round(flood, round)) }
+  _ = receive_within_limits(notices)
 }
