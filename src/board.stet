@@ -3,13 +3,19 @@ part proofs/board
 
 import ./links { Links }
 import ./notice { Notice }
+import ./texts { TextId, Texts }
 import ./withdrawals { Withdrawals }
 
 // Readers wait while a poll is applied, so this limits how many links its searches may follow.
 // Careful: saved polls are replayed under this limit, so another could give another board.
 const steps_per_poll = 1_000_000
 
-pub type Board { routes: Map<Text, Route> = Map() }
+pub type Board { routes: Map<Text, Route> = Map(), texts: Texts = Texts.new() }
+  // No route has heard of an id that's still to be given out.
+  claim every _, route in @routes {
+    route.has_notices_in(@texts) and route.has_targets_in(@texts)
+  }
+
   // A withdrawn notice never becomes active again.
   claim every route: Text, text: Text {
     not (@is_withdrawn(route, text) and @is_active(route, text))
@@ -20,20 +26,19 @@ pub type Board { routes: Map<Text, Route> = Map() }
     }
   }
 
-// The keys are the notices' texts.
 type Route {
-  first_feeds: Map<Text, Text> = Map(),
-  active: Set<Text> = Set(),
+  first_feeds: Map<TextId, Text> = Map(),
+  active: Set<TextId> = Set(),
   withdrawn: Withdrawals = Withdrawals.new(),
   links: Links = Links.new(),
   // The active notices that may be a later version of a notice whose latest version is another.
-  forked: Set<Text> = Set(),
+  forked: Set<TextId> = Set(),
 }
-  claim every text in @active { @first_feeds.has(text) and not @withdrawn.has(text) }
-  claim every text, _ in @first_feeds { @active.has(text) or @withdrawn.has(text) }
+  claim every id in @active { @first_feeds.has(id) and not @withdrawn.has(id) }
+  claim every id, _ in @first_feeds { @active.has(id) or @withdrawn.has(id) }
 
   // Never both: a replacement and its target aren't active together.
-  claim every target: Text, replacement: Text {
+  claim every target: TextId, replacement: TextId {
     if @links.has(target, replacement) {
       @first_feeds.has(replacement)
         and (target == replacement or @withdrawn.has(target) or @withdrawn.has(replacement))
@@ -41,19 +46,31 @@ type Route {
   }
 
   // Never neither: each withdrawn notice has a later version that's active.
-  claim every text: Text {
-    if @withdrawn.has(text) { @active.has(@withdrawn.latest(text)) }
+  claim every id: TextId {
+    if @withdrawn.has(id) { @active.has(@withdrawn.latest(id)) }
   }
 
   claim leads_to_latest(@links, @withdrawn)
   claim marks_every_fork(@forked, @links, @withdrawn)
 
-spec fn leads_to_latest(all: Links, withdrawn: Withdrawals) -> Bool {
-  every text: Text { all.leads(text, withdrawn.latest(text)) }
+spec fn Route.has_notices_in(self, known: Texts) -> Bool {
+  every id: TextId {
+    if @first_feeds.has(id) or @withdrawn.has(id) { known.has(id) }
+  }
 }
 
-spec fn marks_every_fork(forked: Set<Text>, all: Links, withdrawn: Withdrawals) -> Bool {
-  every target: Text, replacement: Text {
+spec fn Route.has_targets_in(self, known: Texts) -> Bool {
+  every target: TextId, replacement: TextId {
+    if @links.has(target, replacement) { known.has(target) }
+  }
+}
+
+spec fn leads_to_latest(all: Links, withdrawn: Withdrawals) -> Bool {
+  every id: TextId { all.leads(id, withdrawn.latest(id)) }
+}
+
+spec fn marks_every_fork(forked: Set<TextId>, all: Links, withdrawn: Withdrawals) -> Bool {
+  every target: TextId, replacement: TextId {
     if all.has(target, replacement) {
       withdrawn.latest(target) == withdrawn.latest(replacement)
         or forked.has(withdrawn.latest(replacement))
@@ -77,25 +94,32 @@ pub type Effect =
 pub fn Board.new() -> Board { Board {} }
 
 spec fn Board.is_active(self, route: Str, text: Str) -> Bool {
-  @routes.get(route) is some(known) and known.active.has(text)
+  @routes.get(route) is some(known) and @texts.id_of(text) is some(id) and known.active.has(id)
 }
 
 pub fn Board.is_withdrawn(self, route: Str, text: Str) -> Bool {
-  @routes.get(route) is some(known) and known.withdrawn.has(text)
+  @routes.get(route) is some(known) and @texts.id_of(text) is some(id) and known.withdrawn.has(id)
 }
 
 spec fn Board.first_feed(self, route: Str, text: Str) -> Text? {
-  (try @routes.get(route)).first_feeds.get(text)
+  (try @routes.get(route)).first_feeds.get(try @texts.id_of(text))
 }
 
 // Whether a feed has carried that replacement.
-spec fn Board.has_link(self, route: Str, target: Str, replacement: Str) -> Bool {
-  @routes.get(route) is some(known) and known.links.has(target, replacement)
+fn Board.has_link(self, route: Str, target: Str, replacement: Str) -> Bool {
+  @routes.get(route) is some(known)
+    and @texts.id_of(target) is some(earlier)
+    and @texts.id_of(replacement) is some(later)
+    and known.links.has(earlier, later)
 }
 
 // Whether the two are the same, or a chain of the feeds' replacements leads from one to the other.
 spec fn Board.leads(self, route: Str, earlier: Str, later: Str) -> Bool {
-  earlier == later or (@routes.get(route) is some(known) and known.links.leads(earlier, later))
+  earlier == later
+    or (@routes.get(route) is some(known)
+      and @texts.id_of(earlier) is some(first)
+      and @texts.id_of(later) is some(last)
+      and known.links.leads(first, last))
 }
 
 // Whether the notice is its own target, or a withdrawn, earlier version of it.
@@ -118,8 +142,8 @@ pub proof fn never_neither(board: Board, route: Text, target: Text, replacement:
   }
 
   // It's the replacement's latest version.
-  if board.routes.get(route) is some(known) {
-    later = known.withdrawn.latest(replacement)
+  if board.routes.get(route) is some(known) and board.texts.id_of(replacement) is some(id) {
+    later = board.texts.text_of(known.withdrawn.latest(id))
     prove board.is_active(route, later) and board.leads(route, replacement, later)
   }
 }
@@ -130,14 +154,15 @@ pub fn Board.active_on(self, route: Str) -> List<Text> {
   claim every text in result { result.count_of(text) == 1 }
 
   known = @routes.get(route) else return []
-  known.active.keys().sorted()
+  known.active.map(id => Text(@texts.text_of(id))).sorted()
 }
 
 // Whether receiving the notice could change anything.
 fn Board.is_news(self, notice: Notice) -> Bool {
   known = @routes.get(notice.route) else return true
-  not known.first_feeds.has(notice.text)
-    or (notice.target is some(target) and not known.links.has(target, notice.text))
+  id = @texts.id_of(notice.text) else return true
+  not known.first_feeds.has(id)
+    or (notice.target is some(target) and not @has_link(notice.route, target, notice.text))
 }
 
 pub fn Board.news_in(self, notices: [Notice]) -> List<Notice> {
@@ -268,37 +293,41 @@ fn Board.receive(edit self, feed: Str, notice: Notice, edit steps_left: Size) ->
   }
 
   proof starts_at_latest()
+  id = @texts.add(notice.text)
+  target_id: TextId? = if notice.target is some(target) { @texts.add(target) } else { none }
+  proof new_ids_change_nothing(old self, self)
+
   edit route = @routes.get_or_insert(notice.route, Route {})
-  earlier_feed = route.add(feed, notice.text)
-  effect: Effect = if notice.target is some(target) {
-    route.replace(target, notice.text, edit steps_left)
+  earlier_feed = route.add(feed, id)
+  effect: Effect = if target_id is some(target) {
+    route.replace(target, id, edit steps_left)
   } else {
     :nothing
   }
 
-  prove route.active.has(route.withdrawn.latest(notice.text))
-  Receipt { earlier_feed, is_active: route.active.has(notice.text), effect }
+  prove route.active.has(route.withdrawn.latest(id))
+  Receipt { earlier_feed, is_active: route.active.has(id), effect }
 }
 
 // Returns the feed that had already carried the text, if one had.
-fn Route.add(edit self, feed: Str, text: Str) -> Text? {
-  if @first_feeds.get(text) is some(earlier_feed) { return earlier_feed }
-  @first_feeds[text] = feed
-  if not @withdrawn.has(text) { @active.add(text) }
+fn Route.add(edit self, feed: Str, id: TextId) -> Text? {
+  if @first_feeds.get(id) is some(earlier_feed) { return earlier_feed }
+  @first_feeds[id] = feed
+  if not @withdrawn.has(id) { @active.add(id) }
   none
 }
 
 // Feeds lag, so the replacement may itself have been replaced by now. Its latest version then takes
 // the target's place.
-fn Route.replace(edit self, target: Str, replacement: Str, edit steps_left: Size) -> Effect {
+fn Route.replace(edit self, target: TextId, replacement: TextId, edit steps_left: Size) -> Effect {
   proved require @first_feeds.has(replacement)
   claim identical(@first_feeds, old @first_feeds)
-  claim every a: Text, b: Text {
+  claim every a: TextId, b: TextId {
     @links.has(a, b) == ((old @links).has(a, b) or (a == target and b == replacement))
   }
 
-  claim every text: Text {
-    @withdrawn.has(text) == ((old @withdrawn).has(text) or (text == target and result is :withdrew))
+  claim every id: TextId {
+    @withdrawn.has(id) == ((old @withdrawn).has(id) or (id == target and result is :withdrew))
   }
 
   claim (result is :nothing) == (old @withdrawn).has(target)
@@ -340,13 +369,13 @@ fn Route.replace(edit self, target: Str, replacement: Str, edit steps_left: Size
 }
 
 // The replacement is its target, or a withdrawn, earlier version of it.
-spec fn Route.goes_back(self, target: Str, replacement: Str) -> Bool {
+spec fn Route.goes_back(self, target: TextId, replacement: TextId) -> Bool {
   target == replacement or (@withdrawn.has(replacement) and @links.leads(replacement, target))
 }
 
 // If going back can't be ruled out in the steps that are left, it's safer to say yes, and leave the
 // target up.
-fn Route.may_go_back(self, target: Str, replacement: Str, edit steps_left: Size) -> Bool {
+fn Route.may_go_back(self, target: TextId, replacement: TextId, edit steps_left: Size) -> Bool {
   claim if @goes_back(target, replacement) and not @withdrawn.has(target) { result }
   claim if result {
     @goes_back(target, replacement) or (steps_left == 0 and @withdrawn.has(replacement))

@@ -2,8 +2,28 @@ part of board
 
 proof fn starts_at_latest() { claim leads_to_latest(Links.new(), Withdrawals.new()) }
 
+proof fn new_ids_change_nothing(before: Board, after: Board) {
+  require identical(after.routes, before.routes)
+  require every text: Text {
+    after.texts.id_of(text) == before.texts.id_of(text)
+      or (before.texts.id_of(text) is none
+        and after.texts.id_of(text) is some(id)
+        and not before.texts.has(id))
+  }
+
+  claim every route: Text, text: Text {
+    after.is_active(route, text) == before.is_active(route, text)
+      and after.is_withdrawn(route, text) == before.is_withdrawn(route, text)
+      and after.first_feed(route, text) == before.first_feed(route, text)
+  }
+
+  claim every route: Text, target: Text, text: Text {
+    after.has_link(route, target, text) == before.has_link(route, target, text)
+  }
+}
+
 // A notice that isn't marked as forked is the latest version of all its earlier versions.
-proof fn no_other_way_in(route: Route, earlier: Str, later: Str) {
+proof fn no_other_way_in(route: Route, earlier: TextId, later: TextId) {
   claim if route.links.leads(earlier, later)
       and not route.withdrawn.has(later)
       and not route.forked.has(later) {
@@ -20,14 +40,14 @@ proof fn no_other_way_in(route: Route, earlier: Str, later: Str) {
   }
 }
 
-proof fn shares_latest(route: Route, earlier: Str, later: Str, length: Int) {
+proof fn shares_latest(route: Route, earlier: TextId, later: TextId, length: Int) {
   require route.links.leads_within(earlier, later, length),
     not route.forked.has(route.withdrawn.latest(later))
   decreases length
   claim route.withdrawn.latest(earlier) == route.withdrawn.latest(later)
 
   if earlier != later {
-    prove every target: Text {
+    prove every target: TextId {
       if route.links.has(target, later) and route.links.leads_within(earlier, target, length - 1) {
         route.withdrawn.latest(earlier) == route.withdrawn.latest(later)
       }
@@ -42,15 +62,15 @@ proof fn still_leads_to_latest(
   old_withdrawn: Withdrawals,
   new_links: Links,
   new_withdrawn: Withdrawals,
-  target: Text,
-  replacement: Text,
+  target: TextId,
+  replacement: TextId,
 ) {
   require leads_to_latest(old_links, old_withdrawn)
   require new_links.includes(old_links), new_links.has(target, replacement)
-  require every text: Text {
-    new_withdrawn.latest(text) == old_withdrawn.latest(text)
-      or (old_withdrawn.latest(text) == target
-        and new_withdrawn.latest(text) == old_withdrawn.latest(replacement))
+  require every id: TextId {
+    new_withdrawn.latest(id) == old_withdrawn.latest(id)
+      or (old_withdrawn.latest(id) == target
+        and new_withdrawn.latest(id) == old_withdrawn.latest(replacement))
   }
 
   claim leads_to_latest(new_links, new_withdrawn)
@@ -60,10 +80,10 @@ proof fn still_leads_to_latest(
   links.chains_join(new_links, target, replacement, old_withdrawn.latest(replacement))
 
   // The old chains remain, and one that ended at the target goes on through the replacement.
-  prove every text: Text { new_links.leads(text, new_withdrawn.latest(text)) } by {
-    links.chains_last(old_links, new_links, text, old_withdrawn.latest(text))
-    if old_withdrawn.latest(text) == target {
-      links.chains_join(new_links, text, target, old_withdrawn.latest(replacement))
+  prove every id: TextId { new_links.leads(id, new_withdrawn.latest(id)) } by {
+    links.chains_last(old_links, new_links, id, old_withdrawn.latest(id))
+    if old_withdrawn.latest(id) == target {
+      links.chains_join(new_links, id, target, old_withdrawn.latest(replacement))
     }
   }
 }

@@ -1,12 +1,12 @@
 part of links
 
-pub proof fn leads_to_itself(links: Links, text: Str) {
-  about links.leads(text, text)
-  claim links.leads(text, text)
+pub proof fn leads_to_itself(links: Links, id: TextId) {
+  about links.leads(id, id)
+  claim links.leads(id, id)
 }
 
-pub proof fn link_leads(links: Links, target: Text, replacement: Str) {
-  require links.joins(target, replacement)
+pub proof fn link_leads(links: Links, target: TextId, replacement: TextId) {
+  require links.has(target, replacement)
   claim links.leads(target, replacement)
 
   prove links.leads_within(target, target, 0)
@@ -14,7 +14,7 @@ pub proof fn link_leads(links: Links, target: Text, replacement: Str) {
   has_length(links, target, replacement, Length { links: 1 })
 }
 
-pub proof fn chains_join(links: Links, first: Str, middle: Str, last: Str) {
+pub proof fn chains_join(links: Links, first: TextId, middle: TextId, last: TextId) {
   require links.leads(first, middle), links.leads(middle, last)
   claim links.leads(first, last)
 
@@ -28,12 +28,12 @@ pub proof fn chains_join(links: Links, first: Str, middle: Str, last: Str) {
 pub spec fn Links.includes(self, other: Links) -> Bool {
   opaque
 
-  every a: Text, b: Text {
-    if other.joins(a, b) { @joins(a, b) }
+  every a: TextId, b: TextId {
+    if other.has(a, b) { @has(a, b) }
   }
 }
 
-pub proof fn chains_last(fewer: Links, more: Links, earlier: Str, later: Str) {
+pub proof fn chains_last(fewer: Links, more: Links, earlier: TextId, later: TextId) {
   require more.includes(fewer)
   require fewer.leads(earlier, later)
   claim more.leads(earlier, later)
@@ -45,31 +45,31 @@ pub proof fn chains_last(fewer: Links, more: Links, earlier: Str, later: Str) {
   }
 }
 
-pub spec fn Links.has_targets_in(self, replacement: Str, texts: Set<Text>) -> Bool {
-  every target: Text {
-    if @joins(target, replacement) { texts.has(target) }
+pub spec fn Links.has_targets_in(self, replacement: TextId, ids: Set<TextId>) -> Bool {
+  every target: TextId {
+    if @has(target, replacement) { ids.has(target) }
   }
 }
 
 // A set that has the targets of all its members has their earlier versions too.
-pub proof fn chains_stay_inside(links: Links, texts: Set<Text>, earlier: Str, later: Str) {
-  require texts.has(later), every text in texts { links.has_targets_in(text, texts) }
-  claim if links.leads(earlier, later) { texts.has(earlier) }
+pub proof fn chains_stay_inside(links: Links, ids: Set<TextId>, earlier: TextId, later: TextId) {
+  require ids.has(later), every id in ids { links.has_targets_in(id, ids) }
+  claim if links.leads(earlier, later) { ids.has(earlier) }
 
   prove every length: Length {
-    if links.leads_within(earlier, later, length.links) { texts.has(earlier) }
+    if links.leads_within(earlier, later, length.links) { ids.has(earlier) }
   } by {
-    stays_within(links, texts, earlier, later, length.links)
+    stays_within(links, ids, earlier, later, length.links)
   }
 }
 
-proof fn has_length(links: Links, earlier: Str, later: Str, length: Length) {
+proof fn has_length(links: Links, earlier: TextId, later: TextId, length: Length) {
   require links.leads_within(earlier, later, length.links)
   claim links.leads(earlier, later)
 }
 
-proof fn extends(links: Links, earlier: Str, target: Text, later: Str) {
-  require links.leads(earlier, target), links.joins(target, later)
+proof fn extends(links: Links, earlier: TextId, target: TextId, later: TextId) {
+  require links.leads(earlier, target), links.has(target, later)
   claim links.leads(earlier, later)
 
   prove every length: Length {
@@ -80,14 +80,14 @@ proof fn extends(links: Links, earlier: Str, target: Text, later: Str) {
   }
 }
 
-proof fn joins_within(links: Links, first: Str, middle: Str, last: Str, length: Int) {
+proof fn joins_within(links: Links, first: TextId, middle: TextId, last: TextId, length: Int) {
   require links.leads(first, middle), links.leads_within(middle, last, length)
   decreases length
   claim links.leads(first, last)
 
   if middle != last {
-    prove every target: Text {
-      if links.joins(target, last) and links.leads_within(middle, target, length - 1) {
+    prove every target: TextId {
+      if links.has(target, last) and links.leads_within(middle, target, length - 1) {
         links.leads(first, last)
       }
     } by {
@@ -97,15 +97,15 @@ proof fn joins_within(links: Links, first: Str, middle: Str, last: Str, length: 
   }
 }
 
-proof fn lasts_within(fewer: Links, more: Links, earlier: Str, later: Str, length: Int) {
+proof fn lasts_within(fewer: Links, more: Links, earlier: TextId, later: TextId, length: Int) {
   require more.includes(fewer)
   require fewer.leads_within(earlier, later, length)
   decreases length
   claim more.leads(earlier, later)
 
   if earlier != later {
-    prove every target: Text {
-      if fewer.joins(target, later) and fewer.leads_within(earlier, target, length - 1) {
+    prove every target: TextId {
+      if fewer.has(target, later) and fewer.leads_within(earlier, target, length - 1) {
         more.leads(earlier, later)
       }
     } by {
@@ -115,19 +115,19 @@ proof fn lasts_within(fewer: Links, more: Links, earlier: Str, later: Str, lengt
   }
 }
 
-proof fn stays_within(links: Links, texts: Set<Text>, earlier: Str, later: Str, length: Int) {
-  require texts.has(later), every text in texts { links.has_targets_in(text, texts) }
+proof fn stays_within(links: Links, ids: Set<TextId>, earlier: TextId, later: TextId, length: Int) {
+  require ids.has(later), every id in ids { links.has_targets_in(id, ids) }
   require links.leads_within(earlier, later, length)
   decreases length
-  claim texts.has(earlier)
+  claim ids.has(earlier)
 
   if earlier != later {
-    prove every target: Text {
-      if links.joins(target, later) and links.leads_within(earlier, target, length - 1) {
-        texts.has(earlier)
+    prove every target: TextId {
+      if links.has(target, later) and links.leads_within(earlier, target, length - 1) {
+        ids.has(earlier)
       }
     } by {
-      stays_within(links, texts, earlier, target, length - 1)
+      stays_within(links, ids, earlier, target, length - 1)
     }
   }
 }
