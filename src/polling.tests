@@ -5,6 +5,7 @@ import sim
 import system { FakeDisk, FakeLog }
 import web
 import ./board { Board }
+import ./model { Line, Model, Poll, Wording }
 import ./reconciler { Notices }
 
 shared type Countdown { lines_left: Int }
@@ -57,5 +58,49 @@ test "a poll is still logged if its task is stopped just after publishing it" {
       `info: withdrew text="Lift closed" replacement="Lift open" feed="rail" route="12" recovered=true`,
       `info: first carried text="Delays" status=active feed="rail" route="12"`,
     ]
+  }
+}
+
+type Agency = rail | bus
+type FewLines = Int where 0 <= it <= 6
+data Run { agency: Agency, entries: Poll, max_lines: FewLines }
+type Runs = List<Run> where it.size <= 6
+
+fn was_logged(event: Str, agency: Agency, line: Line) -> Bool {
+  source = " feed=\"{agency.name}\" route=\"{line.name}\""
+  Log.lines.any(logged => logged.starts_with("info: {event}") and logged.contains(source))
+}
+
+test "wherever tasks are stopped, the log has each notice's first feed and each withdrawal" (
+  runs: Runs,
+) {
+  (file, _) = journal.open("data")
+  with Journal = take file {
+    var model = Model {}, events = List<(Text, Agency, Line)>()
+    for run in runs {
+      polls = Notices.receive_all.calls.size
+      run_task(run.agency.name, run.entries.map(entry => entry.json()), run.max_lines)
+
+      // It may have been stopped before it got to its poll.
+      if Notices.receive_all.calls.size == polls { continue }
+      for entry in run.entries {
+        text = entry.wording.text
+        if not model.carried.any(notice => notice.line == entry.line and notice.text == text) {
+          events.push(("first carried text=\"{text}\"", run.agency, entry.line))
+        }
+
+        withdrawals = model.withdrawn.size
+        model.apply_all([entry])
+        for (line, target) in model.withdrawn[withdrawals..] {
+          events.push(("withdrew text=\"{target}\" replacement=\"{text}\"", run.agency, line))
+        }
+      }
+    }
+
+    for agency in Agency.all { run_task(agency.name, []) }
+    for (event, agency, line) in events { expect was_logged(event, agency, line) }
+    for line in Line.all {
+      expect reconciler.active_on(line.name) == model.active_on(line)
+    }
   }
 }
