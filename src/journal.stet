@@ -5,13 +5,16 @@ import server/wal
 import ./board { Board, Receipt }
 import ./notice { Notice }
 
-pub shared port Journal = JournalFile { append, mark_logged }
+pub shared port Journal = JournalFile { append, keep_until_logged, unlogged_poll, mark_logged }
 
-// `unlogged` has the feeds whose latest record is a poll.
-pub type JournalFile { log: wal.BlockingLog, unlogged: Set<Text> }
+pub type JournalFile { log: wal.BlockingLog, unlogged: Unlogged }
+
+// Each feed's poll whose logging may have been cut off, if its latest record is a poll.
+type Unlogged = Map<Text, Frozen<AppliedPoll>>
+pub data AppliedPoll { notices: List<Notice>, receipts: List<Receipt> }
 
 // A poll is one record, so a crash keeps all of it or none. A record with no notices only says that
-// the feed's earlier polls have been logged. So does a later poll, as a feed has one at a time.
+// the feed's earlier polls have been logged. So does a later poll, as a feed logs each one first.
 data SavedPoll {
   feed: Text,
   notices: List<Notice>,
@@ -21,12 +24,11 @@ data SavedPoll {
 
 SavedPoll is Bytes { is_saved = true }
 
-// What the records add up to. `unlogged` has each feed's poll whose logging may have been cut off.
-pub data Recovered { board: Board = Board.new(), unlogged: Map<Text, AppliedPoll> = Map() }
-pub data AppliedPoll { notices: List<Notice>, receipts: List<Receipt> }
+// What the records add up to.
+data Recovered { board: Board = Board.new(), unlogged: Unlogged = Map() }
 
 // Opens the journal, and rebuilds the board from it. It fails if another process has it open.
-pub fn open(folder: Path) -> (JournalFile, Recovered) {
+pub fn open(folder: Path) -> (JournalFile, Board) {
   var recovered = Recovered {}
   log = wal.open_blocking(folder, "notices", record => recovered.replay(record))
 
@@ -35,7 +37,8 @@ pub fn open(folder: Path) -> (JournalFile, Recovered) {
     fail error.other("the disk has no room to recover the journal")
   }
 
-  (JournalFile { log, unlogged: Set.of(recovered.unlogged.keys()) }, recovered)
+  Recovered { board, unlogged } = take recovered
+  (JournalFile { log, unlogged }, board)
 }
 
 // Returns false if the record can't be read.
@@ -56,7 +59,7 @@ fn Recovered.replay(edit self, record: [u8]) -> Bool {
   if notices.is_empty() {
     _ = @unlogged.swap_remove(feed)
   } else {
-    @unlogged[feed] = AppliedPoll { notices, receipts }
+    @unlogged[feed] = Frozen.of(AppliedPoll { notices, receipts })
   }
 
   true
@@ -80,8 +83,15 @@ fn JournalFile.append(edit self, feed: Str, notices: [Notice]) fails error.Error
   }
 
   @log.append(encode(feed, notices))
-  @unlogged.add(feed)
 }
+
+fn JournalFile.keep_until_logged(edit self, feed: Str, notices: [Notice], receipts: [Receipt]) {
+  @unlogged[feed] = Frozen.of(AppliedPoll { notices: copy notices, receipts: copy receipts })
+}
+
+fn JournalFile.unlogged_poll(self, feed: Str) -> Frozen<AppliedPoll>? { @unlogged.get(feed) }
+
+pub fn JournalFile.unlogged_feeds(self) -> List<Text> { @unlogged.keys() }
 
 // Records that the feed's polls have all been logged, so that a restart doesn't log one again.
 fn JournalFile.mark_logged(edit self, feed: Str) fails error.Error {

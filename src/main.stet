@@ -27,9 +27,10 @@ fn main() {
   port = settings.port("PORT") else 8080
   folder: Path = settings.path("DATA") else "data"
 
-  (file, journal.Recovered { board, unlogged }) = journal.open(folder)
+  (file, board) = journal.open(folder)
+  unlogged_feeds = file.unlogged_feeds()
   with Journal = take file, Notices = take board {
-    polling.log_recovered(unlogged)
+    for feed in unlogged_feeds { polling.log_recovered(feed) }
     http.serve(host, port, http.Config {}, auth.no_sign_in, http.json_errors, router => {
       for feed in feeds { router.background(() => polling.follow(feed, pause)) }
       router.read("GET /routes/:route*/notices", show_notices)

@@ -3,11 +3,14 @@ import logging
 import tasks
 import ./board { Receipt }
 import ./feeds { Feed, Listing }
-import ./journal { AppliedPoll, Journal }
+import ./journal { Journal }
 import ./reconciler
 
-// Runs until its task is canceled.
+// Runs until its task is canceled. If it goes over a limit on memory or time, the server stops it
+// wherever it is, and calls this again.
 pub fn follow(feed: Feed, pause: Duration) {
+  log_recovered(feed.name)
+
   var previous = Set<Listing>()
   loop {
     poll(feed, edit previous) catch e {
@@ -44,18 +47,20 @@ fn poll(feed: Feed, edit previous: Set<Listing>) {
   previous = Set.of(listings)
 }
 
-// Logs the polls that the last run saved, and may not have finished logging. It can't be known
-// which of their lines were written, so these are marked as possible repeats.
-pub fn log_recovered(take unlogged: Map<Text, AppliedPoll>) {
-  for feed, applied in take unlogged {
+// Logs the feed's last poll, if a crash or a stopped task may have cut its logging off. It can't be
+// known which of its lines were written, so these are marked as possible repeats.
+pub fn log_recovered(feed: Str) {
+  applied = Journal.unlogged_poll(feed) else return
+  tasks.uncanceled(forever, () => {
     with Log = logging.ExtraFields { fields: [("recovered", "true")] } {
       for i, notice in applied.notices {
         log_receipt(feed, Listing { notice, raw_text: notice.text }, applied.receipts[i])
+        _ = tasks.yield_now()
       }
     }
 
     mark_logged(feed)
-  }
+  })
 }
 
 // The poll has taken effect, so a failure here isn't the poll's. The feed's next one tries again.

@@ -2,7 +2,7 @@
 // from its first look to its last change. These feeds race on cores of their own.
 import cores
 import ./board { Board, Receipt }
-import ./journal { Journal }
+import ./journal { AppliedPoll, Journal }
 import ./notice { Notice }
 import ./reconciler { Notices }
 
@@ -22,6 +22,8 @@ type NoJournal {}
 
 NoJournal is Journal {
   fn append(self, _feed: Str, _notices: [Notice]) {}
+  fn keep_until_logged(self, _feed: Str, _notices: [Notice], _receipts: [Receipt]) {}
+  fn unlogged_poll(self, _feed: Str) -> Frozen<AppliedPoll>? { none }
   fn mark_logged(self, _feed: Str) {}
 }
 

@@ -13,7 +13,7 @@ pub shared port Notices = Board { news_in, receive_all, active_on }
 // that the journal has polls in the order that the board did. If that fails, nothing changes.
 pub fn publish(feed: Str, notices: [Notice]) -> List<Receipt> {
   claim if succeeds {
-    last Notices.receive_all(feed, notices) returned receipts and receipts == result
+    last Notices.receive_all(feed, notices) returned received and received == result
   }
 
   claim if fails { Notices.receive_all never called }
@@ -30,7 +30,11 @@ pub fn publish(feed: Str, notices: [Notice]) -> List<Receipt> {
   atomic Notices {
     news = Notices.news_in(notices)
     if not news.is_empty() { Journal.append(feed, news) }
-    Notices.receive_all(feed, notices)
+    receipts = Notices.receive_all(feed, notices)
+
+    // This task can be stopped as soon as the block ends, before it has logged anything.
+    if not news.is_empty() { Journal.keep_until_logged(feed, notices, receipts) }
+    receipts
   }
 }
 

@@ -1,6 +1,7 @@
 import concurrency_check { Call, Timing }
 import tasks
 import ./board { Board }
+import ./journal { AppliedPoll }
 import ./model { Line, Model, Poll }
 
 // src/main.tests has the tests that use a real journal.
@@ -8,6 +9,8 @@ shared type NoJournal {}
 
 NoJournal is Journal {
   fn append(self, _feed: Str, _notices: [Notice]) {}
+  fn keep_until_logged(self, _feed: Str, _notices: [Notice], _receipts: [Receipt]) {}
+  fn unlogged_poll(self, _feed: Str) -> Frozen<AppliedPoll>? { none }
   fn mark_logged(self, _feed: Str) {}
 }
 
