@@ -128,6 +128,11 @@ def check_largest_polls():
     random.Random(1).shuffle(chain)
     check_largest_poll("f", chain, [texts[320_000]])
 
+    # One long notice takes the place of all the others.
+    long = "x" * 8_000_000
+    late = [entry("h", "Late", text) for text in texts[:180_000]]
+    check_largest_poll("h", [entry("h", long, "Late")] + late, [long])
+
 
 def check_oversized_poll():
     body = json.dumps({"notices": [entry("g", "Padded")]}).encode()
