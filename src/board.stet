@@ -182,7 +182,6 @@ pub fn Board.receive_all(edit self, feed: Str, notices: [Notice]) -> List<Receip
     invariant progress_after(old self, feed, notices[..at]) is some(done)
       and identical(done.board, self)
       and done.steps_left == steps_left
-    invariant every earlier in notices[..at] { not @is_news(earlier) }
 
     receipts.push(@receive(feed, notice, edit steps_left))
   }

@@ -51,7 +51,6 @@ pub fn Links.search(self, earlier: TextId, later: TextId, edit steps_left: Size)
 
   var seen = Set<TextId>(), waiting: List<TextId> = [later]
   seen.add(later)
-  proof leads_to_itself(self, later)
   while waiting.pop() is some(version) {
     invariant seen.has(later)
     invariant every id in waiting { @leads(id, later) }

@@ -75,6 +75,7 @@ proof fn still_leads_to_latest(
 
   claim leads_to_latest(new_links, new_withdrawn)
 
+  // The new link leads from the target to the replacement, and on to its latest version.
   links.link_leads(new_links, target, replacement)
   links.chains_last(old_links, new_links, replacement, old_withdrawn.latest(replacement))
   links.chains_join(new_links, target, replacement, old_withdrawn.latest(replacement))

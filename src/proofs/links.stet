@@ -1,10 +1,5 @@
 part of links
 
-pub proof fn leads_to_itself(links: Links, id: TextId) {
-  about links.leads(id, id)
-  claim links.leads(id, id)
-}
-
 pub proof fn link_leads(links: Links, target: TextId, replacement: TextId) {
   require links.has(target, replacement)
   claim links.leads(target, replacement)
