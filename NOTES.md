@@ -20,6 +20,20 @@ SPEC.md doesn't settle these. Each has the answer that the program goes by.
   More are dropped, and one line says how many. A file has no such limit.
 - **Does a notice end when its feeds stop listing it?** No, only a replacement withdraws it. And
   once withdrawn, the same words can't be used on that route again, even months later.
+- **What if an agency reuses withdrawn words for a new disruption?** It looks like a late copy. Say
+  "Lift open" replaced "Lift closed", and months later "Lift closed" replaces "Lift works planned".
+  Readers then see only "Lift open". Telling the two apart would take a date or an id in the feeds.
+- **What if it takes too long to tell a late replacement from one that goes back?** Where a notice
+  has had two replacements, that takes a search, and a poll's searches follow at most a million
+  links. After that, the poll's other replacements that need a search are refused for good, and
+  logged as going back, so their targets stay up. Some 2,000 versions of one notice, out of order in
+  one poll, can be enough. With no limit, such a feed could hold up the readers.
+- **What if the notices outgrow the memory?** Nothing limits them, and none is ever forgotten. The
+  largest poll takes about 500 MB. Near the limit, polls are stopped and tried again. One that goes
+  far past it ends the program, which then won't start until it has more memory.
+- **What if the journal has lost its end,** as in a backup that was cut short? That looks like a
+  crash during a write, so the program starts, and the withdrawals in the lost part are undone until
+  a feed repeats them. Refusing would take a second record of the journal's length.
 
 ## Rules that must always hold
 1. I never see one notice twice because feeds spaced it differently, and notices that differ in
@@ -42,25 +56,25 @@ SPEC.md doesn't settle these. Each has the answer that the program goes by.
 - If a feed carries a replacement's text without `replaces`, it's an ordinary notice, and is shown
   beside the old one until some feed links the two.
 - Two different replacements of one notice are both active.
-- Where a notice has had two replacements, telling a late replacement from one that goes back takes
-  a search. A poll's searches follow at most a million links. After that, the poll's other
-  replacements that need a search are refused for good, so their targets stay up.
 - A `replaces` that's blank, null or the notice's own text is ignored.
 - An entry with no route or text, or one of the wrong type, is skipped, and the poll logs one
   warning for all of those. Unknown fields are ignored.
 - A poll fails if it takes over 10 s, has over 16 MiB, isn't a JSON object with a list of `notices`,
   or can't be saved. It's logged, changes nothing, and is tried again after the usual pause. Up to
-  three redirects are followed, on the feed's own site only.
+  three redirects are followed, on the feed's own site only. One byte that isn't UTF-8, or one line
+  break that isn't escaped, fails the whole poll.
 - If a crash or a failing disk leaves a poll in the journal that was never shown, a restart applies
   it.
 - An entry that its feed also listed in its last good poll isn't logged again, except once after a
   restart, as a dropped copy. The log cuts a text off at 1,000 bytes.
 - SIGTERM waits until the polls in hand are logged. After a crash, the next start logs each poll
-  that was saved but may not have been logged in full. Those lines end in `recovered=true`, may
-  repeat earlier ones, and have normalized texts. They leave out copies of notices from earlier
-  polls.
+  that was saved but may not have been logged in full. So does a feed's task that was stopped at a
+  limit on memory or time, before it polls again. Those lines end in `recovered=true`, may repeat
+  earlier ones, and have normalized texts. They may leave out copies of notices from earlier polls.
+- The log isn't synced to the disk, so a power cut can lose its last lines for good.
 - Readers wait while a poll's changes are saved and applied, so a stalled disk stalls them too.
 - The journal is never trimmed, since withdrawals are for good. The program won't start if the
-  journal is damaged or in use, or if there's no room to recover it after a crash.
+  journal is in use or is damaged before its last record, or if there's no room to recover it after
+  a crash.
 - A journal from the first version, which could withdraw a second replacement by going back, keeps
   those withdrawals. That version can't start on a journal that this one has written to.

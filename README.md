@@ -55,8 +55,10 @@ or the words in the log.
   outlast a failing disk. Also that a journal from the first version brings no withdrawn notice
   back.
 - That replacements with no circle among them end the same way in whatever order they arrive.
-- That the log credits each notice to its first feed and lists the dropped copies, and that a stop
-  or a crash loses no notice's credit.
+- That the log credits each notice to its first feed and lists the dropped copies, and that no
+  credit is lost when the program is stopped or killed, or a feed's task is stopped at a limit.
+- That a poll's memory and time go by its size, even if many replacements lead to one long notice.
 - Reading the config and the feeds, a poll's limits, carrying on past a slow or broken feed, the
-  HTTP reply, and refusing a journal that's damaged or in use.
+  HTTP reply, and refusing a journal that's damaged or in use. One that has lost its end isn't
+  refused (see NOTES.md).
 - The built program, with real sockets and 16 MiB feeds (test/run.py).
