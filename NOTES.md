@@ -30,7 +30,7 @@ SPEC.md doesn't settle these. Each has the answer that the program goes by.
   one poll, can be enough. With no limit, such a feed could hold up the readers.
 - **What if the notices outgrow the memory?** Nothing limits them, and none is ever forgotten. The
   largest poll takes about 500 MB. Near the limit, polls are stopped and tried again. One that goes
-  far past it ends the program, which then won't start until it has more memory.
+  far past it ends the program, which may then need more memory to start again.
 - **What if the journal has lost its end,** as in a backup that was cut short? That looks like a
   crash during a write, so the program starts, and the withdrawals in the lost part are undone until
   a feed repeats them. Refusing would take a second record of the journal's length.
