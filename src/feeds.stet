@@ -1,10 +1,13 @@
 // Fetches a feed, which is JSON such as
 //
 //     {"notices": [{"route": "12", "text": "Lift open", "replaces": "Lift closed"}]}
+//
+// An entry may also have the times `issued` and `ends`.
 import cores
 import json { Json }
 import logging
 import web
+import ./dates { Date, undated }
 import ./notice { Notice }
 
 pub data Feed { name: Text, url: Url }
@@ -16,33 +19,46 @@ pub data Listing { notice: Notice, raw_text: Text }
 data Document is Json { notices: List<json.RawJson> }
 data Entry is Json { route: Text, text: Text, replaces: Text? }
 
+// So is each of an entry's times, since the entry counts even if they can't be read.
+data IssuedField is Json { issued: Text? }
+data EndsField is Json { ends: Text? }
+
 const request = web.Request { timeout: 10s, max_body: 16 << 20, decompress: true, max_redirects: 3 }
 
-// A document's good entries, and a summary of its bad ones.
-data Contents { listings: List<Listing> = [], skipped: Int = 0, first_problem: LogLine? = none }
+// A document's good entries, and a summary of what was wrong with it.
+data Contents {
+  listings: List<Listing> = [],
+  bad_entries: Problems = Problems {},
+  bad_times: Problems = Problems {},
+}
+
+data Problems { count: Int = 0, first: LogLine? = none }
+
+fn Problems.add(edit self, describe: fn() -> LogLine) {
+  if @count == 0 { @first = describe() }
+  @count += 1
+}
+
+fn Problems.warn(self, message: LogLine, feed: Str) {
+  first = @first else return
+  logging.warn(message, [("feed", "{feed}"), ("count", "{@count}"), ("first", first)])
+}
 
 pub fn Feed.fetch(self) -> List<Listing> {
   body = web.send(@url, request).require_success(request).body
 
   // This runs on another thread, so that readers are answered meanwhile.
   contents = cores.compute(() => parse(body)) else fail NoAnswer {}
-  if contents.first_problem is some(problem) {
-    logging.warn("skipped bad entries", [
-      ("feed", "{@name}"),
-      ("count", "{contents.skipped}"),
-      ("first", problem),
-    ])
-  }
-
+  contents.bad_entries.warn("skipped bad entries", @name)
+  contents.bad_times.warn("ignored unreadable times", @name)
   contents.listings
 }
 
 fn parse(body: [u8]) -> Contents {
   var contents = Contents {}
   for position, raw in json.decode<Document>(body).notices {
-    listing = parse_entry(raw) catch e {
-      if contents.skipped == 0 { contents.first_problem = "notices[{position}]: {e}" }
-      contents.skipped += 1
+    listing = parse_entry(raw, position, edit contents.bad_times) catch e {
+      contents.bad_entries.add(() => "notices[{position}]: {e}")
       continue
     }
 
@@ -52,7 +68,25 @@ fn parse(body: [u8]) -> Contents {
   contents
 }
 
-fn parse_entry(raw: json.RawJson) -> Listing {
+fn parse_entry(raw: json.RawJson, position: Size, edit bad_times: Problems) -> Listing {
   entry = raw.decode<Entry>()
-  Listing { notice: Notice(entry.route, entry.text, entry.replaces else ""), raw_text: entry.text }
+  issued = parse_time(raw.decode<IssuedField>().issued) catch _ {
+    bad_times.add(() => "notices[{position}].issued")
+    none
+  }
+
+  ends = parse_time(raw.decode<EndsField>().ends) catch _ {
+    bad_times.add(() => "notices[{position}].ends")
+    none
+  }
+
+  notice = Notice(entry.route, entry.text, entry.replaces else "", issued else undated, ends)
+  Listing { notice, raw_text: entry.text }
+}
+
+data UnreadableTime {}
+
+fn parse_time(text: Text?) -> Date? {
+  date = dates.parse(try text) else fail UnreadableTime {}
+  date
 }

@@ -2,9 +2,9 @@
 import json
 import tasks
 import server/scenarios {
-  Behavior, FakeResponse, PeerRequest, Peers, anonymous, checkpoint, count_writes_containing, kill,
-  main_host, peer_address, power_loss, run_command, send_sigterm, set_disk_fault, set_peer,
-  set_peer_behavior, start, wait, write_file,
+  Behavior, FakeResponse, PeerRequest, Peers, anonymous, checkpoint, consistently,
+  count_writes_containing, kill, main_host, peer_address, power_loss, run_command, send_sigterm,
+  set_disk_fault, set_peer, set_peer_behavior, start, wait, write_file,
 }
 import ./model { Line, Model, Poll, Wording }
 
@@ -31,14 +31,16 @@ with Peers = Agencies {}
 
 const one_poll = 11s
 
-fn with_reconciler(scene: fn()) {
+fn with_reconciler(scene: fn()) { polling_every(10s, scene) }
+
+fn polling_every(pause: Duration, scene: fn()) {
   feeds = ["rail", "bus"].map(
     name => json.object()
       .put("name", name)
       .put("url", "{peer_address(name)}/notices.json?key=k")
       .finish()
   )
-  config = "\{\"feeds\": [{feeds.join(",")}], \"seconds_between_polls\": 10}"
+  config = "\{\"feeds\": [{feeds.join(",")}], \"seconds_between_polls\": {pause.seconds()}}"
   scenarios.run(main, settings: ["feeds.json"], files: [("feeds.json", config)], scene)
 }
 
@@ -485,5 +487,59 @@ test "a bad config is refused with the reason" with scenarios {
     expect_refused(`{"feeds": [], "seconds_between_polls": 0}`, "seconds_between_polls")
     expect run_command("").exit_code == 2
     expect run_command("--help").exit_code == 0
+  })
+}
+
+// The tests from here on are of dated notices on route 12, and poll every second.
+const next_poll = 1200ms
+
+// A time on a day that's in the past.
+fn at(time_of_day: Str) -> Text { "2026-03-01T{time_of_day}:00Z" }
+
+fn from_now(offset: Duration) -> Text { "{Moment.from_ms(checkpoint().at) + offset}" }
+
+fn listed(text: Str, replaces: Text? = none, issued: Text? = none, ends: Text? = none) -> Text {
+  json.object()
+    .put("route", "12")
+    .put("text", text)
+    .put("replaces", replaces)
+    .put("issued", issued)
+    .put("ends", ends)
+    .finish()
+}
+
+// Has a feed serve these entries, and returns what readers see once it's been polled.
+fn seen_after(feed: Str, entries: [Text]) -> List<Text> {
+  serve(feed, entries.map(entry => entry[..]))
+  wait(next_poll)
+  notices_on("12")
+}
+
+test "an odd time is ignored, and an entry from the future waits for its time" with scenarios {
+  polling_every(1s, () => {
+    since = checkpoint()
+    expect seen_after("rail", [
+      listed("A", issued: "yesterday"),
+      `{"route": "12", "text": "B", "issued": "2026-03-01T08:00:00Z", "ends": 5}`,
+      listed("C", ends: at("09:00")),
+      listed("D", issued: from_now(5s)),
+    ]) == ["A", "B", "C"]
+    expect since.log_lines().filter(line => line.starts_with("warn"))
+      == [`warn: ignored unreadable times feed="rail" count=2 first=notices[0].issued`]
+
+    expect consistently(2500ms, () => notices_on("12") == ["A", "B", "C"])
+    wait(2500ms)
+    expect notices_on("12") == ["A", "B", "C", "D"]
+  })
+}
+
+test "an entry counts whatever its times are, and only a null isn't warned of" with scenarios {
+  polling_every(1s, () => {
+    since = checkpoint()
+    field = each("issued", "ends")
+    value = each("null", "true", `""`, `{"at": []}`, "1e999", `1, "issued": 2, "ends": 3`)
+    entry = "\{\"route\": \"12\", \"text\": \"A\", \"{field}\": {value}}"
+    expect seen_after("rail", [entry]) == ["A"]
+    expect since.was_logged("ignored unreadable times") == (value != "null")
   })
 }

@@ -1,5 +1,6 @@
 // One notice from a feed. Its spacing is normalized, so two copies have the same route and text.
 import bytes { Bytes }
+import ./dates { Date, undated }
 import ./spacing { normalize }
 
 pub type Notice {
@@ -7,6 +8,8 @@ pub type Notice {
   pub readonly text: Text,
   // If it's a replacement, the text of the notice that it withdraws from the same route.
   pub readonly target: Text?,
+  pub readonly issued: Date = undated,
+  pub readonly ends: Date? = none,
 }
 
 pub Notice is Bytes
@@ -21,7 +24,13 @@ pub Invalid is Shown {
 }
 
 // A notice that replaces a blank text, or only respaces its own, isn't a replacement.
-pub fn Notice.new(route: Str, text: Str, replaces: Str = "") -> Notice {
+pub fn Notice.new(
+  route: Str,
+  text: Str,
+  replaces: Str = "",
+  issued: Date = undated,
+  ends: Date? = none,
+) -> Notice {
   claim fails == (normalize(route).is_empty() or normalize(text).is_empty())
   claim if succeeds {
     result.route == normalize(route) and result.text == normalize(text)
@@ -35,7 +44,13 @@ pub fn Notice.new(route: Str, text: Str, replaces: Str = "") -> Notice {
     }
   }
 
-  var notice = Notice { route: normalize(route), text: normalize(text), target: none }
+  // An end only counts beside a date, which says whether it's the agency's latest word.
+  claim if succeeds {
+    result.issued == issued and result.ends == if issued == undated { none } else { ends }
+  }
+
+  var notice = Notice { route: normalize(route), text: normalize(text), target: none, issued }
+  if issued != undated { notice.ends = ends }
   if notice.route.is_empty() { fail Invalid.blank_route }
   if notice.text.is_empty() { fail Invalid.blank_text }
 
@@ -53,3 +68,5 @@ expect Notice("12", " \u{a0}") fails :blank_text
 expect Notice("12", "Lift open", replaces: "Lift\nclosed").target == "Lift closed"
 expect Notice("12", "Lift open", replaces: "Lift  open").target is none
 expect Notice("12", "Lift open", replaces: " ").target is none
+expect Notice("12", "Diverted", issued: 9, ends: 8).ends == 8
+expect Notice("12", "Diverted", ends: 8).ends is none

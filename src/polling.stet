@@ -2,6 +2,7 @@
 import logging
 import tasks
 import ./board { Receipt }
+import ./dates
 import ./feeds { Feed, Listing }
 import ./journal { Journal }
 import ./reconciler
@@ -30,7 +31,11 @@ fn poll(feed: Feed, edit previous: Set<Listing>) {
     last reconciler.publish(_, published) returned _ and log_receipt.calls.size == published.size
   }
 
-  listings = feed.fetch()
+  var listings = feed.fetch()
+  now = dates.of(Clock.now())
+
+  // An entry from the future isn't kept in `previous`, so it's fresh once its time has come.
+  listings.retain(listing => listing.notice.issued <= now)
   fresh = listings.filter(listing => not previous.has(listing))
   receipts = reconciler.publish(feed.name, fresh.map(listing => listing.notice))
 
