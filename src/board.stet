@@ -1,10 +1,9 @@
 // The notices of every route. It uses no ports, so its rules can be proved.
 part proofs/board
 
-import ./links { Links }
+import ./history { Effect, History }
 import ./notice { Notice }
 import ./texts { TextId, Texts }
-import ./withdrawals { Withdrawals }
 
 // Readers wait while a poll is applied, so this limits how many links its searches may follow.
 // Careful: saved polls are replayed under this limit, so another could give another board.
@@ -29,52 +28,28 @@ pub type Board { routes: Map<Text, Route> = Map(), texts: Texts = Texts.new() }
 type Route {
   first_feeds: Map<TextId, Text> = Map(),
   active: Set<TextId> = Set(),
-  withdrawn: Withdrawals = Withdrawals.new(),
-  links: Links = Links.new(),
-  // The active notices that may be a later version of a notice whose latest version is another.
-  forked: Set<TextId> = Set(),
+  history: History = History.new(),
 }
-  claim every id in @active { @first_feeds.has(id) and not @withdrawn.has(id) }
-  claim every id, _ in @first_feeds { @active.has(id) or @withdrawn.has(id) }
-
-  // Never both: a replacement and its target aren't active together.
+  claim every id in @active { @first_feeds.has(id) and not @history.withdrawn.has(id) }
+  claim every id, _ in @first_feeds { @active.has(id) or @history.withdrawn.has(id) }
   claim every target: TextId, replacement: TextId {
-    if @links.has(target, replacement) {
-      @first_feeds.has(replacement)
-        and (target == replacement or @withdrawn.has(target) or @withdrawn.has(replacement))
-    }
+    if @history.links.has(target, replacement) { @first_feeds.has(replacement) }
   }
 
   // Never neither: each withdrawn notice has a later version that's active.
   claim every id: TextId {
-    if @withdrawn.has(id) { @active.has(@withdrawn.latest(id)) }
+    if @history.withdrawn.has(id) { @active.has(@history.withdrawn.latest(id)) }
   }
-
-  claim leads_to_latest(@links, @withdrawn)
-  claim marks_every_fork(@forked, @links, @withdrawn)
 
 spec fn Route.has_notices_in(self, known: Texts) -> Bool {
   every id: TextId {
-    if @first_feeds.has(id) or @withdrawn.has(id) { known.has(id) }
+    if @first_feeds.has(id) or @history.withdrawn.has(id) { known.has(id) }
   }
 }
 
 spec fn Route.has_targets_in(self, known: Texts) -> Bool {
   every target: TextId, replacement: TextId {
-    if @links.has(target, replacement) { known.has(target) }
-  }
-}
-
-spec fn leads_to_latest(all: Links, withdrawn: Withdrawals) -> Bool {
-  every id: TextId { all.leads(id, withdrawn.latest(id)) }
-}
-
-spec fn marks_every_fork(forked: Set<TextId>, all: Links, withdrawn: Withdrawals) -> Bool {
-  every target: TextId, replacement: TextId {
-    if all.has(target, replacement) {
-      withdrawn.latest(target) == withdrawn.latest(replacement)
-        or forked.has(withdrawn.latest(replacement))
-    }
+    if @history.links.has(target, replacement) { known.has(target) }
   }
 }
 
@@ -85,12 +60,6 @@ pub data Receipt {
   effect: Effect,
 }
 
-// What happened to the notice's target.
-pub type Effect =
-  | nothing  // There's no target, or it was withdrawn already.
-  | withdrew
-  | refused  // The notice is, or may be, an earlier version of its target, so the target stays.
-
 pub fn Board.new() -> Board { Board {} }
 
 spec fn Board.is_active(self, route: Str, text: Str) -> Bool {
@@ -98,7 +67,9 @@ spec fn Board.is_active(self, route: Str, text: Str) -> Bool {
 }
 
 pub fn Board.is_withdrawn(self, route: Str, text: Str) -> Bool {
-  @routes.get(route) is some(known) and @texts.id_of(text) is some(id) and known.withdrawn.has(id)
+  @routes.get(route) is some(known)
+    and @texts.id_of(text) is some(id)
+    and known.history.withdrawn.has(id)
 }
 
 spec fn Board.first_feed(self, route: Str, text: Str) -> Text? {
@@ -110,7 +81,7 @@ fn Board.has_link(self, route: Str, target: Str, replacement: Str) -> Bool {
   @routes.get(route) is some(known)
     and @texts.id_of(target) is some(earlier)
     and @texts.id_of(replacement) is some(later)
-    and known.links.has(earlier, later)
+    and known.history.links.has(earlier, later)
 }
 
 // Whether the two are the same, or a chain of the feeds' replacements leads from one to the other.
@@ -119,7 +90,7 @@ spec fn Board.leads(self, route: Str, earlier: Str, later: Str) -> Bool {
     or (@routes.get(route) is some(known)
       and @texts.id_of(earlier) is some(first)
       and @texts.id_of(later) is some(last)
-      and known.links.leads(first, last))
+      and known.history.links.leads(first, last))
 }
 
 // Whether the notice is its own target, or a withdrawn, earlier version of it.
@@ -143,7 +114,7 @@ pub proof fn never_neither(board: Board, route: Text, target: Text, replacement:
 
   // It's the replacement's latest version.
   if board.routes.get(route) is some(known) and board.texts.id_of(replacement) is some(id) {
-    later = board.texts.text_of(known.withdrawn.latest(id))
+    later = board.texts.text_of(known.history.withdrawn.latest(id))
     prove board.is_active(route, later) and board.leads(route, replacement, later)
   }
 }
@@ -291,7 +262,6 @@ fn Board.receive(edit self, feed: Str, notice: Notice, edit steps_left: Size) ->
     identical(self, old self) and steps_left == old steps_left
   }
 
-  proof starts_at_latest()
   id = @texts.add(notice.text)
   target_id: TextId? = if notice.target is some(target) { @texts.add(target) } else { none }
   proof new_ids_change_nothing(old self, self)
@@ -304,7 +274,7 @@ fn Board.receive(edit self, feed: Str, notice: Notice, edit steps_left: Size) ->
     :nothing
   }
 
-  prove route.active.has(route.withdrawn.latest(id))
+  prove route.active.has(route.history.withdrawn.latest(id))
   Receipt { earlier_feed, is_active: route.active.has(id), effect }
 }
 
@@ -312,80 +282,14 @@ fn Board.receive(edit self, feed: Str, notice: Notice, edit steps_left: Size) ->
 fn Route.add(edit self, feed: Str, id: TextId) -> Text? {
   if @first_feeds.get(id) is some(earlier_feed) { return earlier_feed }
   @first_feeds[id] = feed
-  if not @withdrawn.has(id) { @active.add(id) }
+  if not @history.withdrawn.has(id) { @active.add(id) }
   none
 }
 
-// Feeds lag, so the replacement may itself have been replaced by now. Its latest version then takes
-// the target's place.
 fn Route.replace(edit self, target: TextId, replacement: TextId, edit steps_left: Size) -> Effect {
   proved require @first_feeds.has(replacement)
-  claim identical(@first_feeds, old @first_feeds)
-  claim every a: TextId, b: TextId {
-    @links.has(a, b) == ((old @links).has(a, b) or (a == target and b == replacement))
-  }
 
-  claim every id: TextId {
-    @withdrawn.has(id) == ((old @withdrawn).has(id) or (id == target and result is :withdrew))
-  }
-
-  claim (result is :nothing) == (old @withdrawn).has(target)
-  claim if (old self).goes_back(target, replacement) { result is not :withdrew }
-  claim if result is :refused {
-    (old self).goes_back(target, replacement)
-      or steps_left == 0
-      or (old @links).has(target, replacement)
-  }
-
-  claim if (old @links).has(target, replacement) {
-    identical(self, old self) and steps_left == old steps_left
-  }
-
-  if @links.has(target, replacement) {
-    return if @withdrawn.has(target) { :nothing } else { :refused }
-  }
-
-  effect: Effect = if @withdrawn.has(target) {
-    :nothing
-  } else if @may_go_back(target, replacement, edit steps_left) {
-    :refused
-  } else {
-    :withdrew
-  }
-
-  successor = @withdrawn.find_latest(replacement)
-  if effect is :withdrew {
-    @active.swap_remove(target)
-    @withdrawn.add(target, successor)
-    if @forked.swap_remove(target) { @forked.add(successor) }
-  } else if @withdrawn.find_latest(target) != successor {
-    @forked.add(successor)
-  }
-
-  @links.add(target, replacement)
-  proof still_leads_to_latest(old @links, old @withdrawn, @links, @withdrawn, target, replacement)
+  effect = @history.replace(target, replacement, edit steps_left)
+  if effect is :withdrew { @active.swap_remove(target) }
   effect
-}
-
-// The replacement is its target, or a withdrawn, earlier version of it.
-spec fn Route.goes_back(self, target: TextId, replacement: TextId) -> Bool {
-  target == replacement or (@withdrawn.has(replacement) and @links.leads(replacement, target))
-}
-
-// If going back can't be ruled out in the steps that are left, it's safer to say yes, and leave the
-// target up.
-fn Route.may_go_back(self, target: TextId, replacement: TextId, edit steps_left: Size) -> Bool {
-  claim if @goes_back(target, replacement) and not @withdrawn.has(target) { result }
-  claim if result {
-    @goes_back(target, replacement) or (steps_left == 0 and @withdrawn.has(replacement))
-  }
-
-  claim if not result { @withdrawn.latest(replacement) != target }
-
-  proof no_other_way_in(self, replacement, target)
-  if @withdrawn.latest(replacement) == target { return true }
-
-  @withdrawn.has(replacement)
-    and @forked.has(target)
-    and @links.search(replacement, target, edit steps_left) is not :absent
 }
