@@ -1,7 +1,9 @@
 // The notices of every route. It uses no ports, so its rules can be proved.
 part proofs/board
 
+import ./dates { undated }
 import ./history { Effect, History }
+import ./links { Version }
 import ./notice { Notice }
 import ./texts { TextId, Texts }
 
@@ -33,7 +35,7 @@ type Route {
   claim every id in @active { @first_feeds.has(id) and not @history.withdrawn.has(id) }
   claim every id, _ in @first_feeds { @active.has(id) or @history.withdrawn.has(id) }
   claim every target: TextId, replacement: TextId {
-    if @history.links.has(target, replacement) { @first_feeds.has(replacement) }
+    if @history.links.has(target, replacement, undated) { @first_feeds.has(replacement) }
   }
 
   // Never neither: each withdrawn notice has a later version that's active.
@@ -49,7 +51,7 @@ spec fn Route.has_notices_in(self, known: Texts) -> Bool {
 
 spec fn Route.has_targets_in(self, known: Texts) -> Bool {
   every target: TextId, replacement: TextId {
-    if @history.links.has(target, replacement) { known.has(target) }
+    if @history.links.has(target, replacement, undated) { known.has(target) }
   }
 }
 
@@ -81,7 +83,7 @@ fn Board.has_link(self, route: Str, target: Str, replacement: Str) -> Bool {
   @routes.get(route) is some(known)
     and @texts.id_of(target) is some(earlier)
     and @texts.id_of(replacement) is some(later)
-    and known.history.links.has(earlier, later)
+    and known.history.links.has(earlier, later, undated)
 }
 
 // Whether the two are the same, or a chain of the feeds' replacements leads from one to the other.
@@ -90,7 +92,10 @@ spec fn Board.leads(self, route: Str, earlier: Str, later: Str) -> Bool {
     or (@routes.get(route) is some(known)
       and @texts.id_of(earlier) is some(first)
       and @texts.id_of(later) is some(last)
-      and known.history.links.leads(first, last))
+      and known.history.links.leads(
+        Version { id: first, date: undated },
+        Version { id: last, date: undated },
+      ))
 }
 
 // Whether the notice is its own target, or a withdrawn, earlier version of it.

@@ -1,7 +1,8 @@
 // Which of one route's notices have replaced which, and which are withdrawn as a result.
 part proofs/history
 
-import ./links { Links }
+import ./dates { undated }
+import ./links { Link, Links, Version }
 import ./texts { TextId }
 import ./withdrawals { Withdrawals }
 
@@ -13,7 +14,7 @@ pub type History {
 }
   // Never both: a replacement or its target is withdrawn.
   claim every target: TextId, replacement: TextId {
-    if @links.has(target, replacement) {
+    if @links.has(target, replacement, undated) {
       target == replacement or @withdrawn.has(target) or @withdrawn.has(replacement)
     }
   }
@@ -21,13 +22,15 @@ pub type History {
   claim leads_to_latest(@links, @withdrawn)
   claim marks_every_fork(@forked, @links, @withdrawn)
 
+fn current(id: TextId) -> Version { Version { id, date: undated } }
+
 spec fn leads_to_latest(all: Links, withdrawn: Withdrawals) -> Bool {
-  every id: TextId { all.leads(id, withdrawn.latest(id)) }
+  every id: TextId { all.leads(current(id), current(withdrawn.latest(id))) }
 }
 
 spec fn marks_every_fork(forked: Set<TextId>, all: Links, withdrawn: Withdrawals) -> Bool {
   every target: TextId, replacement: TextId {
-    if all.has(target, replacement) {
+    if all.has(target, replacement, undated) {
       withdrawn.latest(target) == withdrawn.latest(replacement)
         or forked.has(withdrawn.latest(replacement))
     }
@@ -54,7 +57,8 @@ pub fn History.replace(
   edit steps_left: Size,
 ) -> Effect {
   claim every a: TextId, b: TextId {
-    @links.has(a, b) == ((old @links).has(a, b) or (a == target and b == replacement))
+    @links.has(a, b, undated)
+      == ((old @links).has(a, b, undated) or (a == target and b == replacement))
   }
 
   claim every id: TextId {
@@ -66,14 +70,14 @@ pub fn History.replace(
   claim if result is :refused {
     (old self).goes_back(target, replacement)
       or steps_left == 0
-      or (old @links).has(target, replacement)
+      or (old @links).has(target, replacement, undated)
   }
 
-  claim if (old @links).has(target, replacement) {
+  claim if (old @links).has(target, replacement, undated) {
     identical(self, old self) and steps_left == old steps_left
   }
 
-  if @links.has(target, replacement) {
+  if @links.has(target, replacement, undated) {
     return if @withdrawn.has(target) { :nothing } else { :refused }
   }
 
@@ -93,14 +97,16 @@ pub fn History.replace(
     @forked.add(successor)
   }
 
-  @links.add(target, replacement)
-  proof still_leads_to_latest(old @links, old @withdrawn, @links, @withdrawn, target, replacement)
+  link = Link { target, replacement, issued: undated, through: undated }
+  @links.add(link)
+  proof still_leads_to_latest(old @links, old @withdrawn, @links, @withdrawn, link)
   effect
 }
 
 // The replacement is its target, or a withdrawn, earlier version of it.
 pub spec fn History.goes_back(self, target: TextId, replacement: TextId) -> Bool {
-  target == replacement or (@withdrawn.has(replacement) and @links.leads(replacement, target))
+  target == replacement
+    or (@withdrawn.has(replacement) and @links.leads(current(replacement), current(target)))
 }
 
 // If going back can't be ruled out in the steps that are left, it's safer to say yes, and leave the
@@ -113,10 +119,10 @@ fn History.may_go_back(self, target: TextId, replacement: TextId, edit steps_lef
 
   claim if not result { @withdrawn.latest(replacement) != target }
 
-  proof no_other_way_in(self, replacement, target)
+  proof no_other_way_in(self, current(replacement), current(target))
   if @withdrawn.latest(replacement) == target { return true }
 
   @withdrawn.has(replacement)
     and @forked.has(target)
-    and @links.search(replacement, target, edit steps_left) is not :absent
+    and @links.search(current(replacement), current(target), edit steps_left) is not :absent
 }

@@ -1,15 +1,21 @@
 part of links
 
-pub proof fn link_leads(links: Links, target: TextId, replacement: TextId) {
-  require links.has(target, replacement)
-  claim links.leads(target, replacement)
+pub proof fn dates_lead(links: Links, earlier: Version, later: Version) {
+  require earlier.is_up_to(later)
+  claim links.leads(earlier, later)
 
-  prove links.leads_within(target, target, 0)
-
-  has_length(links, target, replacement, Length { links: 1 })
+  has_length(links, earlier, later, Length { links: 0 })
 }
 
-pub proof fn chains_join(links: Links, first: TextId, middle: TextId, last: TextId) {
+pub proof fn link_leads(links: Links, link: Link, earlier: Version, later: Version) {
+  require links.holds(link), earlier.is_up_to(link.start()), link.end().is_up_to(later)
+  claim links.leads(earlier, later)
+
+  dates_lead(links, earlier, link.start())
+  extends(links, earlier, link, later)
+}
+
+pub proof fn chains_join(links: Links, first: Version, middle: Version, last: Version) {
   require links.leads(first, middle), links.leads(middle, last)
   claim links.leads(first, last)
 
@@ -23,12 +29,12 @@ pub proof fn chains_join(links: Links, first: TextId, middle: TextId, last: Text
 pub spec fn Links.includes(self, other: Links) -> Bool {
   opaque
 
-  every a: TextId, b: TextId {
-    if other.has(a, b) { @has(a, b) }
+  every link: Link {
+    if other.holds(link) { @holds(link) }
   }
 }
 
-pub proof fn chains_last(fewer: Links, more: Links, earlier: TextId, later: TextId) {
+pub proof fn chains_last(fewer: Links, more: Links, earlier: Version, later: Version) {
   require more.includes(fewer)
   require fewer.leads(earlier, later)
   claim more.leads(earlier, later)
@@ -40,89 +46,98 @@ pub proof fn chains_last(fewer: Links, more: Links, earlier: TextId, later: Text
   }
 }
 
-pub spec fn Links.has_targets_in(self, replacement: TextId, ids: Set<TextId>) -> Bool {
-  every target: TextId {
-    if @has(target, replacement) { ids.has(target) }
+pub proof fn chains_go_forward(links: Links, earlier: Version, later: Version) {
+  require links.dates_rule_out(earlier.date, later.date)
+  claim not links.leads(earlier, later)
+
+  prove every length: Length { not links.leads_within(earlier, later, length.links) } by {
+    goes_forward_within(links, earlier, later, length.links)
   }
 }
 
-// A set that has the targets of all its members has their earlier versions too.
-pub proof fn chains_stay_inside(links: Links, ids: Set<TextId>, earlier: TextId, later: TextId) {
-  require ids.has(later), every id in ids { links.has_targets_in(id, ids) }
-  claim if links.leads(earlier, later) { ids.has(earlier) }
-
-  prove every length: Length {
-    if links.leads_within(earlier, later, length.links) { ids.has(earlier) }
-  } by {
-    stays_within(links, ids, earlier, later, length.links)
-  }
-}
-
-proof fn has_length(links: Links, earlier: TextId, later: TextId, length: Length) {
+proof fn has_length(links: Links, earlier: Version, later: Version, length: Length) {
   require links.leads_within(earlier, later, length.links)
   claim links.leads(earlier, later)
 }
 
-proof fn extends(links: Links, earlier: TextId, target: TextId, later: TextId) {
-  require links.leads(earlier, target), links.has(target, later)
+proof fn extends(links: Links, earlier: Version, link: Link, later: Version) {
+  require links.leads(earlier, link.start()), links.holds(link), link.end().is_up_to(later)
   claim links.leads(earlier, later)
 
   prove every length: Length {
-    if links.leads_within(earlier, target, length.links) { links.leads(earlier, later) }
+    if links.leads_within(earlier, link.start(), length.links) { links.leads(earlier, later) }
   } by {
-    prove links.leads_within(earlier, target, max(length.links, 0))
+    prove links.leads_within(earlier, link.start(), max(length.links, 0))
     has_length(links, earlier, later, Length { links: max(length.links, 0) + 1 })
   }
 }
 
-proof fn joins_within(links: Links, first: TextId, middle: TextId, last: TextId, length: Int) {
+proof fn ends_later(links: Links, first: Version, middle: Version, last: Version) {
+  require links.leads(first, middle), middle.is_up_to(last)
+  claim links.leads(first, last)
+
+  prove every length: Length {
+    if links.leads_within(first, middle, length.links) { links.leads(first, last) }
+  } by {
+    has_length(links, first, last, length)
+  }
+}
+
+proof fn joins_within(links: Links, first: Version, middle: Version, last: Version, length: Int) {
   require links.leads(first, middle), links.leads_within(middle, last, length)
   decreases length
   claim links.leads(first, last)
 
-  if middle != last {
-    prove every target: TextId {
-      if links.has(target, last) and links.leads_within(middle, target, length - 1) {
+  if middle.is_up_to(last) {
+    ends_later(links, first, middle, last)
+  } else {
+    prove every link: Link {
+      if links.holds(link)
+          and link.end().is_up_to(last)
+          and links.leads_within(middle, link.start(), length - 1) {
         links.leads(first, last)
       }
     } by {
-      joins_within(links, first, middle, target, length - 1)
-      extends(links, first, target, last)
+      joins_within(links, first, middle, link.start(), length - 1)
+      extends(links, first, link, last)
     }
   }
 }
 
-proof fn lasts_within(fewer: Links, more: Links, earlier: TextId, later: TextId, length: Int) {
+proof fn lasts_within(fewer: Links, more: Links, earlier: Version, later: Version, length: Int) {
   require more.includes(fewer)
   require fewer.leads_within(earlier, later, length)
   decreases length
   claim more.leads(earlier, later)
 
-  if earlier != later {
-    prove every target: TextId {
-      if fewer.has(target, later) and fewer.leads_within(earlier, target, length - 1) {
+  if earlier.is_up_to(later) {
+    dates_lead(more, earlier, later)
+  } else {
+    prove every link: Link {
+      if fewer.holds(link)
+          and link.end().is_up_to(later)
+          and fewer.leads_within(earlier, link.start(), length - 1) {
         more.leads(earlier, later)
       }
     } by {
-      lasts_within(fewer, more, earlier, target, length - 1)
-      extends(more, earlier, target, later)
+      lasts_within(fewer, more, earlier, link.start(), length - 1)
+      extends(more, earlier, link, later)
     }
   }
 }
 
-proof fn stays_within(links: Links, ids: Set<TextId>, earlier: TextId, later: TextId, length: Int) {
-  require ids.has(later), every id in ids { links.has_targets_in(id, ids) }
-  require links.leads_within(earlier, later, length)
+proof fn goes_forward_within(links: Links, earlier: Version, later: Version, length: Int) {
+  require links.dates_rule_out(earlier.date, later.date)
   decreases length
-  claim ids.has(earlier)
+  claim not links.leads_within(earlier, later, length)
 
-  if earlier != later {
-    prove every target: TextId {
-      if links.has(target, later) and links.leads_within(earlier, target, length - 1) {
-        ids.has(earlier)
+  if length > 0 {
+    prove every link: Link {
+      if links.holds(link) and link.end().is_up_to(later) {
+        not links.leads_within(earlier, link.start(), length - 1)
       }
     } by {
-      stays_within(links, ids, earlier, target, length - 1)
+      goes_forward_within(links, earlier, link.start(), length - 1)
     }
   }
 }
