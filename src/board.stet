@@ -1,7 +1,7 @@
 // The notices of every route. It uses no ports, so its rules can be proved.
 part proofs/board
 
-import ./dates { undated }
+import ./dates { Date, undated }
 import ./history { Effect, History }
 import ./links { Version }
 import ./notice { Notice }
@@ -145,54 +145,60 @@ pub fn Board.news_in(self, notices: [Notice]) -> List<Notice> {
   notices.filter(notice => @is_news(notice))
 }
 
-// Applies one poll's notices in order.
-pub fn Board.receive_all(edit self, feed: Str, notices: [Notice]) -> List<Receipt> {
+// Applies the notices of a poll that arrived at `now`, in order.
+pub fn Board.receive_all(edit self, feed: Str, notices: [Notice], now: Date) -> List<Receipt> {
   claim result.size == notices.size
-  claim (old self).becomes(self, feed, notices)
+  claim (old self).becomes(self, feed, notices, now)
 
   // So a feed's repeats of these notices can be skipped.
   claim every notice in notices { not @is_news(notice) }
 
   var steps_left: Size = steps_per_poll, receipts = List<Receipt>()
   for at, notice in notices {
-    invariant progress_after(old self, feed, notices[..at]) is some(done)
+    invariant progress_after(old self, feed, notices[..at], now) is some(done)
       and identical(done.board, self)
       and done.steps_left == steps_left
 
-    receipts.push(@receive(feed, notice, edit steps_left))
+    receipts.push(@receive(feed, notice, now, edit steps_left))
   }
 
   receipts
 }
 
 // Whether receiving each of the notices in turn makes this board into `later`.
-pub spec fn Board.becomes(self, later: Board, feed: Str, notices: [Notice]) -> Bool {
-  progress_after(self, feed, notices) is some(done) and identical(done.board, later)
+pub spec fn Board.becomes(self, later: Board, feed: Str, notices: [Notice], now: Date) -> Bool {
+  progress_after(self, feed, notices, now) is some(done) and identical(done.board, later)
 }
 
 data Progress { board: Board, steps_left: Size }
 
 // It's none only if `receive` runs out of memory.
-spec fn progress_after(board: Board, feed: Str, notices: [Notice]) -> Progress? {
+spec fn progress_after(board: Board, feed: Str, notices: [Notice], now: Date) -> Progress? {
   notice = notices.last() else return Progress { board, steps_left: steps_per_poll }
-  advanced(try progress_after(board, feed, notices[..notices.size - 1]), feed, notice)
+  advanced(try progress_after(board, feed, notices[..notices.size - 1], now), feed, notice, now)
 }
 
-fn advanced(progress: Progress, feed: Str, notice: Notice) -> Progress? {
+fn advanced(progress: Progress, feed: Str, notice: Notice, now: Date) -> Progress? {
   var next = copy progress
-  _ = next.board.receive(feed, notice, edit next.steps_left)
+  _ = next.board.receive(feed, notice, now, edit next.steps_left)
   next
 }
 
 // The journal has only a poll's news, which is enough to rebuild the board.
-pub proof fn news_is_enough(board: Board, later: Board, feed: Str, notices: [Notice]) {
-  require board.becomes(later, feed, notices)
-  claim board.becomes(later, feed, board.news_in(notices))
+pub proof fn news_is_enough(board: Board, later: Board, feed: Str, notices: [Notice], now: Date) {
+  require board.becomes(later, feed, notices, now)
+  claim board.becomes(later, feed, board.news_in(notices), now)
 
-  news_makes_the_same_progress(board, feed, notices)
+  news_makes_the_same_progress(board, feed, notices, now)
 }
 
-fn Board.receive(edit self, feed: Str, notice: Notice, edit steps_left: Size) -> Receipt {
+fn Board.receive(
+  edit self,
+  feed: Str,
+  notice: Notice,
+  now: Date,
+  edit steps_left: Size,
+) -> Receipt {
   // A notice is active unless it had been withdrawn, and then its target is withdrawn.
   claim @is_active(notice.route, notice.text)
     == not (old self).is_withdrawn(notice.route, notice.text)
@@ -274,7 +280,7 @@ fn Board.receive(edit self, feed: Str, notice: Notice, edit steps_left: Size) ->
   edit route = @routes.get_or_insert(notice.route, Route {})
   earlier_feed = route.add(feed, id)
   effect: Effect = if target_id is some(target) {
-    route.replace(target, id, edit steps_left)
+    route.replace(target, id, now, edit steps_left)
   } else {
     :nothing
   }
@@ -291,10 +297,16 @@ fn Route.add(edit self, feed: Str, id: TextId) -> Text? {
   none
 }
 
-fn Route.replace(edit self, target: TextId, replacement: TextId, edit steps_left: Size) -> Effect {
+fn Route.replace(
+  edit self,
+  target: TextId,
+  replacement: TextId,
+  now: Date,
+  edit steps_left: Size,
+) -> Effect {
   proved require @first_feeds.has(replacement)
 
-  effect = @history.replace(target, replacement, edit steps_left)
+  effect = @history.replace(target, replacement, now, edit steps_left)
   if effect is :withdrew { @active.swap_remove(target) }
   effect
 }

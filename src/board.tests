@@ -2,7 +2,7 @@ import tasks
 import ./model { Carried, Model }
 
 fn Board.receive_one(edit self, feed: Str, notice: Notice) -> Receipt {
-  @receive_all(feed, [notice])[0]
+  @receive_all(feed, [notice], now: 0)[0]
 }
 
 test "copies that differ only in spacing are one notice, credited to the first feed" {
@@ -30,7 +30,7 @@ fn active_after(steps: Str, max_links: Size = steps_per_poll) -> Text {
   var board = Board.new(), steps_left = max_links
   for step in steps.words() {
     (text, target) = step.cut('<')
-    _ = board.receive("rail", Notice("12", text, target else ""), edit steps_left)
+    _ = board.receive("rail", Notice("12", text, target else ""), 0, edit steps_left)
   }
 
   board.active_on("12").join(" ")
@@ -117,7 +117,7 @@ test "tangled replacements leave what the model says" (replacements: Replacement
 fn receive_within_limits(notices: [Notice]) -> Board {
   tasks.isolated(limits: tasks.Limits { cpu: :total(1s), memory: 64 << 20 }, () => {
     var board = Board.new()
-    _ = board.receive_all("rail", notices)
+    _ = board.receive_all("rail", notices, now: 0)
     board
   })
 }

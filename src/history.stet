@@ -1,7 +1,7 @@
 // Which of one route's notices have replaced which, and which are withdrawn as a result.
 part proofs/history
 
-import ./dates { undated }
+import ./dates { Date, undated }
 import ./links { Link, Links, Version }
 import ./texts { TextId }
 import ./withdrawals { Withdrawals }
@@ -54,6 +54,7 @@ pub fn History.replace(
   edit self,
   target: TextId,
   replacement: TextId,
+  now: Date,
   edit steps_left: Size,
 ) -> Effect {
   claim every a: TextId, b: TextId {
@@ -97,7 +98,7 @@ pub fn History.replace(
     @forked.add(successor)
   }
 
-  link = Link { target, replacement, issued: undated, through: undated }
+  link = Link { target, replacement, issued: undated, through: now }
   @links.add(link)
   proof still_leads_to_latest(old @links, old @withdrawn, @links, @withdrawn, link)
   effect

@@ -3,6 +3,7 @@ import bytes { Bytes }
 import error
 import server/wal
 import ./board { Board, Receipt }
+import ./dates { Date }
 import ./notice { Notice }
 
 pub shared port Journal = JournalFile { append, keep_until_logged, unlogged_poll, mark_logged }
@@ -13,8 +14,24 @@ pub type JournalFile { log: wal.BlockingLog, unlogged: Unlogged }
 type Unlogged = Map<Text, Frozen<AppliedPoll>>
 pub data AppliedPoll { notices: List<Notice>, receipts: List<Receipt> }
 
-// A poll is one record, so a crash keeps all of it or none. A record with no notices only says that
-// the feed's earlier polls have been logged. So does a later poll, as a feed logs each one first.
+data Record { event: Event }
+
+type Event =
+  // A poll is one record, so a crash keeps all of it or none.
+  | poll(feed: Text, notices: List<Notice>, arrived: Date)
+  // The feed's earlier polls have been logged. A later poll says so too, as a feed logs each first.
+  | logged(feed: Text)
+  | old_poll(SavedPoll)
+  // The time that the old polls count as having arrived. It comes straight after the last of them.
+  | first_start(Date)
+
+Record is Bytes {
+  is_saved = true
+  version = 2
+  fn upgrade(take old: SavedPoll) -> Record { Record { event: :old_poll(old) } }
+}
+
+// A record from before notices had dates. One with no notices stands for `logged`.
 data SavedPoll {
   feed: Text,
   notices: List<Notice>,
@@ -22,47 +39,73 @@ data SavedPoll {
   keeps_every_link: Bool = false,
 }
 
-SavedPoll is Bytes { is_saved = true }
+SavedPoll is Bytes
 
 // What the records add up to.
-data Recovered { board: Board = Board.new(), unlogged: Unlogged = Map() }
+data Recovered {
+  board: Board = Board.new(),
+  unlogged: Unlogged = Map(),
+  old_polls: List<SavedPoll> = [],  // These can't be applied until their time is known.
+}
 
 // Opens the journal, and rebuilds the board from it. It fails if another process has it open.
 pub fn open(folder: Path) -> (JournalFile, Board) {
   var recovered = Recovered {}
-  log = wal.open_blocking(folder, "notices", record => recovered.replay(record))
+  var log = wal.open_blocking(folder, "notices", record => recovered.replay(record))
 
   // A withdrawal that was just replayed might not be on the disk yet, so readers mustn't see it.
   if not log.is_ok() {
     fail error.other("the disk has no room to recover the journal")
   }
 
-  Recovered { board, unlogged } = take recovered
+  if not recovered.old_polls.is_empty() {
+    now = dates.of(Clock.now())
+    log.append(encode(:first_start(now)))
+    recovered.apply_old_polls(now)
+  }
+
+  Recovered { board, unlogged, .. } = take recovered
   (JournalFile { log, unlogged }, board)
 }
 
 // Returns false if the record can't be read.
 fn Recovered.replay(edit self, record: [u8]) -> Bool {
-  claim result == (bytes.try_decode<SavedPoll>(record) is not none)
-  claim if bytes.try_decode<SavedPoll>(record) is some(poll) and poll.keeps_every_link {
-    (old @board).becomes(@board, poll.feed, poll.notices)
+  claim result == (bytes.try_decode<Record>(record) is not none)
+  claim if bytes.try_decode<Record>(record)?.event is some(:poll(feed, notices, arrived)) {
+    (old @board).becomes(@board, feed, notices, arrived)
   }
 
-  SavedPoll { feed, notices, keeps_every_link } =
-    bytes.try_decode<SavedPoll>(record) else return false
-  receipts = if keeps_every_link {
-    @board.receive_all(feed, notices)
-  } else {
-    notices.flat_map(notice => @board.receive_all(feed, [as_first_applied(@board, notice)]))
-  }
-
-  if notices.is_empty() {
-    _ = @unlogged.swap_remove(feed)
-  } else {
-    @unlogged[feed] = Frozen.of(AppliedPoll { notices, receipts })
+  Record { event } = bytes.try_decode<Record>(record) else return false
+  match take event {
+    :poll(feed, notices, arrived) => {
+      receipts = @board.receive_all(feed, notices, arrived)
+      @unlogged[feed] = Frozen.of(AppliedPoll { notices, receipts })
+    }
+    :logged(feed) => _ = @unlogged.swap_remove(feed)
+    :old_poll(poll) => @old_polls.push(poll)
+    :first_start(time) => @apply_old_polls(time)
   }
 
   true
+}
+
+fn Recovered.apply_old_polls(edit self, arrived: Date) {
+  for poll in take replace(edit @old_polls, []) {
+    SavedPoll { feed, notices, keeps_every_link } = take poll
+    receipts = if keeps_every_link {
+      @board.receive_all(feed, notices, arrived)
+    } else {
+      notices.flat_map(
+        notice => @board.receive_all(feed, [as_first_applied(@board, notice)], arrived)
+      )
+    }
+
+    if notices.is_empty() {
+      _ = @unlogged.swap_remove(feed)
+    } else {
+      @unlogged[feed] = Frozen.of(AppliedPoll { notices, receipts })
+    }
+  }
 }
 
 // The first version didn't link a replacement to a target that was already withdrawn. With that
@@ -72,17 +115,19 @@ fn as_first_applied(so_far: Board, notice: Notice) -> Notice {
   if is_ignored { notice.without_target() } else { notice }
 }
 
-fn encode(feed: Str, notices: [Notice]) -> List<u8> {
-  bytes.encode(SavedPoll { feed, notices: copy notices, keeps_every_link: true })
+fn encode(take event: Event) -> List<u8> { bytes.encode(Record { event }) }
+
+fn encode_poll(feed: Str, notices: [Notice], arrived: Date) -> List<u8> {
+  encode(:poll(feed, copy notices, arrived))
 }
 
 // Returns once the notices are safely on the disk.
-fn JournalFile.append(edit self, feed: Str, notices: [Notice]) fails error.Error {
+fn JournalFile.append(edit self, feed: Str, notices: [Notice], arrived: Date) fails error.Error {
   claim if succeeds {
-    wal.BlockingLog.append(record: encode(feed, notices)) returned _
+    wal.BlockingLog.append(record: encode_poll(feed, notices, arrived)) returned _
   }
 
-  @log.append(encode(feed, notices))
+  @log.append(encode_poll(feed, notices, arrived))
 }
 
 fn JournalFile.keep_until_logged(edit self, feed: Str, notices: [Notice], receipts: [Receipt]) {
@@ -96,18 +141,23 @@ pub fn JournalFile.unlogged_feeds(self) -> List<Text> { @unlogged.keys() }
 // Records that the feed's polls have all been logged, so that a restart doesn't log one again.
 fn JournalFile.mark_logged(edit self, feed: Str) fails error.Error {
   if not @unlogged.has(feed) { return }
-  @log.append(encode(feed, []))
+  @log.append(encode(:logged(feed)))
   @unlogged.swap_remove(feed)
 }
 
 // Replaying what was saved of a poll changes a board exactly as the whole poll did.
-pub fn replay_rebuilds_the_board(start: Board, feed: Str, notices: [Notice]) -> ProofOnly<Bool> {
+pub fn replay_rebuilds_the_board(
+  start: Board,
+  feed: Str,
+  notices: [Notice],
+  now: Date,
+) -> ProofOnly<Bool> {
   claim result
 
   var seen = copy start, recovered = Recovered { board: start }
-  _ = seen.receive_all(feed, notices)
-  was_read = recovered.replay(encode(feed, start.news_in(notices)))
+  _ = seen.receive_all(feed, notices, now)
+  was_read = recovered.replay(encode_poll(feed, start.news_in(notices), now))
 
-  proof board.news_is_enough(start, seen, feed, notices)
+  proof board.news_is_enough(start, seen, feed, notices, now)
   proof_only(was_read and identical(recovered.board, seen))
 }

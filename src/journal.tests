@@ -1,3 +1,6 @@
+import system { FakeDisk }
+import tasks
+
 data FirstSavedPoll { feed: Text, notices: List<Notice> }
 
 FirstSavedPoll is Bytes
@@ -8,10 +11,40 @@ test "what the first version withdrew stays withdrawn, though it would now be re
   )
   var recovered = Recovered {}
   expect recovered.replay(bytes.encode(FirstSavedPoll { feed: "rail", notices }))
+  expect recovered.replay(encode(:first_start(0)))
   expect recovered.board.active_on("12") == ["B"]
 }
 
 test "a record that isn't a poll is refused" {
   var recovered = Recovered {}
   expect not recovered.replay("not a poll")
+}
+
+data SecondSavedPoll { feed: Text, notices: List<UndatedNotice>, keeps_every_link: Bool = true }
+data UndatedNotice { route: Text, text: Text, target: Text? }
+
+SecondSavedPoll is Bytes
+
+// Saves a poll in which "Lift open" replaces "Lift closed", as the version before dates did.
+fn save_old_poll(folder: Path) {
+  notices = [UndatedNotice { route: "12", text: "Lift open", target: "Lift closed" }]
+  var log = wal.open_blocking(folder, "notices", _ => true)
+  log.append(bytes.encode(SecondSavedPoll { feed: "rail", notices }))
+}
+
+test "old polls are applied as of the first start, at every start"
+    with Fs, Disk, FileInfo, FileControl = FakeDisk.new() {
+  save_old_poll("data")
+  var expected = Board.new()
+  _ = expected.receive_all(
+    "rail",
+    [Notice("12", "Lift open", "Lift closed")],
+    dates.of(Clock.now()),
+  )
+
+  for _ in 0..3 {
+    (file, board) = open("data")
+    expect board == expected and file.unlogged_feeds() == ["rail"]
+    _ = tasks.sleep(1h)
+  }
 }

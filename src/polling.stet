@@ -28,7 +28,7 @@ pub fn follow(feed: Feed, pause: Duration) {
 fn poll(feed: Feed, edit previous: Set<Listing>) {
   // A poll is only marked as logged once each of its notices has been.
   claim before mark_logged(_) {
-    last reconciler.publish(_, published) returned _ and log_receipt.calls.size == published.size
+    last reconciler.publish(_, published, _) returned _ and log_receipt.calls.size == published.size
   }
 
   var listings = feed.fetch()
@@ -37,7 +37,7 @@ fn poll(feed: Feed, edit previous: Set<Listing>) {
   // An entry from the future isn't kept in `previous`, so it's fresh once its time has come.
   listings.retain(listing => listing.notice.issued <= now)
   fresh = listings.filter(listing => not previous.has(listing))
-  receipts = reconciler.publish(feed.name, fresh.map(listing => listing.notice))
+  receipts = reconciler.publish(feed.name, fresh.map(listing => listing.notice), now)
 
   // What has been published has to be logged, so a shutdown waits for this.
   tasks.uncanceled(forever, () => {

@@ -2,6 +2,7 @@
 // from its first look to its last change. These feeds race on cores of their own.
 import cores
 import ./board { Board, Receipt }
+import ./dates { Date }
 import ./journal { AppliedPoll, Journal }
 import ./notice { Notice }
 import ./reconciler { Notices }
@@ -11,8 +12,8 @@ locked type LockedBoard { board: Board = Board.new() }
 LockedBoard is Notices {
   fn news_in(self, notices: [Notice]) -> List<Notice> { @board.news_in(notices) }
 
-  fn receive_all(edit self, feed: Str, notices: [Notice]) -> List<Receipt> {
-    @board.receive_all(feed, notices)
+  fn receive_all(edit self, feed: Str, notices: [Notice], now: Date) -> List<Receipt> {
+    @board.receive_all(feed, notices, now)
   }
 
   fn active_on(self, route: Str) -> List<Text> { @board.active_on(route) }
@@ -21,7 +22,7 @@ LockedBoard is Notices {
 type NoJournal {}
 
 NoJournal is Journal {
-  fn append(self, _feed: Str, _notices: [Notice]) {}
+  fn append(self, _feed: Str, _notices: [Notice], _arrived: Date) {}
   fn keep_until_logged(self, _feed: Str, _notices: [Notice], _receipts: [Receipt]) {}
   fn unlogged_poll(self, _feed: Str) -> Frozen<AppliedPoll>? { none }
   fn mark_logged(self, _feed: Str) {}
@@ -32,12 +33,14 @@ with Notices = LockedBoard {}, Journal = NoJournal {}
 test "the journal has racing polls in the order that the board took them" {
   // Whichever replacement is first wins, and the other is refused.
   polls = [("rail", Notice("12", "B", "A")), ("bus", Notice("12", "A", "B"))]
-  _ = simulate(only: [], () => cores.map(polls, ((feed, notice)) => reconciler.publish(feed, [
-    notice,
-  ])))
+  _ = simulate(only: [], () => cores.map(polls, ((feed, notice)) => {
+    reconciler.publish(feed, [notice], now: 0)
+  }))
 
   var replayed = Board.new()
-  for call in Journal.append.calls { _ = replayed.receive_all(call.args.feed, call.args.notices) }
+  for call in Journal.append.calls {
+    _ = replayed.receive_all(call.args.feed, call.args.notices, call.args.arrived)
+  }
 
   expect replayed == Notices.board
 }

@@ -1,5 +1,6 @@
 // The board that the pollers and the readers share.
 import ./board { Board, Receipt }
+import ./dates { Date }
 import ./journal { Journal }
 import ./notice { Notice }
 import ./spacing
@@ -11,26 +12,26 @@ pub shared port Notices = Board { news_in, receive_all, active_on }
 //
 // They're saved first, so that a crash can't undo what a reader has seen, and in the same step, so
 // that the journal has polls in the order that the board did. If that fails, nothing changes.
-pub fn publish(feed: Str, notices: [Notice]) -> List<Receipt> {
+pub fn publish(feed: Str, notices: [Notice], now: Date) -> List<Receipt> {
   claim if succeeds {
-    last Notices.receive_all(feed, notices) returned received and received == result
+    last Notices.receive_all(feed, notices, now) returned received and received == result
   }
 
   claim if fails { Notices.receive_all never called }
   claim Journal.append.calls.size <= 1 and Notices.receive_all.calls.size <= 1
 
   // The board only changes once the poll's news has been saved, and nothing waits in between.
-  claim before Notices.receive_all(_, _) {
+  claim before Notices.receive_all(_, _, _) {
     last Notices.news_in(notices) returned news
-      and (news.is_empty() or Journal.append(feed, news) returned _)
+      and (news.is_empty() or Journal.append(feed, news, now) returned _)
   }
 
   claim never uses tasks except [Journal.append]
 
   atomic Notices {
     news = Notices.news_in(notices)
-    if not news.is_empty() { Journal.append(feed, news) }
-    receipts = Notices.receive_all(feed, notices)
+    if not news.is_empty() { Journal.append(feed, news, now) }
+    receipts = Notices.receive_all(feed, notices, now)
 
     // This task can be stopped as soon as the block ends, before it has logged anything.
     if not news.is_empty() { Journal.keep_until_logged(feed, notices, receipts) }

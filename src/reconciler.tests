@@ -8,7 +8,7 @@ import ./model { Line, Model, Poll }
 shared type NoJournal {}
 
 NoJournal is Journal {
-  fn append(self, _feed: Str, _notices: [Notice]) {}
+  fn append(self, _feed: Str, _notices: [Notice], _arrived: Date) {}
   fn keep_until_logged(self, _feed: Str, _notices: [Notice], _receipts: [Receipt]) {}
   fn unlogged_poll(self, _feed: Str) -> Frozen<AppliedPoll>? { none }
   fn mark_logged(self, _feed: Str) {}
@@ -31,7 +31,7 @@ fn explains(edit model: Model, call: Call<Step, List<Text>>) -> Bool {
 fn perform(step: Step) -> List<Text> {
   match step {
     :poll(entries) => {
-      _ = publish("rail", entries.map(entry => entry.notice())) catch _ {
+      _ = publish("rail", entries.map(entry => entry.notice()), now: 0) catch _ {
         panic("this journal never fails")
       }
 

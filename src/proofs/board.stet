@@ -20,10 +20,10 @@ proof fn new_ids_change_nothing(before: Board, after: Board) {
   }
 }
 
-proof fn news_makes_the_same_progress(board: Board, feed: Str, notices: [Notice]) {
-  claim if progress_after(board, feed, notices) is some(done) {
+proof fn news_makes_the_same_progress(board: Board, feed: Str, notices: [Notice], now: Date) {
+  claim if progress_after(board, feed, notices, now) is some(done) {
     identical(
-      progress_after(board, feed, notices.filter(notice => board.is_news(notice))),
+      progress_after(board, feed, notices.filter(notice => board.is_news(notice)), now),
       some(done),
     )
       and every other: Notice {
@@ -32,6 +32,6 @@ proof fn news_makes_the_same_progress(board: Board, feed: Str, notices: [Notice]
   }
 
   if notices.size > 0 {
-    news_makes_the_same_progress(board, feed, notices[..notices.size - 1])
+    news_makes_the_same_progress(board, feed, notices[..notices.size - 1], now)
   }
 }
