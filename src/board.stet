@@ -2,14 +2,13 @@
 part proofs/board
 
 import ./dates { Date, undated }
-import ./history { Effect, History }
+import ./history { Effect, History, Steps }
 import ./links { Version }
 import ./notice { Notice }
 import ./texts { TextId, Texts }
 
-// Readers wait while a poll is applied, so this limits how many links its searches may follow.
-// Careful: saved polls are replayed under this limit, so another could give another board.
-const steps_per_poll = 1_000_000
+// Careful: saved polls are replayed under these limits, so others could give another board.
+const steps_per_poll = Steps { to_withdraw: 1_000_000, to_withdraw_again: 1_000_000 }
 
 pub type Board { routes: Map<Text, Route> = Map(), texts: Texts = Texts.new() }
   // No route has heard of an id that's still to be given out.
@@ -17,13 +16,13 @@ pub type Board { routes: Map<Text, Route> = Map(), texts: Texts = Texts.new() }
     route.has_notices_in(@texts) and route.has_targets_in(@texts)
   }
 
-  // A withdrawn notice never becomes active again.
+  // A withdrawn notice never becomes active again. Only a later issue shows its words.
   claim every route: Text, text: Text {
-    not (@is_withdrawn(route, text) and @is_active(route, text))
+    not (@standing(route, text).is_withdrawn() and @standing(route, text).is_active)
   }
   claim every method {
     every route: Text, text: Text {
-      if (old self).is_withdrawn(route, text) { @is_withdrawn(route, text) }
+      @standing(route, text).can_follow((old self).standing(route, text))
     }
   }
 
@@ -32,26 +31,22 @@ type Route {
   active: Set<TextId> = Set(),
   history: History = History.new(),
 }
-  claim every id in @active { @first_feeds.has(id) and not @history.withdrawn.has(id) }
-  claim every id, _ in @first_feeds { @active.has(id) or @history.withdrawn.has(id) }
-  claim every target: TextId, replacement: TextId {
-    if @history.links.has(target, replacement, undated) { @first_feeds.has(replacement) }
-  }
-
-  // Never neither: each withdrawn notice has a later version that's active.
-  claim every id: TextId {
-    if @history.withdrawn.has(id) { @active.has(@history.withdrawn.latest(id)) }
+  claim every id in @active { @first_feeds.has(id) and not @history.is_withdrawn(id) }
+  claim every id, _ in @first_feeds { @active.has(id) or @history.is_withdrawn(id) }
+  claim every id: TextId { @first_feeds.has(id) or @history.date_of(id) == undated }
+  claim every target: TextId, replacement: TextId, issued: Date {
+    if @history.links.has(target, replacement, issued) {
+      @first_feeds.has(replacement) and issued <= @history.date_of(replacement)
+    }
   }
 
 spec fn Route.has_notices_in(self, known: Texts) -> Bool {
-  every id: TextId {
-    if @first_feeds.has(id) or @history.withdrawn.has(id) { known.has(id) }
-  }
+  every id: TextId { known.has(id) or @standing(id) == Standing {} }
 }
 
 spec fn Route.has_targets_in(self, known: Texts) -> Bool {
-  every target: TextId, replacement: TextId {
-    if @history.links.has(target, replacement, undated) { known.has(target) }
+  every target: TextId, replacement: TextId, issued: Date {
+    if @history.links.has(target, replacement, issued) { known.has(target) }
   }
 }
 
@@ -64,69 +59,116 @@ pub data Receipt {
 
 pub fn Board.new() -> Board { Board {} }
 
-spec fn Board.is_active(self, route: Str, text: Str) -> Bool {
-  @routes.get(route) is some(known) and @texts.id_of(text) is some(id) and known.active.has(id)
+// All that a route knows of a text, apart from its links.
+data Standing {
+  first_feed: Text? = none,
+  date: Date = undated,
+  withdrawn_through: Date? = none,
+  is_active: Bool = false,
+}
+
+spec fn Route.standing(self, id: TextId) -> Standing {
+  Standing {
+    first_feed: @first_feeds.get(id),
+    date: @history.date_of(id),
+    withdrawn_through: @history.withdrawn_through(id),
+    is_active: @active.has(id),
+  }
+}
+
+spec fn Board.standing(self, route: Str, text: Str) -> Standing {
+  if @routes.get(route) is some(known) and @texts.id_of(text) is some(id) {
+    known.standing(id)
+  } else {
+    Standing {}
+  }
+}
+
+spec fn Standing.withdraws(self, issued: Date) -> Bool {
+  @withdrawn_through is some(through) and issued <= through
+}
+
+spec fn Standing.is_withdrawn(self) -> Bool { @withdraws(@date) }
+
+// Neither a text's date nor its withdrawals ever go back.
+spec fn Standing.can_follow(self, earlier: Standing) -> Bool {
+  @date >= earlier.date and if earlier.withdrawn_through is some(through) { @withdraws(through) }
+}
+
+// An entry is a new notice if no feed has carried its words, or if they're down, and it was issued
+// later than all their copies and withdrawals.
+spec fn Standing.is_new(self, issued: Date) -> Bool {
+  @first_feed is none or (not @is_active and issued > @date and not @withdraws(issued))
+}
+
+// Once a feed has carried an entry with these words.
+spec fn Standing.after_entry(self, feed: Str, notice: Notice) -> Standing {
+  date = max(@date, notice.issued)
+  Standing {
+    first_feed: if @is_new(notice.issued) { feed } else { @first_feed },
+    date,
+    withdrawn_through: @withdrawn_through,
+    is_active: (@is_active or @is_new(notice.issued)) and not @withdraws(date),
+  }
 }
 
 pub fn Board.is_withdrawn(self, route: Str, text: Str) -> Bool {
   @routes.get(route) is some(known)
     and @texts.id_of(text) is some(id)
-    and known.history.withdrawn.has(id)
+    and known.history.is_withdrawn(id)
 }
 
-spec fn Board.first_feed(self, route: Str, text: Str) -> Text? {
-  (try @routes.get(route)).first_feeds.get(try @texts.id_of(text))
-}
-
-// Whether a feed has carried that replacement.
-fn Board.has_link(self, route: Str, target: Str, replacement: Str) -> Bool {
+// Whether a feed has carried that replacement at that date. If it's undated, any date will do.
+fn Board.has_link(self, route: Str, target: Str, replacement: Str, issued: Date) -> Bool {
   @routes.get(route) is some(known)
     and @texts.id_of(target) is some(earlier)
     and @texts.id_of(replacement) is some(later)
-    and known.history.links.has(earlier, later, undated)
+    and known.history.links.has(earlier, later, issued)
 }
 
-// Whether the two are the same, or a chain of the feeds' replacements leads from one to the other.
-spec fn Board.leads(self, route: Str, earlier: Str, later: Str) -> Bool {
+// Whether the two are the same, or a chain of the feeds' replacements leads from that issue of one
+// to the other's latest, in an order that their dates allow.
+spec fn Board.leads(self, route: Str, earlier: Str, issued: Date, later: Str) -> Bool {
   earlier == later
     or (@routes.get(route) is some(known)
       and @texts.id_of(earlier) is some(first)
       and @texts.id_of(later) is some(last)
       and known.history.links.leads(
-        Version { id: first, date: undated },
-        Version { id: last, date: undated },
+        Version { id: first, date: issued },
+        known.history.current(last),
       ))
 }
 
 // Whether the notice is its own target, or a withdrawn, earlier version of it.
-spec fn Board.goes_back(self, notice: Notice) -> Bool {
-  notice.target is some(target)
-    and (target == notice.text
-      or (@is_withdrawn(notice.route, notice.text) and @leads(notice.route, notice.text, target)))
+spec fn Board.goes_back(self, notice: Notice, target: Str) -> Bool {
+  was = @standing(notice.route, notice.text)
+  target == notice.text
+    or (was.withdraws(max(was.date, notice.issued))
+      and @leads(notice.route, notice.text, notice.issued, target))
 }
 
-pub proof fn never_both(board: Board, route: Text, target: Text, replacement: Text) {
-  require board.has_link(route, target, replacement), target != replacement
-  claim not (board.is_active(route, target) and board.is_active(route, replacement))
+// A replacement and its target are only both up if one has been issued again since.
+pub proof fn never_both(board: Board, route: Text, target: Text, replacement: Text, issued: Date) {
+  require board.has_link(route, target, replacement, issued), target != replacement
+  claim if board.standing(route, target).is_active
+      and board.standing(route, replacement).is_active {
+    board.standing(route, target).date > issued
+      or board.standing(route, replacement).withdraws(issued)
+  }
 }
 
 // Readers see the replacement, or a later version of it. No unrelated notice will do.
-pub proof fn never_neither(board: Board, route: Text, target: Text, replacement: Text) {
-  require board.has_link(route, target, replacement)
+pub proof fn never_neither(board: Board, route: Text, target: Text, text: Text) {
+  require board.has_link(route, target, text, undated) or board.is_withdrawn(route, text)
   claim any later: Text {
-    board.is_active(route, later) and board.leads(route, replacement, later)
-  }
-
-  // It's the replacement's latest version.
-  if board.routes.get(route) is some(known) and board.texts.id_of(replacement) is some(id) {
-    later = board.texts.text_of(known.history.withdrawn.latest(id))
-    prove board.is_active(route, later) and board.leads(route, replacement, later)
+    board.standing(route, later).is_active
+      and board.leads(route, text, board.standing(route, text).date, later)
   }
 }
 
 // Sorted, so that the answer doesn't depend on which feed was quickest.
 pub fn Board.active_on(self, route: Str) -> List<Text> {
-  claim every text: Text { result.has(text) == @is_active(route, text) }
+  claim every text: Text { result.has(text) == @standing(route, text).is_active }
   claim every text in result { result.count_of(text) == 1 }
 
   known = @routes.get(route) else return []
@@ -138,7 +180,9 @@ fn Board.is_news(self, notice: Notice) -> Bool {
   known = @routes.get(notice.route) else return true
   id = @texts.id_of(notice.text) else return true
   not known.first_feeds.has(id)
-    or (notice.target is some(target) and not @has_link(notice.route, target, notice.text))
+    or notice.issued > known.history.date_of(id)
+    or (notice.target is some(target)
+      and not @has_link(notice.route, target, notice.text, notice.issued))
 }
 
 pub fn Board.news_in(self, notices: [Notice]) -> List<Notice> {
@@ -153,7 +197,7 @@ pub fn Board.receive_all(edit self, feed: Str, notices: [Notice], now: Date) -> 
   // So a feed's repeats of these notices can be skipped.
   claim every notice in notices { not @is_news(notice) }
 
-  var steps_left: Size = steps_per_poll, receipts = List<Receipt>()
+  var steps_left = steps_per_poll, receipts = List<Receipt>()
   for at, notice in notices {
     invariant progress_after(old self, feed, notices[..at], now) is some(done)
       and identical(done.board, self)
@@ -170,7 +214,7 @@ pub spec fn Board.becomes(self, later: Board, feed: Str, notices: [Notice], now:
   progress_after(self, feed, notices, now) is some(done) and identical(done.board, later)
 }
 
-data Progress { board: Board, steps_left: Size }
+data Progress { board: Board, steps_left: Steps }
 
 // It's none only if `receive` runs out of memory.
 spec fn progress_after(board: Board, feed: Str, notices: [Notice], now: Date) -> Progress? {
@@ -197,71 +241,60 @@ fn Board.receive(
   feed: Str,
   notice: Notice,
   now: Date,
-  edit steps_left: Size,
+  edit steps_left: Steps,
 ) -> Receipt {
-  // A notice is active unless it had been withdrawn, and then its target is withdrawn.
-  claim @is_active(notice.route, notice.text)
-    == not (old self).is_withdrawn(notice.route, notice.text)
-  claim if notice.target is some(target)
-      and target != notice.text
-      and @is_active(notice.route, notice.text) {
-    @is_withdrawn(notice.route, target) and not @is_active(notice.route, target)
-  }
+  // A notice is active unless it had been withdrawn, and its first feed keeps the credit.
+  spec was = (old self).standing(notice.route, notice.text)
+  claim @standing(notice.route, notice.text) == was.after_entry(feed, notice)
 
-  // A replacement that goes back withdraws nothing. Any other, even one that's withdrawn itself,
-  // withdraws its target when it's first received, unless the poll has run out of steps.
-  claim if notice.target is some(target) {
-    if (old self).goes_back(notice) {
-      @is_withdrawn(notice.route, target) == (old self).is_withdrawn(notice.route, target)
-    } else if steps_left > 0 and not (old self).has_link(notice.route, target, notice.text) {
-      @is_withdrawn(notice.route, target)
-    }
-  }
-
-  // A target that isn't withdrawn stays as it was.
-  claim if notice.target is some(target)
-      and target != notice.text
-      and not @is_withdrawn(notice.route, target) {
-    @is_active(notice.route, target) == (old self).is_active(notice.route, target)
+  // A replacement withdraws its target as of its date, or its first arrival. One that goes back
+  // withdraws nothing, and nor need one that's withdrawn itself, once the poll has run out of
+  // steps.
+  claim if notice.target is some(target) and target != notice.text {
+    before = (old self).standing(notice.route, target)
+    after = @standing(notice.route, target)
+    through = if notice.issued == undated { max(now, before.date) } else { notice.issued }
+    is_due = not (old self).has_link(notice.route, target, notice.text, notice.issued)
+      and through >= before.date
+      and not before.withdraws(through)
+    goes_back = (old self).goes_back(notice, target)
+    is_in_doubt = steps_left.have_run_out() and @is_withdrawn(notice.route, notice.text)
+    (after == Standing { ..before, withdrawn_through: through, is_active: false }
+        and is_due
+        and not goes_back)
+      or (after == before and (not is_due or goes_back or is_in_doubt))
   }
 
   // The links are exactly the replacements that have been received.
-  claim every route: Text, target: Text, text: Text {
-    @has_link(route, target, text)
-      == ((old self).has_link(route, target, text)
-        or (route == notice.route and text == notice.text and target == notice.target))
+  claim every route: Text, target: Text, text: Text, issued: Date {
+    @has_link(route, target, text, issued)
+      == ((old self).has_link(route, target, text, issued)
+        or (route == notice.route
+          and text == notice.text
+          and target == notice.target
+          and (issued == notice.issued or issued == undated)))
   }
 
-  // No other notice appears, or is withdrawn.
+  // Nothing else appears, is withdrawn or changes its credit.
   claim every route: Text, text: Text {
     if route != notice.route or (text != notice.text and text != notice.target) {
-      @is_active(route, text) == (old self).is_active(route, text)
-        and @is_withdrawn(route, text) == (old self).is_withdrawn(route, text)
+      @standing(route, text) == (old self).standing(route, text)
     }
   }
 
-  // No replacement, however late or circular, leaves its route looking free of disruption.
-  claim @routes.get(notice.route) is some(known) and not known.active.is_empty()
-
-  // The first feed to carry a notice keeps the credit.
-  claim result.earlier_feed == (old self).first_feed(notice.route, notice.text)
-  claim every route: Text, text: Text {
-    @first_feed(route, text)
-      == if route == notice.route and text == notice.text {
-        some(result.earlier_feed else feed)
-      } else {
-        (old self).first_feed(route, text)
-      }
-  }
-
   // The receipt, which is what gets logged, tells the truth.
-  claim result.is_active == @is_active(notice.route, notice.text)
+  claim result.earlier_feed == if was.is_new(notice.issued) { none } else { was.first_feed }
+  claim result.is_active == @standing(notice.route, notice.text).is_active
   claim (result.effect is :withdrew)
     == (notice.target is some(target)
       and @is_withdrawn(notice.route, target)
       and not (old self).is_withdrawn(notice.route, target))
   claim (result.effect is :refused)
-    == (notice.target is some(target) and not @is_withdrawn(notice.route, target))
+    == (notice.target is some(target)
+      and not @is_withdrawn(notice.route, target)
+      and (@standing(notice.route, target).date <= notice.issued
+        or (notice.issued == undated
+          and not (old self).has_link(notice.route, target, notice.text, undated))))
 
   claim not @is_news(notice)
   claim every other: Notice {
@@ -278,22 +311,27 @@ fn Board.receive(
   proof new_ids_change_nothing(old self, self)
 
   edit route = @routes.get_or_insert(notice.route, Route {})
-  earlier_feed = route.add(feed, id)
+  earlier_feed = route.add(feed, id, notice)
   effect: Effect = if target_id is some(target) {
-    route.replace(target, id, now, edit steps_left)
+    route.replace(target, id, notice.issued, now, edit steps_left)
   } else {
     :nothing
   }
 
-  prove route.active.has(route.history.withdrawn.latest(id))
   Receipt { earlier_feed, is_active: route.active.has(id), effect }
 }
 
-// Returns the feed that had already carried the text, if one had.
-fn Route.add(edit self, feed: Str, id: TextId) -> Text? {
-  if @first_feeds.get(id) is some(earlier_feed) { return earlier_feed }
+// Returns the feed that had already carried the notice, if it's a copy.
+fn Route.add(edit self, feed: Str, id: TextId, notice: Notice) -> Text? {
+  is_later = notice.issued > @history.date_of(id)
+  if is_later { @history.redate(id, notice.issued) }
+
+  is_withdrawn = @history.is_withdrawn(id)
+  is_reissued = is_later and not is_withdrawn and not @active.has(id)
+  if not is_reissued and @first_feeds.get(id) is some(earlier_feed) { return earlier_feed }
+
   @first_feeds[id] = feed
-  if not @history.withdrawn.has(id) { @active.add(id) }
+  if not is_withdrawn { @active.add(id) }
   none
 }
 
@@ -301,12 +339,13 @@ fn Route.replace(
   edit self,
   target: TextId,
   replacement: TextId,
+  issued: Date,
   now: Date,
-  edit steps_left: Size,
+  edit steps_left: Steps,
 ) -> Effect {
-  proved require @first_feeds.has(replacement)
+  proved require @first_feeds.has(replacement) and issued <= @history.date_of(replacement)
 
-  effect = @history.replace(target, replacement, now, edit steps_left)
+  effect = @history.replace(target, replacement, issued, now, edit steps_left)
   if effect is :withdrew { @active.swap_remove(target) }
   effect
 }

@@ -1,3 +1,4 @@
+import random
 import tasks
 import ./model { Carried, Model }
 
@@ -25,12 +26,17 @@ test "each route has its own notices, sorted, and one copy of each" {
   expect board.active_on("7").is_empty()
 }
 
-// Each step is a text, or "B<A" for B replacing A. Returns the notices that are left active.
-fn active_after(steps: Str, max_links: Size = steps_per_poll) -> Text {
-  var board = Board.new(), steps_left = max_links
+// Each step is a text, or "B<A" for B replacing A, and "@5" after it is its date. The first arrives
+// at time 100, and the others a second apart. Returns the notices that are left active.
+fn active_after(steps: Str, max_links: Size = 1000) -> Text {
+  var board = Board.new(), now = 100
+  var steps_left = Steps { to_withdraw: max_links, to_withdraw_again: max_links }
   for step in steps.words() {
-    (text, target) = step.cut('<')
-    _ = board.receive("rail", Notice("12", text, target else ""), 0, edit steps_left)
+    (words, date) = step.cut('@')
+    (text, target) = words.cut('<')
+    notice = Notice("12", text, target else "", date?.to_int() else undated)
+    _ = board.receive("rail", notice, now, edit steps_left)
+    now += 1
   }
 
   board.active_on("12").join(" ")
@@ -98,6 +104,95 @@ test "a replacement leaves the same text alone on other routes" {
   for route in ["12", "40"] { _ = board.receive_one("rail", Notice(route, "Suspended")) }
   expect board.receive_one("bus", Notice("12", "Running", "Suspended")).effect is :withdrew
   expect board.active_on("12") == ["Running"] and board.active_on("40") == ["Suspended"]
+}
+
+test "only an issue that's later than every copy and withdrawal shows withdrawn words again" {
+  expect active_after("A@1 B<A@5 A@4 A@5 A") == "B"
+  expect active_after("A@1 B<A@5 A@6") == "A B"
+  expect active_after("A@1 B<A@5 C<A@7 A@6") == "B C"
+  expect active_after("A@1 B<A@5 A<B@6 B<A@7 A<B@8") == "A"
+}
+
+test "a new issue withdraws only what it says it replaces" {
+  expect active_after("X@1 A<X@2 B<A@3 X@4 A@5") == "A B X"
+}
+
+test "a dated replacement withdraws issues up to its date, whenever they come, and no later one" {
+  expect active_after("B<A@5 A A@5") == "B"
+  expect active_after("A B<A@5") == "B"
+  expect active_after("A@4 A@6 B<A@5") == "A B"
+}
+
+test "an undated replacement withdraws as of its first arrival, and only then" {
+  expect active_after("B<A A@100") == "B"
+  expect active_after("B<A A@101") == "A B"
+  expect active_after("B<A A@101 B<A") == "A B"
+  expect active_after("B<A@5 A@6 B<A") == "A B"
+  expect active_after("B<A@5 C<A A@6") == "B C"
+  expect active_after("X<A@2 C<B@3 B<A A@4") == "C X"
+}
+
+test "an undated replacement withdraws its target though the clock has been set back" {
+  expect active_after("A@500 B<A") == "B"
+}
+
+test "going back is refused where missing or equal dates leave it in doubt" {
+  expect active_after("A@1 B<A@1 A<B@1") == "B"
+  expect active_after("B<A@1 C<A@1 A<C@1") == "B C"
+  expect active_after("B<A@1 C<B@1 A<C@1") == "C"
+  expect active_after("A@1 B<A@2 A<B") == "B"
+  expect active_after("B<A A<B@5") == "B"
+  expect active_after("C@4 B<A C<A A<C@5") == "B C"
+  expect active_after("B<A@1 C<B@2 B@3 A<C") == "B C"
+
+  // Nor does it withdraw an issue that arrives afterward.
+  expect active_after("B<A@1 C<B@2 A<B B@3") == "B C"
+}
+
+test "dates tell a late replacement from one that goes back, and it takes no search" {
+  expect active_after("A@1 B<A@2 C<A@5 A<B@3", max_links: 0) == "C"
+  expect active_after("Y<X A@1 B<A@2 C<A@5 A<B@3") == "C Y"
+}
+
+type Issue = (Letter, Letter?)
+type Issues = List<Issue> where it.size <= 12
+
+test "entries with different dates end the same way in whatever order they arrive" (
+  issues: Issues,
+  seed: u64,
+) {
+  var steps = List<Text>()
+  for date, (text, target) in issues { steps.push("{text.name}<{target?.name else ""}@{date}") }
+  var rng = random.new(seed)
+  rng.shuffle(edit steps)
+
+  // In the order of their dates, each entry simply goes up and takes its target down.
+  var up = Set<Text>()
+  for (text, target) in issues {
+    if target is some(replaced) { up.swap_remove(replaced.name) }
+    up.add(text.name)
+  }
+
+  expect active_after(steps.join(" "), max_links: 0) == up.keys().sorted().join(" ")
+}
+
+// Few dates, so that many are equal. The clock jumps about among them.
+type Tick = Int where 0 <= it <= 5
+data Arrival { text: Letter, target: Letter?, issued: Tick?, now: Tick }
+type Arrivals = List<Arrival> where it.size <= 20
+
+test "any mix of dated and undated entries does what the model says" (arrivals: Arrivals) {
+  var board = Board.new(), expected = Model {}
+  for Arrival { text, target, issued, now } in arrivals {
+    notice = Notice("north", text.name, target?.name else "", issued else undated)
+    receipt = board.receive_all("rail", [notice], now)[0]
+    withdrawals = expected.withdrawn.size
+    is_new =
+      expected.apply(Carried { line: :north, text: text.name, target: target?.name, issued, now })
+    expect board.active_on("north") == expected.active_on(:north)
+    expect (receipt.earlier_feed is none) == is_new
+    expect (receipt.effect is :withdrew) == (expected.withdrawn.size > withdrawals)
+  }
 }
 
 // Enough texts for forks that are several replacements long.

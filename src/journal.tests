@@ -1,5 +1,6 @@
 import system { FakeDisk }
 import tasks
+import ./old_journal
 
 data FirstSavedPoll { feed: Text, notices: List<Notice> }
 
@@ -20,21 +21,9 @@ test "a record that isn't a poll is refused" {
   expect not recovered.replay("not a poll")
 }
 
-data SecondSavedPoll { feed: Text, notices: List<UndatedNotice>, keeps_every_link: Bool = true }
-data UndatedNotice { route: Text, text: Text, target: Text? }
-
-SecondSavedPoll is Bytes
-
-// Saves a poll in which "Lift open" replaces "Lift closed", as the version before dates did.
-fn save_old_poll(folder: Path) {
-  notices = [UndatedNotice { route: "12", text: "Lift open", target: "Lift closed" }]
-  var log = wal.open_blocking(folder, "notices", _ => true)
-  log.append(bytes.encode(SecondSavedPoll { feed: "rail", notices }))
-}
-
 test "old polls are applied as of the first start, at every start"
     with Fs, Disk, FileInfo, FileControl = FakeDisk.new() {
-  save_old_poll("data")
+  old_journal.save_replacement("data")
   var expected = Board.new()
   _ = expected.receive_all(
     "rail",

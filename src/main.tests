@@ -2,11 +2,12 @@
 import json
 import tasks
 import server/scenarios {
-  Behavior, FakeResponse, PeerRequest, Peers, anonymous, checkpoint, consistently,
+  Behavior, Checkpoint, FakeResponse, PeerRequest, Peers, anonymous, checkpoint, consistently,
   count_writes_containing, kill, main_host, peer_address, power_loss, run_command, send_sigterm,
   set_disk_fault, set_peer, set_peer_behavior, start, wait, write_file,
 }
 import ./model { Line, Model, Poll, Wording }
+import ./old_journal
 
 // What each feed is serving, by its name. A feed first redirects to each of its `detours` in turn.
 shared type Agencies { documents: Map<Text, Text> = Map(), detours: Map<Text, List<Text>> = Map() }
@@ -416,7 +417,7 @@ test "whatever fails, the log credits each notice to its first feed" with scenar
 fn logged_at_restart(stop: Stop) -> List<Text> {
   since = checkpoint()
   restart(stop)
-  since.log_lines().filter(line => line.contains(`route="12"`))
+  route_log(since)
 }
 
 test "a poll that's known to have been logged isn't logged again at a restart" with scenarios {
@@ -541,5 +542,88 @@ test "an entry counts whatever its times are, and only a null isn't warned of" w
     entry = "\{\"route\": \"12\", \"text\": \"A\", \"{field}\": {value}}"
     expect seen_after("rail", [entry]) == ["A"]
     expect since.was_logged("ignored unreadable times") == (value != "null")
+  })
+}
+
+// Returns what's been logged about route 12.
+fn route_log(since: Checkpoint) -> List<Text> {
+  since.log_lines().filter(line => line.contains(`route="12"`))
+}
+
+fn lift_entries() -> List<Text> {
+  [
+    listed("Lift closed", issued: at("08:00")),
+    listed("Lift open", "Lift closed", at("09:00")),
+    listed("Lift  closed", "Lift open", at("10:00")),
+  ]
+}
+
+test "the lift fails again" with scenarios {
+  polling_every(1s, () => {
+    entries = lift_entries()
+    expect seen_after("rail", entries[..1]) == ["Lift closed"]
+    expect seen_after("rail", entries[1..2]) == ["Lift open"]
+    since = checkpoint()
+    expect seen_after("bus", entries[2..]) == ["Lift closed"]
+    expect route_log(since) == [
+      `info: first carried text="Lift closed" status=active feed="bus" route="12"`,
+      `info: withdrew text="Lift open" replacement="Lift closed" feed="bus" route="12"`,
+    ]
+
+    expect seen_after("bus", entries[..2] + [listed("Lift open", "Lift closed")]) == ["Lift closed"]
+    restart(:kill)
+    expect consistently(2s, () => notices_on("12") == ["Lift closed"])
+  })
+}
+
+test "dated entries leave the same notice in any order, in one poll or in four" with scenarios {
+  polling_every(1s, () => {
+    var entries = lift_entries() + [listed("Lift closed until Friday", "Lift closed", at("11:00"))]
+    var order = List<Text>()
+    while not entries.is_empty() { order.push(entries.remove(each(0..entries.size))) }
+    for poll in order.chunks(each(1, 4)) { _ = seen_after("rail", poll) }
+    expect notices_on("12") == ["Lift closed until Friday"]
+  })
+}
+
+test "going back at an equal time is refused" with scenarios {
+  polling_every(1s, () => {
+    _ = seen_after("rail", [listed("Lift closed", issued: at("08:00"))])
+    expect seen_after("rail", [listed("Lift open", "Lift closed", "2026-03-01T09:00:00+01:00")])
+      == ["Lift open"]
+    since = checkpoint()
+    expect seen_after("bus", [listed("Lift closed", "Lift open", "2026-03-01T08:00:00.900Z")])
+      == ["Lift open"]
+    expect since.was_logged("refused to go back")
+  })
+}
+
+// Goes on from "Lift open" having replaced "Lift closed", with no dates.
+fn expect_only_a_later_closure_to_show(restarts: Bool) {
+  expect seen_after("bus", [listed("Lift closed", issued: at("08:00"))]) == ["Lift open"]
+  wait(2s)
+  closed_again = listed("Lift closed", "Lift open", from_now(0s))
+  if restarts {
+    wait(2s)
+    restart(:kill)
+  }
+
+  expect seen_after("bus", [closed_again]) == ["Lift closed"]
+}
+
+test "an undated replacement withdraws what was issued before it arrived" with scenarios {
+  polling_every(1s, () => {
+    _ = seen_after("rail", [listed("Lift open", "Lift closed")])
+    expect_only_a_later_closure_to_show(restarts: each(false, true))
+  })
+}
+
+test "a withdrawal from before notices had dates counts as made at the first start" with scenarios {
+  polling_every(1s, () => {
+    kill()
+    main_host().run_function(() => old_journal.save_replacement("old"))
+    start(["DATA=old"])
+    serve("rail", [reopened])
+    expect_only_a_later_closure_to_show(restarts: each(false, true))
   })
 }

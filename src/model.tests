@@ -37,30 +37,77 @@ pub fn Entry.notice(self) -> Notice {
 
 pub type Poll = List<Entry> where it.size <= 3
 
-// A slow and obvious version of the rules in NOTES.md, which never looks at spacing.
-pub data Model { carried: List<Carried> = [], withdrawn: List<(Line, Text)> = [] }
-pub data Carried { line: Line, text: Text, target: Text? }
+// A slow and obvious version of the rules, which never looks at spacing. In it, undated is -1.
+pub data Model {
+  carried: List<Carried> = [],
+  replacements: List<Replacement> = [],
+  withdrawn: List<(Line, Text)> = [],  // each time that a notice has been withdrawn
+}
 
-// Whether some chain of replacements leads from one text to the other.
-fn Model.leads_to(self, line: Line, from: Text, to: Text) -> Bool {
-  var reached: List<Text> = [from]
-  for _ in @carried {
-    for notice in @carried {
-      if notice.line == line and notice.target is some(target) and reached.has(target) {
-        reached.push_unique(notice.text)
+pub data Carried { line: Line, text: Text, target: Text?, issued: Int? = none, now: Int = 0 }
+
+data Replacement { line: Line, text: Text, target: Text, date: Int, through: Int, is_refused: Bool }
+
+fn Carried.date(self) -> Int { @issued else -1 }
+
+fn Model.copies(self, line: Line, text: Str) -> List<Carried> {
+  @carried.filter(notice => notice.line == line and notice.text == text)
+}
+
+fn Model.date_of(self, line: Line, text: Str) -> Int {
+  @copies(line, text).map(notice => notice.date()).max() else -1
+}
+
+fn Model.is_withdrawn(self, line: Line, text: Str) -> Bool {
+  @replacements.any(made => {
+    (made.line == line and made.target == text and not made.is_refused)
+      and made.through >= @date_of(line, text)
+  })
+}
+
+fn Model.is_up(self, line: Line, text: Str) -> Bool {
+  not @copies(line, text).is_empty() and not @is_withdrawn(line, text)
+}
+
+// Whether some chain of replacements leads from the notice to its target, with each of them
+// withdrawing the one before.
+fn Model.leads_to(self, notice: Carried, target: Text) -> Bool {
+  var reached: List<(Text, Int)> = [(notice.text, notice.date())]
+  for _ in @replacements {
+    for made in @replacements {
+      if made.line == notice.line
+          and reached.any(((text, date)) => text == made.target and date <= made.through) {
+        reached.push_unique((made.text, made.date))
       }
     }
   }
 
-  reached.has(to)
+  reached.any(((text, _)) => text == target)
 }
 
-pub fn Model.apply(edit self, notice: Carried) {
+// Returns whether it's a new notice, and not a copy.
+pub fn Model.apply(edit self, notice: Carried) -> ignorable Bool {
+  Carried { line, text, .. } = notice
+  copies = @copies(line, text)
+  was_up = @is_up(line, text)
   @carried.push(notice)
-  target = notice.target else return
-  goes_back =
-    @withdrawn.has((notice.line, notice.text)) and @leads_to(notice.line, notice.text, target)
-  if target != notice.text and not goes_back { @withdrawn.push_unique((notice.line, target)) }
+  is_new = copies.is_empty() or (not was_up and @is_up(line, text))
+
+  is_repeat = copies.any(earlier => {
+    earlier.target == notice.target and (notice.issued is none or notice.issued == earlier.issued)
+  })
+
+  if notice.target is some(target) and target != text and not is_repeat { @replace(notice, target) }
+  is_new
+}
+
+fn Model.replace(edit self, notice: Carried, target: Text) {
+  Carried { line, text, .. } = notice
+  was_withdrawn = @is_withdrawn(line, target)
+  through = notice.issued else max(notice.now, @date_of(line, target))
+  is_refused = @is_withdrawn(line, text) and @leads_to(notice, target)
+  @replacements.push(Replacement { line, text, target, date: notice.date(), through, is_refused })
+  if not was_withdrawn and @is_withdrawn(line, target) { @withdrawn.push((line, target)) }
 }
 
 pub fn Model.apply_all(edit self, entries: [Entry]) {
@@ -71,5 +118,5 @@ pub fn Model.apply_all(edit self, entries: [Entry]) {
 
 pub fn Model.active_on(self, line: Line) -> List<Text> {
   texts = @carried.filter(notice => notice.line == line).map(notice => notice.text)
-  Set.of(texts).keys().filter(text => not @withdrawn.has((line, text))).sorted()
+  Set.of(texts).keys().filter(text => @is_up(line, text)).sorted()
 }

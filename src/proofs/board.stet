@@ -10,13 +10,11 @@ proof fn new_ids_change_nothing(before: Board, after: Board) {
   }
 
   claim every route: Text, text: Text {
-    after.is_active(route, text) == before.is_active(route, text)
-      and after.is_withdrawn(route, text) == before.is_withdrawn(route, text)
-      and after.first_feed(route, text) == before.first_feed(route, text)
+    after.standing(route, text) == before.standing(route, text)
   }
 
-  claim every route: Text, target: Text, text: Text {
-    after.has_link(route, target, text) == before.has_link(route, target, text)
+  claim every route: Text, target: Text, text: Text, issued: Date {
+    after.has_link(route, target, text, issued) == before.has_link(route, target, text, issued)
   }
 }
 

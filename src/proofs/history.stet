@@ -1,6 +1,33 @@
 part of history
 
-proof fn starts_at_latest() { claim leads_to_latest(Links.new(), Withdrawals.new()) }
+spec fn current_in(ages: Map<TextId, Age>, id: TextId) -> Version {
+  Version { id, date: age_in(ages, id).date }
+}
+
+spec fn leads_to_latest(ages: Map<TextId, Age>, all: Links, withdrawn: Withdrawals) -> Bool {
+  every id: TextId {
+    all.leads(current_in(ages, id), current_in(ages, withdrawn.latest(id)))
+  }
+}
+
+spec fn leads_past_cutoffs(ages: Map<TextId, Age>, all: Links) -> Bool {
+  every id: TextId {
+    if age_in(ages, id).cutoff is some(cutoff) {
+      all.leads(Version { id, date: cutoff.through }, current_in(ages, cutoff.replacement))
+    }
+  }
+}
+
+spec fn marks_every_fork(forked: Set<TextId>, all: Links, withdrawn: Withdrawals) -> Bool {
+  every link: Link {
+    if all.holds(link) {
+      withdrawn.latest(link.target) == withdrawn.latest(link.replacement)
+        or forked.has(withdrawn.latest(link.replacement))
+    }
+  }
+}
+
+proof fn starts_at_latest() { claim leads_to_latest(Map(), Links.new(), Withdrawals.new()) }
 
 // A notice that isn't marked as forked is the latest version of all its earlier versions.
 proof fn no_other_way_in(past: History, earlier: Version, later: Version) {
@@ -34,42 +61,6 @@ proof fn shares_latest(past: History, earlier: Version, later: Version, length: 
       }
     } by {
       shares_latest(past, earlier, link.start(), length - 1)
-    }
-  }
-}
-
-proof fn still_leads_to_latest(
-  old_links: Links,
-  old_withdrawn: Withdrawals,
-  new_links: Links,
-  new_withdrawn: Withdrawals,
-  link: Link,
-) {
-  require leads_to_latest(old_links, old_withdrawn)
-  require new_links.includes(old_links), new_links.holds(link), link.issued == undated
-  require every id: TextId {
-    new_withdrawn.latest(id) == old_withdrawn.latest(id)
-      or (old_withdrawn.latest(id) == link.target
-        and new_withdrawn.latest(id) == old_withdrawn.latest(link.replacement))
-  }
-
-  claim leads_to_latest(new_links, new_withdrawn)
-
-  // The new link leads from the target to the replacement, and on to its latest version.
-  target = current(link.target)
-  replacement = current(link.replacement)
-  successor = current(old_withdrawn.latest(link.replacement))
-  links.link_leads(new_links, link, target, replacement)
-  links.chains_last(old_links, new_links, replacement, successor)
-  links.chains_join(new_links, target, replacement, successor)
-
-  // The old chains remain, and one that ended at the target goes on through the replacement.
-  prove every id: TextId {
-    new_links.leads(current(id), current(new_withdrawn.latest(id)))
-  } by {
-    links.chains_last(old_links, new_links, current(id), current(old_withdrawn.latest(id)))
-    if old_withdrawn.latest(id) == link.target {
-      links.chains_join(new_links, current(id), target, successor)
     }
   }
 }
