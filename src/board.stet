@@ -5,18 +5,28 @@ import ./dates { Date, undated }
 import ./history { Effect, History, Steps }
 import ./links { Version }
 import ./notice { Notice }
+import ./schedule { End, Schedule }
 import ./texts { TextId, Texts }
 
 // Careful: saved polls are replayed under these limits, so others could give another board.
 const steps_per_poll = Steps { to_withdraw: 1_000_000, to_withdraw_again: 1_000_000 }
 
-pub type Board { routes: Map<Text, Route> = Map(), texts: Texts = Texts.new() }
+pub type Board {
+  routes: Map<Text, Route> = Map(),
+  texts: Texts = Texts.new(),
+  schedule: Schedule = Schedule.new(),
+}
   // No route has heard of an id that's still to be given out.
   claim every _, route in @routes {
     route.has_notices_in(@texts) and route.has_targets_in(@texts)
   }
 
-  // A withdrawn notice never becomes active again. Only a later issue shows its words.
+  // No end is forgotten.
+  claim every route: Text, id: TextId {
+    if @routes.get(route)?.end_of(id) is some(at) { @schedule.has(End { at, route, id }) }
+  }
+
+  // A withdrawn or ended notice never becomes active again. Only a later issue shows its words.
   claim every route: Text, text: Text {
     not (@standing(route, text).is_withdrawn() and @standing(route, text).is_active)
   }
@@ -28,17 +38,20 @@ pub type Board { routes: Map<Text, Route> = Map(), texts: Texts = Texts.new() }
 
 type Route {
   first_feeds: Map<TextId, Text> = Map(),
-  active: Set<TextId> = Set(),
+  active: Map<TextId, Showing> = Map(),
   history: History = History.new(),
 }
-  claim every id in @active { @first_feeds.has(id) and not @history.is_withdrawn(id) }
-  claim every id, _ in @first_feeds { @active.has(id) or @history.is_withdrawn(id) }
+  claim every id, _ in @active { @first_feeds.has(id) and not @history.is_withdrawn(id) }
   claim every id: TextId { @first_feeds.has(id) or @history.date_of(id) == undated }
   claim every target: TextId, replacement: TextId, issued: Date {
     if @history.links.has(target, replacement, issued) {
       @first_feeds.has(replacement) and issued <= @history.date_of(replacement)
     }
   }
+
+data Showing { ends: Date? }
+
+fn Route.end_of(self, id: TextId) -> Date? { (try @active.get(id)).ends }
 
 spec fn Route.has_notices_in(self, known: Texts) -> Bool {
   every id: TextId { known.has(id) or @standing(id) == Standing {} }
@@ -53,9 +66,15 @@ spec fn Route.has_targets_in(self, known: Texts) -> Bool {
 // What receiving a notice did.
 pub data Receipt {
   earlier_feed: Text?,  // the feed that first carried it, if it's a copy
-  is_active: Bool,
+  status: Status,
+  was_cut_short: Bool,  // The notice was up, and this copy gave it an end that has passed.
   effect: Effect,
 }
+
+pub type Status = active | withdrawn | ended
+
+// A notice that was up until its end came.
+pub data Ended { route: Text, text: Text }
 
 pub fn Board.new() -> Board { Board {} }
 
@@ -65,6 +84,7 @@ data Standing {
   date: Date = undated,
   withdrawn_through: Date? = none,
   is_active: Bool = false,
+  ends: Date? = none,  // only while it's active
 }
 
 spec fn Route.standing(self, id: TextId) -> Standing {
@@ -73,6 +93,7 @@ spec fn Route.standing(self, id: TextId) -> Standing {
     date: @history.date_of(id),
     withdrawn_through: @history.withdrawn_through(id),
     is_active: @active.has(id),
+    ends: @end_of(id),
   }
 }
 
@@ -90,9 +111,22 @@ spec fn Standing.withdraws(self, issued: Date) -> Bool {
 
 spec fn Standing.is_withdrawn(self) -> Bool { @withdraws(@date) }
 
-// Neither a text's date nor its withdrawals ever go back.
+spec fn Standing.has_ended(self) -> Bool {
+  @first_feed is not none and not @is_active and not @is_withdrawn()
+}
+
+// Neither a text's date nor its withdrawals ever go back, and an ended issue stays down.
 spec fn Standing.can_follow(self, earlier: Standing) -> Bool {
-  @date >= earlier.date and if earlier.withdrawn_through is some(through) { @withdraws(through) }
+  @date >= earlier.date
+    and (if earlier.withdrawn_through is some(through) { @withdraws(through) })
+    and (if earlier.has_ended() and @date == earlier.date { @has_ended() or @is_withdrawn() })
+}
+
+spec fn Standing.is_due(self, now: Date) -> Bool { @ends is some(end) and end <= now }
+
+// Once the clock has been looked at.
+spec fn Standing.at(self, now: Date) -> Standing {
+  if @is_due(now) { Standing { ..self, is_active: false, ends: none } } else { self }
 }
 
 // An entry is a new notice if no feed has carried its words, or if they're down, and it was issued
@@ -101,14 +135,25 @@ spec fn Standing.is_new(self, issued: Date) -> Bool {
   @first_feed is none or (not @is_active and issued > @date and not @withdraws(issued))
 }
 
+// The latest issue sets the end, and between copies of it, the latest end that's given does.
+spec fn Standing.takes_end_of(self, notice: Notice) -> Bool {
+  @is_new(notice.issued)
+    or notice.issued > @date
+    or (notice.issued == @date
+      and notice.ends is some(given)
+      and if @ends is some(end) { given > end })
+}
+
 // Once a feed has carried an entry with these words.
-spec fn Standing.after_entry(self, feed: Str, notice: Notice) -> Standing {
+spec fn Standing.after_entry(self, feed: Str, notice: Notice, now: Date) -> Standing {
   date = max(@date, notice.issued)
-  Standing {
-    first_feed: if @is_new(notice.issued) { feed } else { @first_feed },
-    date,
-    withdrawn_through: @withdrawn_through,
-    is_active: (@is_active or @is_new(notice.issued)) and not @withdraws(date),
+  is_active = (@is_active or @is_new(notice.issued)) and not @withdraws(date)
+  first_feed: Text? = if @is_new(notice.issued) { feed } else { @first_feed }
+  next = Standing { ..self, first_feed, date, is_active }
+  if is_active and @takes_end_of(notice) {
+    Standing { ..next, ends: notice.ends }.at(now)
+  } else {
+    next
   }
 }
 
@@ -157,11 +202,12 @@ pub proof fn never_both(board: Board, route: Text, target: Text, replacement: Te
   }
 }
 
-// Readers see the replacement, or a later version of it. No unrelated notice will do.
+// Readers see the replacement or a later version of it, unless that has ended. No unrelated notice
+// will do.
 pub proof fn never_neither(board: Board, route: Text, target: Text, text: Text) {
   require board.has_link(route, target, text, undated) or board.is_withdrawn(route, text)
   claim any later: Text {
-    board.standing(route, later).is_active
+    (board.standing(route, later).is_active or board.standing(route, later).has_ended())
       and board.leads(route, text, board.standing(route, text).date, later)
   }
 }
@@ -172,7 +218,33 @@ pub fn Board.active_on(self, route: Str) -> List<Text> {
   claim every text in result { result.count_of(text) == 1 }
 
   known = @routes.get(route) else return []
-  known.active.map(id => Text(@texts.text_of(id))).sorted()
+  known.active.map((id, _) => Text(@texts.text_of(id))).sorted()
+}
+
+// Takes down the notices whose ends have come, and returns them.
+pub fn Board.end_due(edit self, now: Date) -> List<Ended> {
+  claim every route: Text, text: Text {
+    @standing(route, text) == (old self).standing(route, text).at(now)
+  }
+
+  claim every route: Text, text: Text {
+    result.has(Ended { route, text }) == (old self).standing(route, text).is_due(now)
+  }
+
+  claim every route: Text, target: Text, text: Text, issued: Date {
+    @has_link(route, target, text, issued) == (old self).has_link(route, target, text, issued)
+  }
+
+  var ended = List<Ended>()
+  while @schedule.take_due(now) is some(end) {
+    edit route = @routes.get(end.route) else panic("a route is never removed")
+    if route.end_of(end.id) is some(at) and at <= now {
+      route.active.swap_remove(end.id)
+      ended.push(Ended { route: end.route, text: @texts.text_of(end.id) })
+    }
+  }
+
+  ended
 }
 
 // Whether receiving the notice could change anything.
@@ -181,6 +253,7 @@ fn Board.is_news(self, notice: Notice) -> Bool {
   id = @texts.id_of(notice.text) else return true
   not known.first_feeds.has(id)
     or notice.issued > known.history.date_of(id)
+    or known.is_later_end(id, notice)
     or (notice.target is some(target)
       and not @has_link(notice.route, target, notice.text, notice.issued))
 }
@@ -243,9 +316,9 @@ fn Board.receive(
   now: Date,
   edit steps_left: Steps,
 ) -> Receipt {
-  // A notice is active unless it had been withdrawn, and its first feed keeps the credit.
+  // A notice is active unless it had been withdrawn or has ended. Its first feed keeps the credit.
   spec was = (old self).standing(notice.route, notice.text)
-  claim @standing(notice.route, notice.text) == was.after_entry(feed, notice)
+  claim @standing(notice.route, notice.text) == was.after_entry(feed, notice, now)
 
   // A replacement withdraws its target as of its date, or its first arrival. One that goes back
   // withdraws nothing, and nor need one that's withdrawn itself, once the poll has run out of
@@ -259,7 +332,7 @@ fn Board.receive(
       and not before.withdraws(through)
     goes_back = (old self).goes_back(notice, target)
     is_in_doubt = steps_left.have_run_out() and @is_withdrawn(notice.route, notice.text)
-    (after == Standing { ..before, withdrawn_through: through, is_active: false }
+    (after == Standing { ..before, withdrawn_through: through, is_active: false, ends: none }
         and is_due
         and not goes_back)
       or (after == before and (not is_due or goes_back or is_in_doubt))
@@ -284,7 +357,9 @@ fn Board.receive(
 
   // The receipt, which is what gets logged, tells the truth.
   claim result.earlier_feed == if was.is_new(notice.issued) { none } else { was.first_feed }
-  claim result.is_active == @standing(notice.route, notice.text).is_active
+  claim (result.status is :active) == @standing(notice.route, notice.text).is_active
+  claim (result.status is :withdrawn) == @is_withdrawn(notice.route, notice.text)
+  claim result.was_cut_short == (was.is_active and result.status is :ended)
   claim (result.effect is :withdrew)
     == (notice.target is some(target)
       and @is_withdrawn(notice.route, target)
@@ -311,28 +386,54 @@ fn Board.receive(
   proof new_ids_change_nothing(old self, self)
 
   edit route = @routes.get_or_insert(notice.route, Route {})
-  earlier_feed = route.add(feed, id, notice)
+  was_active = route.active.has(id)
+  earlier_end = route.end_of(id)
+  earlier_feed = route.add(feed, id, notice, now)
+  if route.end_of(id) is some(at) and at != earlier_end {
+    @schedule.add(End { at, route: notice.route, id })
+  }
+
   effect: Effect = if target_id is some(target) {
     route.replace(target, id, notice.issued, now, edit steps_left)
   } else {
     :nothing
   }
 
-  Receipt { earlier_feed, is_active: route.active.has(id), effect }
+  status = route.status_of(id)
+  Receipt { earlier_feed, status, was_cut_short: was_active and status is :ended, effect }
 }
 
 // Returns the feed that had already carried the notice, if it's a copy.
-fn Route.add(edit self, feed: Str, id: TextId, notice: Notice) -> Text? {
+fn Route.add(edit self, feed: Str, id: TextId, notice: Notice, now: Date) -> Text? {
   is_later = notice.issued > @history.date_of(id)
   if is_later { @history.redate(id, notice.issued) }
 
   is_withdrawn = @history.is_withdrawn(id)
   is_reissued = is_later and not is_withdrawn and not @active.has(id)
-  if not is_reissued and @first_feeds.get(id) is some(earlier_feed) { return earlier_feed }
+  earlier_feed: Text? = if is_reissued { none } else { @first_feeds.get(id) }
+  if earlier_feed is none { @first_feeds[id] = feed }
 
-  @first_feeds[id] = feed
-  if not is_withdrawn { @active.add(id) }
-  none
+  if not is_withdrawn and (earlier_feed is none or is_later or @is_later_end(id, notice)) {
+    if notice.ends is some(end) and end <= now {
+      @active.swap_remove(id)
+    } else {
+      @active[id] = Showing { ends: notice.ends }
+    }
+  }
+
+  earlier_feed
+}
+
+// Whether it's a copy of the issue that's up, and gives a later end than any other copy has.
+fn Route.is_later_end(self, id: TextId, notice: Notice) -> Bool {
+  given = notice.ends else return false
+  showing = @active.get(id) else return false
+  notice.issued == @history.date_of(id) and not (showing.ends is some(end) and end >= given)
+}
+
+// Of a notice that a feed has carried.
+fn Route.status_of(self, id: TextId) -> Status {
+  if @active.has(id) { :active } else if @history.is_withdrawn(id) { :withdrawn } else { :ended }
 }
 
 fn Route.replace(

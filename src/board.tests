@@ -26,15 +26,18 @@ test "each route has its own notices, sorted, and one copy of each" {
   expect board.active_on("7").is_empty()
 }
 
-// Each step is a text, or "B<A" for B replacing A, and "@5" after it is its date. The first arrives
-// at time 100, and the others a second apart. Returns the notices that are left active.
+// Each step is a text, or "B<A" for B replacing A. "@5" after it is its date, and "@5-9" also gives
+// an end. The first arrives at time 100, and the others a second apart. Returns the notices that
+// are left active.
 fn active_after(steps: Str, max_links: Size = 1000) -> Text {
   var board = Board.new(), now = 100
   var steps_left = Steps { to_withdraw: max_links, to_withdraw_again: max_links }
   for step in steps.words() {
-    (words, date) = step.cut('@')
+    (words, times) = step.cut('@')
     (text, target) = words.cut('<')
-    notice = Notice("12", text, target else "", date?.to_int() else undated)
+    (issued, ends) = (times else "").cut('-')
+    notice = Notice("12", text, target else "", issued.to_int() else undated, ends?.to_int())
+    _ = board.end_due(now)
     _ = board.receive("rail", notice, now, edit steps_left)
     now += 1
   }
@@ -154,43 +157,79 @@ test "dates tell a late replacement from one that goes back, and it takes no sea
   expect active_after("Y<X A@1 B<A@2 C<A@5 A<B@3") == "C Y"
 }
 
-type Issue = (Letter, Letter?)
+test "the latest issue sets the end, or lifts it" {
+  expect active_after("A@1-102 X") == "A X"
+  expect active_after("A@1-102 X X") == "X"
+  expect active_after("A@1-102 A@2-200 A@1-102 X") == "A X"
+  expect active_after("A@1-200 A@2-102 A@1-200") == ""
+  expect active_after("A@1-102 A@2 X") == "A X"
+  expect active_after("A@2 A@1-50") == "A"
+  expect active_after("A A@2-1") == ""
+}
+
+test "between copies of one issue, the latest end that's given wins, unless it has ended" {
+  expect active_after("A@1-102 A@1-200 X") == "A X"
+  expect active_after("A@1-200 A@1-102 X") == "A X"
+  expect active_after("A@1-102 A@1 X") == "X"
+  expect active_after("A@1 A@1-102 X") == "X"
+  expect active_after("A@1-101 A@1-200 A") == ""
+}
+
+test "a replacement's end is its own, and doesn't bring its target back" {
+  expect active_after("A@1-102 B<A@2 X") == "B X"
+  expect active_after("A@1 B<A@2-102 A@1") == ""
+  expect active_after("A@1 B<A@2-50") == ""
+}
+
+data Issue { text: Letter, target: Letter?, has_ended: Bool }
 type Issues = List<Issue> where it.size <= 12
 
 test "entries with different dates end the same way in whatever order they arrive" (
   issues: Issues,
   seed: u64,
 ) {
-  var steps = List<Text>()
-  for date, (text, target) in issues { steps.push("{text.name}<{target?.name else ""}@{date}") }
-  var rng = random.new(seed)
-  rng.shuffle(edit steps)
-
   // In the order of their dates, each entry simply goes up and takes its target down.
-  var up = Set<Text>()
-  for (text, target) in issues {
+  var steps = List<Text>(), up = Set<Text>()
+  for date, issue in issues {
+    Issue { text, target, has_ended } = issue
+    steps.push("{text.name}<{target?.name else ""}@{date}-{if has_ended { 50 } else { 500 }}")
     if target is some(replaced) { up.swap_remove(replaced.name) }
-    up.add(text.name)
+    if has_ended { up.swap_remove(text.name) } else { up.add(text.name) }
   }
 
+  var rng = random.new(seed)
+  rng.shuffle(edit steps)
   expect active_after(steps.join(" "), max_links: 0) == up.keys().sorted().join(" ")
 }
 
 // Few dates, so that many are equal. The clock jumps about among them.
 type Tick = Int where 0 <= it <= 5
-data Arrival { text: Letter, target: Letter?, issued: Tick?, now: Tick }
+data Arrival { text: Letter, target: Letter?, issued: Tick?, ends: Tick?, now: Tick }
 type Arrivals = List<Arrival> where it.size <= 20
 
 test "any mix of dated and undated entries does what the model says" (arrivals: Arrivals) {
   var board = Board.new(), expected = Model {}
-  for Arrival { text, target, issued, now } in arrivals {
-    notice = Notice("north", text.name, target?.name else "", issued else undated)
-    receipt = board.receive_all("rail", [notice], now)[0]
+  for Arrival { text, target, issued, ends, now } in arrivals {
+    expect board.end_due(now).map(ended => ended.text).sorted() == expected.look_at_clock(now)
+
+    was_up = expected.active_on(:north).has(text.name)
     withdrawals = expected.withdrawn.size
-    is_new =
-      expected.apply(Carried { line: :north, text: text.name, target: target?.name, issued, now })
+    is_new = expected.apply(Carried {
+      line: :north,
+      text: text.name,
+      target: target?.name,
+      issued,
+      ends,
+      now,
+    })
+
+    is_up = expected.active_on(:north).has(text.name)
+
+    notice = Notice("north", text.name, target?.name else "", issued else undated, ends)
+    receipt = board.receive_all("rail", [notice], now)[0]
     expect board.active_on("north") == expected.active_on(:north)
     expect (receipt.earlier_feed is none) == is_new
+    expect receipt.was_cut_short == (was_up and not is_up)
     expect (receipt.effect is :withdrew) == (expected.withdrawn.size > withdrawals)
   }
 }

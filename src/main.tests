@@ -627,3 +627,18 @@ test "a withdrawal from before notices had dates counts as made at the first sta
     expect_only_a_later_closure_to_show(restarts: each(false, true))
   })
 }
+
+test "a replacement that has ended is never shown, but withdraws its target" with scenarios {
+  polling_every(1s, () => {
+    other = "Step-free route by Mill Lane"
+    _ = seen_after("rail", [listed("Lift closed"), listed(other)])
+    since = checkpoint()
+    serve("rail", [listed("Lift open", "Lift closed", at("09:00"), at("10:00"))])
+    expect consistently(2s, () => not notices_on("12").has("Lift open"))
+    expect notices_on("12") == [other]
+    expect route_log(since) == [
+      `info: first carried text="Lift open" status=ended feed="rail" route="12"`,
+      `info: withdrew text="Lift closed" replacement="Lift open" feed="rail" route="12"`,
+    ]
+  })
+}

@@ -41,10 +41,18 @@ pub type Poll = List<Entry> where it.size <= 3
 pub data Model {
   carried: List<Carried> = [],
   replacements: List<Replacement> = [],
-  withdrawn: List<(Line, Text)> = [],  // each time that a notice has been withdrawn
+  withdrawn: List<(Line, Text)> = [],   // each time that a notice has been withdrawn
+  ended: List<(Line, Text, Int)> = [],  // the issues that have ended, by their dates
 }
 
-pub data Carried { line: Line, text: Text, target: Text?, issued: Int? = none, now: Int = 0 }
+pub data Carried {
+  line: Line,
+  text: Text,
+  target: Text?,
+  issued: Int? = none,
+  ends: Int? = none,
+  now: Int = 0,
+}
 
 data Replacement { line: Line, text: Text, target: Text, date: Int, through: Int, is_refused: Bool }
 
@@ -66,7 +74,24 @@ fn Model.is_withdrawn(self, line: Line, text: Str) -> Bool {
 }
 
 fn Model.is_up(self, line: Line, text: Str) -> Bool {
-  not @copies(line, text).is_empty() and not @is_withdrawn(line, text)
+  not @copies(line, text).is_empty()
+    and not @is_withdrawn(line, text)
+    and not @ended.has((line, text, @date_of(line, text)))
+}
+
+// Returns the notices that end now.
+pub fn Model.look_at_clock(edit self, now: Int) -> ignorable List<Text> {
+  var texts = List<Text>()
+  for Carried { line, text, .. } in copy @carried {
+    date = @date_of(line, text)
+    ends = @copies(line, text).filter(other => other.issued == date).filter_map(other => other.ends)
+    if @is_up(line, text) and ends.max() is some(end) and end <= now {
+      @ended.push((line, text, date))
+      texts.push(text)
+    }
+  }
+
+  texts.sorted()
 }
 
 // Whether some chain of replacements leads from the notice to its target, with each of them
@@ -92,6 +117,8 @@ pub fn Model.apply(edit self, notice: Carried) -> ignorable Bool {
   was_up = @is_up(line, text)
   @carried.push(notice)
   is_new = copies.is_empty() or (not was_up and @is_up(line, text))
+
+  @look_at_clock(notice.now)
 
   is_repeat = copies.any(earlier => {
     earlier.target == notice.target and (notice.issued is none or notice.issued == earlier.issued)

@@ -77,7 +77,7 @@ fn mark_logged(feed: Str) {
 
 fn log_receipt(feed: Str, listing: Listing, receipt: Receipt) {
   notice = listing.notice
-  status: LogLine = if receipt.is_active { "active" } else { "withdrawn" }
+  status: LogLine = "{receipt.status}"
   with Log = logging.ExtraFields { fields: [("feed", "{feed}"), ("route", "{notice.route}")] } {
     if receipt.earlier_feed is some(first) {
       logging.info("dropped a copy", [
@@ -88,6 +88,8 @@ fn log_receipt(feed: Str, listing: Listing, receipt: Receipt) {
     } else {
       logging.info("first carried", [("text", "{notice.text}"), ("status", status)])
     }
+
+    if receipt.was_cut_short { logging.info("ended", [("text", "{notice.text}")]) }
 
     if notice.target is some(target) {
       pair: [(LogLine, LogLine)] = [("text", "{target}"), ("replacement", "{notice.text}")]
