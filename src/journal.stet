@@ -1,14 +1,33 @@
-// Keeps the notices that changed the board, in order, so that a restart forgets no withdrawal.
+// Keeps the notices that changed the board, and the times at which notices ended, in order, so that
+// a restart forgets no withdrawal or end.
 import bytes { Bytes }
 import error
 import server/wal
-import ./board { Board, Receipt }
+import ./board { Board, Ended, Receipt }
 import ./dates { Date }
 import ./notice { Notice }
 
-pub shared port Journal = JournalFile { append, keep_until_logged, unlogged_poll, mark_logged }
+pub shared port Journal = JournalFile {
+  append,
+  keep_until_logged,
+  unlogged_poll,
+  mark_logged,
+  record_ends,
+  save_ends,
+  unlogged_ends,
+  mark_ends_logged,
+}
 
-pub type JournalFile { log: wal.BlockingLog, unlogged: Unlogged }
+pub type JournalFile {
+  log: wal.BlockingLog,
+  unlogged: Unlogged,
+  ends_to_log: Batches,
+  // The latest time at which notices have ended without that being saved.
+  ends_to_save: Date? = none,
+}
+
+// The notices that ended together, for each time that some did.
+pub type Batches = List<Frozen<List<Ended>>>
 
 // Each feed's poll whose logging may have been cut off, if its latest record is a poll.
 type Unlogged = Map<Text, Frozen<AppliedPoll>>
@@ -24,6 +43,9 @@ type Event =
   | old_poll(SavedPoll)
   // The time that the old polls count as having arrived. It comes straight after the last of them.
   | first_start(Date)
+  // The notices that were due by this time ended. They stay so even if the clock is set back.
+  | ends(Date)
+  | ends_logged
 
 Record is Bytes {
   is_saved = true
@@ -45,6 +67,7 @@ SavedPoll is Bytes
 data Recovered {
   board: Board = Board.new(),
   unlogged: Unlogged = Map(),
+  ends_to_log: Batches = [],
   old_polls: List<SavedPoll> = [],  // These can't be applied until their time is known.
 }
 
@@ -64,8 +87,8 @@ pub fn open(folder: Path) -> (JournalFile, Board) {
     recovered.apply_old_polls(now)
   }
 
-  Recovered { board, unlogged, .. } = take recovered
-  (JournalFile { log, unlogged }, board)
+  Recovered { board, unlogged, ends_to_log, .. } = take recovered
+  (JournalFile { log, unlogged, ends_to_log }, board)
 }
 
 // Returns false if the record can't be read.
@@ -84,6 +107,8 @@ fn Recovered.replay(edit self, record: [u8]) -> Bool {
     :logged(feed) => _ = @unlogged.swap_remove(feed)
     :old_poll(poll) => @old_polls.push(poll)
     :first_start(time) => @apply_old_polls(time)
+    :ends(time) => @ends_to_log.push(Frozen.of(@board.end_due(time)))
+    :ends_logged => @ends_to_log.clear()
   }
 
   true
@@ -127,6 +152,8 @@ fn JournalFile.append(edit self, feed: Str, notices: [Notice], arrived: Date) fa
     wal.BlockingLog.append(record: encode_poll(feed, notices, arrived)) returned _
   }
 
+  // What a poll does depends on what has ended, so a replay has to see that first.
+  @save_ends()
   @log.append(encode_poll(feed, notices, arrived))
 }
 
@@ -143,6 +170,34 @@ fn JournalFile.mark_logged(edit self, feed: Str) fails error.Error {
   if not @unlogged.has(feed) { return }
   @log.append(encode(:logged(feed)))
   @unlogged.swap_remove(feed)
+}
+
+// Keeps the notices until they're logged, and saves that they have ended. If it fails, `save_ends`
+// can try again.
+fn JournalFile.record_ends(edit self, now: Date, ended: [Ended]) fails error.Error {
+  @ends_to_log.push(Frozen.of(copy ended))
+  @ends_to_save = if @ends_to_save is some(earlier) { max(earlier, now) } else { now }
+  @save_ends()
+}
+
+fn JournalFile.save_ends(edit self) fails error.Error {
+  claim if succeeds and old @ends_to_save is some(time) {
+    wal.BlockingLog.append(record: encode(:ends(time))) returned _
+  }
+
+  time = @ends_to_save else return
+  @log.append(encode(:ends(time)))
+  @ends_to_save = none
+}
+
+fn JournalFile.unlogged_ends(self) -> Batches { @ends_to_log }
+
+// Forgets the oldest batches. More may have come while those were being logged.
+fn JournalFile.mark_ends_logged(edit self, batches: Size) fails error.Error {
+  @ends_to_log.remove_range(0, batches)
+  if not @ends_to_log.is_empty() { return }
+  @save_ends()
+  @log.append(encode(:ends_logged))
 }
 
 // Replaying what was saved of a poll changes a board exactly as the whole poll did.

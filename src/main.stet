@@ -7,12 +7,14 @@ import server/auth
 import server/http { Anyone }
 import server/verbs { Verbs }
 import ./config
+import ./endings
 import ./journal { Journal }
 import ./polling
 import ./reconciler { Notices }
 
 // Nothing else changes the board that readers see, or saves a poll.
 claim never uses Notices.receive_all except [reconciler.publish, journal.open]
+claim never uses Notices.end_due except [reconciler.end_due, journal.open]
 claim never uses Journal.append except [reconciler.publish]
 
 data ActiveNotices is Json { notices: List<Text> }
@@ -31,7 +33,10 @@ fn main() {
   unlogged_feeds = file.unlogged_feeds()
   with Journal = take file, Notices = take board {
     for feed in unlogged_feeds { polling.log_recovered(feed) }
+    endings.log_recovered()
+    endings.catch_up()
     http.serve(host, port, http.Config {}, auth.no_sign_in, http.json_errors, router => {
+      router.background(endings.follow)
       for feed in feeds { router.background(() => polling.follow(feed, pause)) }
       router.read("GET /routes/:route*/notices", show_notices)
     })

@@ -3,8 +3,8 @@ import json
 import tasks
 import server/scenarios {
   Behavior, Checkpoint, FakeResponse, PeerRequest, Peers, anonymous, checkpoint, consistently,
-  count_writes_containing, kill, main_host, peer_address, power_loss, run_command, send_sigterm,
-  set_disk_fault, set_peer, set_peer_behavior, start, wait, write_file,
+  count_writes_containing, kill, main_host, move_clock, peer_address, power_loss, run_command,
+  send_sigterm, set_disk_fault, set_peer, set_peer_behavior, start, wait, write_file,
 }
 import ./model { Line, Model, Poll, Wording }
 import ./old_journal
@@ -640,5 +640,120 @@ test "a replacement that has ended is never shown, but withdraws its target" wit
       `info: first carried text="Lift open" status=ended feed="rail" route="12"`,
       `info: withdrew text="Lift closed" replacement="Lift open" feed="rail" route="12"`,
     ]
+  })
+}
+
+fn diverted(issued: Str, ends: Text? = none) -> Text {
+  listed("Diverted", issued: at(issued), ends: ends)
+}
+
+const diversion_ended = `info: ended text="Diverted" route="12"`
+
+fn ends_logged(since: Checkpoint) -> List<Text> {
+  since.log_lines().filter(line => line.starts_with("info: ended"))
+}
+
+test "a notice ends though the feeds are down, and only a later issue is shown" with scenarios {
+  polling_every(1s, () => {
+    since = checkpoint()
+    expect seen_after("rail", [diverted("08:00", from_now(5s))]) == ["Diverted"]
+    failure: scenarios.PeerResponse = each(:down, :stall)
+    for feed in ["rail", "bus"] { set_peer(feed, failure) }
+    wait(6s - next_poll)
+    expect anonymous().get("/routes/12/notices").body == `{"notices":[]}`
+    expect ends_logged(since) == [diversion_ended]
+
+    set_peer("bus", :ok)
+    wait(10s)
+    expect seen_after("bus", [listed("Diverted"), diverted("08:00", from_now(24h))]).is_empty()
+    restart(each(Stop.all))
+    expect consistently(2s, () => notices_on("12").is_empty())
+    expect seen_after("bus", [diverted("08:30")]) == ["Diverted"]
+    expect since.was_logged(`first carried text="Diverted" status=active feed="bus"`)
+    expect ends_logged(since) == [diversion_ended]
+  })
+}
+
+test "a notice is extended, and then canceled, by issuing it again" with scenarios {
+  polling_every(1s, () => {
+    since = checkpoint()
+    first = diverted("08:00", from_now(5s))
+    _ = seen_after("rail", [first])
+    _ = seen_after("rail", [diverted("09:00", from_now(24h))])
+    _ = seen_after("bus", [first])
+    expect consistently(7s, () => notices_on("12") == ["Diverted"])
+    expect route_log(since).count(line => line.contains("first carried")) == 1
+
+    expect seen_after("rail", [diverted("10:00", at("10:00"))]).is_empty()
+    expect ends_logged(since) == [`info: ended text="Diverted" feed="rail" route="12"`]
+  })
+}
+
+test "a notice is up until its end, and off just after, however seldom feeds are polled"
+    with scenarios {
+  with_reconciler(() => {
+    end = Moment.from_ms(checkpoint().at).round_down(1s) + 15s
+    serve("rail", [diverted("08:00", "{end + 900ms}")])
+    wait(end - Moment.from_ms(checkpoint().at) - 100ms)
+    expect notices_on("12") == ["Diverted"]
+    wait(200ms)
+    expect notices_on("12").is_empty()
+  })
+}
+
+test "what ends while the program is stopped is in no answer, and is logged" with scenarios {
+  polling_every(1s, () => {
+    since = checkpoint()
+    _ = seen_after("rail", [diverted("08:00", from_now(5s))])
+    kill()
+    wait(5s)
+    start([])
+    expect notices_on("12").is_empty() and ends_logged(since) == [diversion_ended]
+  })
+}
+
+test "an ended notice stays down if the clock is set back" with scenarios {
+  polling_every(1s, () => {
+    entry = diverted("08:00", from_now(each(-5s, 3s)))
+    _ = seen_after("rail", [entry])
+    wait(3s)
+    move_clock(-1h)
+    expect seen_after("bus", [entry, diverted("08:00", from_now(24h))]).is_empty()
+    restart(each(Stop.all))
+    expect consistently(2s, () => notices_on("12").is_empty())
+  })
+}
+
+test "a failing disk doesn't keep a notice up, and its end is saved later" with scenarios {
+  polling_every(1s, () => {
+    since = checkpoint()
+    _ = seen_after("rail", [diverted("08:00", from_now(3s))])
+    set_disk_fault(each(:full, :error))
+    wait(5s)
+    expect notices_on("12").is_empty() and ends_logged(since) == [diversion_ended]
+    expect since.log_lines().count(line => line.contains("an end couldn't be saved yet")) == 1
+
+    move_clock(-1h)
+    set_disk_fault(:ok)
+    wait(next_poll)
+    serve("rail", [])
+    restart(:power_loss)
+    expect notices_on("12").is_empty()
+    expect ends_logged(since) == [diversion_ended, "{diversion_ended} recovered=true"]
+    expect logged_at_restart(:kill).is_empty()
+  })
+}
+
+test "whatever fails, a notice ends for good, and the log says so" with scenarios {
+  polling_every(1s, () => {
+    since = checkpoint()
+    _ = seen_after("rail", [diverted("08:00", from_now(3s))])
+    simulate(() => wait(3s))
+    expect seen_after("bus", [diverted("08:00")]).is_empty()
+
+    move_clock(-1h)
+    restart(:power_loss)
+    expect consistently(2s, () => notices_on("12").is_empty())
+    expect not ends_logged(since).is_empty()
   })
 }

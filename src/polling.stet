@@ -37,7 +37,12 @@ fn poll(feed: Feed, edit previous: Set<Listing>) {
   // An entry from the future isn't kept in `previous`, so it's fresh once its time has come.
   listings.retain(listing => listing.notice.issued <= now)
   fresh = listings.filter(listing => not previous.has(listing))
+
+  // An end that has just passed comes before the poll. A large poll takes a while, and the readers
+  // who waited for it mustn't see what ended meanwhile.
+  reconciler.end_due(now)
   receipts = reconciler.publish(feed.name, fresh.map(listing => listing.notice), now)
+  reconciler.end_due(dates.of(Clock.now()))
 
   // What has been published has to be logged, so a shutdown waits for this.
   tasks.uncanceled(forever, () => {

@@ -1,7 +1,7 @@
 // Tasks on one core only switch at a wait, so they can't show whether `publish` holds the board
 // from its first look to its last change. These feeds race on cores of their own.
 import cores
-import ./board { Board, Receipt }
+import ./board { Board, Ended, Receipt }
 import ./dates { Date }
 import ./journal { AppliedPoll, Journal }
 import ./notice { Notice }
@@ -16,6 +16,8 @@ LockedBoard is Notices {
     @board.receive_all(feed, notices, now)
   }
 
+  fn end_due(edit self, now: Date) -> List<Ended> { @board.end_due(now) }
+
   fn active_on(self, route: Str) -> List<Text> { @board.active_on(route) }
 }
 
@@ -26,6 +28,10 @@ NoJournal is Journal {
   fn keep_until_logged(self, _feed: Str, _notices: [Notice], _receipts: [Receipt]) {}
   fn unlogged_poll(self, _feed: Str) -> Frozen<AppliedPoll>? { none }
   fn mark_logged(self, _feed: Str) {}
+  fn record_ends(self, _now: Date, _ended: [Ended]) {}
+  fn save_ends(self) {}
+  fn unlogged_ends(self) -> journal.Batches { [] }
+  fn mark_ends_logged(self, _batches: Size) {}
 }
 
 with Notices = LockedBoard {}, Journal = NoJournal {}

@@ -1,11 +1,12 @@
 // The board that the pollers and the readers share.
+import logging
 import ./board { Board, Receipt }
 import ./dates { Date }
 import ./journal { Journal }
 import ./notice { Notice }
 import ./spacing
 
-pub shared port Notices = Board { news_in, receive_all, active_on }
+pub shared port Notices = Board { news_in, receive_all, end_due, active_on }
 
 // Applies one poll's notices as a single step. A reader therefore can't see a replacement without
 // its target's withdrawal, or a notice that the same poll goes on to replace.
@@ -36,6 +37,20 @@ pub fn publish(feed: Str, notices: [Notice], now: Date) -> List<Receipt> {
     // This task can be stopped as soon as the block ends, before it has logged anything.
     if not news.is_empty() { Journal.keep_until_logged(feed, notices, receipts) }
     receipts
+  }
+}
+
+// Takes down the notices whose ends have come. That's saved in the same step, but a failing disk
+// doesn't keep them up: a restart would end them again, unless the clock had been set back too.
+pub fn end_due(now: Date) {
+  claim last Notices.end_due(now) returned ended
+    and (ended.is_empty() or Journal.record_ends(now, ended) called)
+
+  (atomic Notices {
+    ended = Notices.end_due(now)
+    if not ended.is_empty() { Journal.record_ends(now, ended) }
+  }) catch e {
+    logging.warn("an end couldn't be saved yet", [("problem", "{e}")])
   }
 }
 

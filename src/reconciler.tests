@@ -1,6 +1,6 @@
 import concurrency_check { Call, Timing }
 import tasks
-import ./board { Board }
+import ./board { Board, Ended }
 import ./journal { AppliedPoll }
 import ./model { Line, Model, Poll }
 
@@ -12,6 +12,10 @@ NoJournal is Journal {
   fn keep_until_logged(self, _feed: Str, _notices: [Notice], _receipts: [Receipt]) {}
   fn unlogged_poll(self, _feed: Str) -> Frozen<AppliedPoll>? { none }
   fn mark_logged(self, _feed: Str) {}
+  fn record_ends(self, _now: Date, _ended: [Ended]) {}
+  fn save_ends(self) {}
+  fn unlogged_ends(self) -> journal.Batches { [] }
+  fn mark_ends_logged(self, _batches: Size) {}
 }
 
 with Notices = Board.new(), Journal = NoJournal {}
