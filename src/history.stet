@@ -202,14 +202,13 @@ fn History.may_go_back(self, link: Link, edit steps_left: Size) -> Bool {
   claim if not result { @withdrawn.latest(link.replacement) != link.target }
 
   Link { target, replacement, issued, .. } = link
+  successor = @withdrawn.latest(replacement)
+  if successor == target { return true }
+  if successor == replacement { return false }
+
   earlier = Version { id: replacement, date: issued }
   later = Version { id: target, date: @date_of(target) }
   proof no_other_way_in(self, earlier, later)
-  if not @withdrawn.has(replacement) { return target == replacement }
-
-  successor = @withdrawn.latest(replacement)
-  if successor == target { return true }
-
   latest = @withdrawn.latest(target)
   (latest == successor or @forked.has(latest))
     and @links.search(earlier, later, edit steps_left) is not :absent

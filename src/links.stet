@@ -86,7 +86,7 @@ pub fn Links.add(edit self, link: Link) {
 
   @by_replacement.get_or_insert(link.replacement, []).push(link)
   @repeats.add((link.target, link.replacement, link.issued))
-  @repeats.add((link.target, link.replacement, undated))
+  if link.issued != undated { @repeats.add((link.target, link.replacement, undated)) }
   @newest = max(@newest, link.issued)
   if link.through > link.issued { @goes_back_from = max(@goes_back_from, link.through) }
 }

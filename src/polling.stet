@@ -36,7 +36,10 @@ fn poll(feed: Feed, edit previous: Set<Listing>) {
 
   // An entry from the future isn't kept in `previous`, so it's fresh once its time has come.
   listings.retain(listing => listing.notice.issued <= now)
-  fresh = listings.filter(listing => not previous.has(listing))
+  var fresh = List<read Listing>()
+  for listing in listings {
+    if not previous.has(listing) { fresh.push(listing) }
+  }
 
   // An end that has just passed comes before the poll. A large poll takes a while, and the readers
   // who waited for it mustn't see what ended meanwhile.
