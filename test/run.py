@@ -1,73 +1,14 @@
 #!/usr/bin/env python3
 """Runs the built program against real feeds, with real readers, a kill and the largest polls."""
-import contextlib
-import http.server
 import json
-import os
 import random
 import re
 import subprocess
-import threading
 import time
-import urllib.request
 from concurrent.futures import ThreadPoolExecutor
 
-MAX_FEED_BYTES = 16 << 20
-documents = {}
-direct = urllib.request.build_opener(urllib.request.ProxyHandler({}))
-
-
-class Feeds(http.server.BaseHTTPRequestHandler):
-    def do_GET(self):
-        body = documents[self.path.strip("/")]
-        with contextlib.suppress(ConnectionError):  # The program may be killed meanwhile.
-            self.send_response(200)
-            self.send_header("content-length", str(len(body)))
-            self.end_headers()
-            self.wfile.write(body)
-
-    def log_message(self, *_):
-        pass
-
-
-def serve(feed, entries):
-    body = json.dumps({"notices": entries}, separators=(",", ":")).encode()
-    assert len(body) <= MAX_FEED_BYTES
-    documents[feed] = body
-
-
-def entry(route, text, replaces=""):
-    return {"route": route, "text": text} | ({"replaces": replaces} if replaces else {})
-
-
-def notices_on(route):
-    with direct.open(f"{os.environ['URL']}/routes/{route}/notices", timeout=60) as reply:
-        return json.load(reply)["notices"]
-
-
-def wait_until(condition, pause=0.05):
-    deadline = time.monotonic() + 60
-    while not condition():
-        assert time.monotonic() < deadline, "timed out"
-        time.sleep(pause)
-
-
-def was_logged(text):
-    with open("log") as log:
-        return text in log.read()
-
-
-@contextlib.contextmanager
-def reconciler():
-    with open("log", "a") as log:
-        command = [os.environ["PROGRAM"], "feeds.json"]
-        process = subprocess.Popen(command, stdout=subprocess.PIPE, stderr=log)
-    try:
-        assert process.stdout.readline().startswith(b"ready"), "it didn't start"
-        yield process
-    finally:
-        process.kill()
-        process.wait()
+from harness import (MAX_FEED_BYTES, check_largest_poll, documents, entry, notices_on, reconciler,
+                     serve, start_feeds, terminate, wait_until, was_logged)
 
 
 def read_until_last_version():
@@ -98,12 +39,6 @@ def check_late_copy_after_restart():
     serve("bus", [entry("12", "Delay   1")])
     wait_until(lambda: was_logged('copy text="Delay   1" status=withdrawn first_feed="rail"'))
     assert notices_on("12") == ["Delay 3"]
-
-
-def check_largest_poll(route, entries, expected):
-    serve("rail", entries)
-    wait_until(lambda: notices_on(route))
-    assert notices_on(route) == expected
 
 
 def check_largest_polls():
@@ -159,11 +94,6 @@ def first_carried(route):
         return re.findall(rf'first carried text="(\w+)".* feed="rail" route="{route}"', log.read())
 
 
-def terminate(process):
-    process.terminate()
-    assert process.wait(60) == 0
-
-
 def check_log_across_sigterm():
     texts = stop_during_large_poll("stopped", terminate)
     assert first_carried("stopped") == texts
@@ -178,15 +108,7 @@ def check_log_across_kill():
 
 
 def main():
-    server = http.server.ThreadingHTTPServer(("127.0.0.1", 0), Feeds)
-    threading.Thread(target=server.serve_forever, daemon=True).start()
-    feeds = []
-    for name in ("rail", "bus"):
-        serve(name, [])
-        feeds.append({"name": name, "url": f"http://127.0.0.1:{server.server_port}/{name}"})
-    with open("feeds.json", "w") as config:
-        json.dump({"feeds": feeds, "seconds_between_polls": 1}, config)
-
+    start_feeds()
     with reconciler():
         check_readers_during_replacements()
     serve("rail", [])
