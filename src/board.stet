@@ -144,6 +144,10 @@ spec fn Standing.takes_end_of(self, notice: Notice) -> Bool {
       and if @ends is some(end) { given > end })
 }
 
+spec fn Standing.is_changed_by(self, notice: Notice) -> Bool {
+  @first_feed is none or notice.issued > @date or (@is_active and @takes_end_of(notice))
+}
+
 // Once a feed has carried an entry with these words.
 spec fn Standing.after_entry(self, feed: Str, notice: Notice, now: Date) -> Standing {
   date = max(@date, notice.issued)
@@ -157,7 +161,23 @@ spec fn Standing.after_entry(self, feed: Str, notice: Notice, now: Date) -> Stan
   }
 }
 
+// The date through which a replacement of these words withdraws them.
+spec fn Standing.reach_of(self, issued: Date, now: Date) -> Date {
+  if issued == undated { max(now, @date) } else { issued }
+}
+
+// Whether withdrawing them through that date would withdraw any more.
+spec fn Standing.is_open_to(self, through: Date) -> Bool {
+  through >= @date and not @withdraws(through)
+}
+
+spec fn Standing.after_withdrawal(self, through: Date) -> Standing {
+  Standing { ..self, withdrawn_through: through, is_active: false, ends: none }
+}
+
 pub fn Board.is_withdrawn(self, route: Str, text: Str) -> Bool {
+  claim result == @standing(route, text).is_withdrawn()
+
   @routes.get(route) is some(known)
     and @texts.id_of(text) is some(id)
     and known.history.is_withdrawn(id)
@@ -210,6 +230,14 @@ pub proof fn never_neither(board: Board, route: Text, target: Text, text: Text) 
     (board.standing(route, later).is_active or board.standing(route, later).has_ended())
       and board.leads(route, text, board.standing(route, text).date, later)
   }
+
+  if board.routes.get(route) is some(known) and board.texts.id_of(text) is some(id) {
+    history.has_a_successor(known.history, id)
+    prove known.first_feeds.has(known.history.successor_of(id))
+    later = board.texts.text_of(known.history.successor_of(id))
+    prove board.standing(route, later).is_active or board.standing(route, later).has_ended()
+    prove board.leads(route, text, board.standing(route, text).date, later)
+  }
 }
 
 // Sorted, so that the answer doesn't depend on which feed was quickest.
@@ -218,7 +246,24 @@ pub fn Board.active_on(self, route: Str) -> List<Text> {
   claim every text in result { result.count_of(text) == 1 }
 
   known = @routes.get(route) else return []
-  known.active.map((id, _) => Text(@texts.text_of(id))).sorted()
+  var texts = List<Text>()
+  for id, _ in known.active {
+    invariant every text: Text {
+      texts.count_of(text)
+        == if @texts.id_of(text) is some(done) and known.active.has(done) and not _rest.has(done) {
+          1
+        } else {
+          0
+        }
+    }
+
+    prove known.standing(id).is_active
+    prove @texts.has(id) and @texts.id_of(@texts.text_of(id)) == id
+    texts.push(@texts.text_of(id))
+  }
+
+  texts.sort()
+  texts
 }
 
 // Takes down the notices whose ends have come, and returns them.
@@ -236,19 +281,54 @@ pub fn Board.end_due(edit self, now: Date) -> List<Ended> {
   }
 
   var ended = List<Ended>()
-  while @schedule.take_due(now) is some(end) {
-    edit route = @routes.get(end.route) else panic("a route is never removed")
-    if route.end_of(end.id) is some(at) and at <= now {
-      route.active.swap_remove(end.id)
-      ended.push(Ended { route: end.route, text: @texts.text_of(end.id) })
+  loop {
+    invariant every route: Text, text: Text {
+      was = (old self).standing(route, text)
+      if ended.has(Ended { route, text }) {
+        was.is_due(now) and @standing(route, text) == was.at(now)
+      } else {
+        @standing(route, text) == was
+      }
     }
+
+    invariant every route: Text, target: Text, text: Text, issued: Date {
+      @has_link(route, target, text, issued) == (old self).has_link(route, target, text, issued)
+    }
+
+    if not @end_next(now, edit ended) { return ended }
+  }
+}
+
+// Returns false if nothing more is due.
+fn Board.end_next(edit self, now: Date, edit ended: List<Ended>) -> Bool {
+  claim every route: Text, text: Text {
+    was = (old self).standing(route, text)
+    is_listed = ended.has(Ended { route, text })
+    (is_listed and was.is_due(now) and @standing(route, text) == was.at(now))
+      or (is_listed == (old ended).has(Ended { route, text }) and @standing(route, text) == was)
   }
 
-  ended
+  claim result or every route: Text, text: Text { not @standing(route, text).is_due(now) }
+  claim every route: Text, target: Text, text: Text, issued: Date {
+    @has_link(route, target, text, issued) == (old self).has_link(route, target, text, issued)
+  }
+
+  end = @schedule.take_due(now) else return false
+  edit route = @routes.get(end.route) else panic("a route is never removed")
+  if route.end_if_due(end.id, now) {
+    ended.push(Ended { route: end.route, text: @texts.text_of(end.id) })
+  }
+
+  true
 }
 
 // Whether receiving the notice could change anything.
 fn Board.is_news(self, notice: Notice) -> Bool {
+  claim result
+    == (@standing(notice.route, notice.text).is_changed_by(notice)
+      or (notice.target is some(target)
+        and not @has_link(notice.route, target, notice.text, notice.issued)))
+
   known = @routes.get(notice.route) else return true
   id = @texts.id_of(notice.text) else return true
   not known.first_feeds.has(id)
@@ -326,15 +406,12 @@ fn Board.receive(
   claim if notice.target is some(target) and target != notice.text {
     before = (old self).standing(notice.route, target)
     after = @standing(notice.route, target)
-    through = if notice.issued == undated { max(now, before.date) } else { notice.issued }
+    through = before.reach_of(notice.issued, now)
     is_due = not (old self).has_link(notice.route, target, notice.text, notice.issued)
-      and through >= before.date
-      and not before.withdraws(through)
+      and before.is_open_to(through)
     goes_back = (old self).goes_back(notice, target)
     is_in_doubt = steps_left.have_run_out() and @is_withdrawn(notice.route, notice.text)
-    (after == Standing { ..before, withdrawn_through: through, is_active: false, ends: none }
-        and is_due
-        and not goes_back)
+    (after == before.after_withdrawal(through) and is_due and not goes_back)
       or (after == before and (not is_due or goes_back or is_in_doubt))
   }
 
@@ -381,9 +458,65 @@ fn Board.receive(
     identical(self, old self) and steps_left == old steps_left
   }
 
-  id = @texts.add(notice.text)
-  target_id: TextId? = if notice.target is some(target) { @texts.add(target) } else { none }
+  id = @id_for(notice.text)
+  var receipt = @add(feed, notice, id, now)
+  if notice.target is some(target) {
+    target_id = @id_for(target)
+    proof entries_keep_chains(old self, self, notice, target)
+    receipt.effect = @replace(notice, id, target, target_id, now, edit steps_left)
+  }
+
+  receipt
+}
+
+fn Board.id_for(edit self, text: Str) -> TextId {
+  claim @texts.id_of(text) == result
+  claim (old @texts).id_of(text) is none or identical(self, old self)
+  claim identical(@routes, old @routes)
+  claim every other: Text {
+    if (old @texts).id_of(other) is some(id) { @texts.id_of(other) == id }
+  }
+
+  claim every route: Text, other: Text {
+    @standing(route, other) == (old self).standing(route, other)
+  }
+
+  claim every route: Text, target: Text, other: Text, issued: Date {
+    @has_link(route, target, other, issued) == (old self).has_link(route, target, other, issued)
+  }
+
+  id = @texts.add(text)
   proof new_ids_change_nothing(old self, self)
+  id
+}
+
+// Applies all of an entry but its target.
+fn Board.add(edit self, feed: Str, notice: Notice, id: TextId, now: Date) -> Receipt {
+  proved require @texts.id_of(notice.text) == id
+  spec was = (old self).standing(notice.route, notice.text)
+  claim @standing(notice.route, notice.text) == was.after_entry(feed, notice, now)
+  claim every route: Text, text: Text {
+    if route != notice.route or text != notice.text {
+      @standing(route, text) == (old self).standing(route, text)
+    }
+  }
+
+  claim every route: Text, target: Text, text: Text, issued: Date {
+    @has_link(route, target, text, issued) == (old self).has_link(route, target, text, issued)
+  }
+
+  claim identical(@texts, old @texts)
+  claim if (old @routes).get(notice.route) is some(before) {
+    @routes.get(notice.route) is some(after)
+      and identical(after.history.links, before.history.links)
+  }
+
+  claim result.earlier_feed == if was.is_new(notice.issued) { none } else { was.first_feed }
+  claim (result.status is :active) == @standing(notice.route, notice.text).is_active
+  claim (result.status is :withdrawn) == @standing(notice.route, notice.text).is_withdrawn()
+  claim result.was_cut_short == (was.is_active and result.status is :ended)
+  claim result.effect is :nothing
+  claim if not was.is_changed_by(notice) { identical(self, old self) }
 
   edit route = @routes.get_or_insert(notice.route, Route {})
   was_active = route.active.has(id)
@@ -393,18 +526,74 @@ fn Board.receive(
     @schedule.add(End { at, route: notice.route, id })
   }
 
-  effect: Effect = if target_id is some(target) {
-    route.replace(target, id, notice.issued, now, edit steps_left)
-  } else {
-    :nothing
+  status = route.status_of(id)
+  Receipt { earlier_feed, status, was_cut_short: was_active and status is :ended, effect: :nothing }
+}
+
+fn Board.replace(
+  edit self,
+  notice: Notice,
+  id: TextId,
+  target: Str,
+  target_id: TextId,
+  now: Date,
+  edit steps_left: Steps,
+) -> Effect {
+  proved require @texts.id_of(notice.text) == id and @texts.id_of(target) == target_id
+  proved require @standing(notice.route, notice.text).first_feed is not none
+  proved require @standing(notice.route, notice.text).date >= notice.issued
+  spec before = (old self).standing(notice.route, target)
+  spec through = before.reach_of(notice.issued, now)
+  spec is_repeat = (old self).has_link(notice.route, target, notice.text, notice.issued)
+  spec is_due = not is_repeat and before.is_open_to(through)
+  spec goes_back = (old self).goes_back(notice, target)
+
+  claim (@standing(notice.route, target) == before.after_withdrawal(through)
+      and is_due
+      and not goes_back)
+    or (@standing(notice.route, target) == before
+      and (not is_due
+        or goes_back
+        or (steps_left.have_run_out()
+          and (old self).standing(notice.route, notice.text).is_withdrawn())))
+  claim every route: Text, text: Text {
+    if route != notice.route or text != target {
+      @standing(route, text) == (old self).standing(route, text)
+    }
   }
 
-  status = route.status_of(id)
-  Receipt { earlier_feed, status, was_cut_short: was_active and status is :ended, effect }
+  claim every route: Text, a: Text, b: Text, issued: Date {
+    @has_link(route, a, b, issued)
+      == ((old self).has_link(route, a, b, issued)
+        or (route == notice.route
+          and a == target
+          and b == notice.text
+          and (issued == notice.issued or issued == undated)))
+  }
+
+  claim (result is :withdrew)
+    == (@standing(notice.route, target).is_withdrawn() and not before.is_withdrawn())
+  claim (result is :refused)
+    == (not @standing(notice.route, target).is_withdrawn()
+      and (is_due or before.date <= notice.issued))
+  claim if is_repeat { identical(self, old self) and steps_left == old steps_left }
+
+  edit route = @routes.get(notice.route) else panic("the notice has been added")
+  route.replace(target_id, id, notice.issued, now, edit steps_left)
 }
 
 // Returns the feed that had already carried the notice, if it's a copy.
 fn Route.add(edit self, feed: Str, id: TextId, notice: Notice, now: Date) -> Text? {
+  spec was = (old self).standing(id)
+  claim @standing(id) == was.after_entry(feed, notice, now)
+  claim every other: TextId {
+    other == id or @standing(other) == (old self).standing(other)
+  }
+
+  claim identical(@history.links, old @history.links)
+  claim result == if was.is_new(notice.issued) { none } else { was.first_feed }
+  claim if not was.is_changed_by(notice) { identical(self, old self) }
+
   is_later = notice.issued > @history.date_of(id)
   if is_later { @history.redate(id, notice.issued) }
 
@@ -431,6 +620,20 @@ fn Route.is_later_end(self, id: TextId, notice: Notice) -> Bool {
   notice.issued == @history.date_of(id) and not (showing.ends is some(end) and end >= given)
 }
 
+fn Route.end_if_due(edit self, id: TextId, now: Date) -> Bool {
+  claim result == (old self).standing(id).is_due(now)
+  claim @standing(id) == (old self).standing(id).at(now)
+  claim every other: TextId {
+    other == id or @standing(other) == (old self).standing(other)
+  }
+
+  claim identical(@history, old @history)
+
+  is_due = @end_of(id) is some(end) and end <= now
+  if is_due { @active.swap_remove(id) }
+  is_due
+}
+
 // Of a notice that a feed has carried.
 fn Route.status_of(self, id: TextId) -> Status {
   if @active.has(id) { :active } else if @history.is_withdrawn(id) { :withdrawn } else { :ended }
@@ -445,6 +648,31 @@ fn Route.replace(
   edit steps_left: Steps,
 ) -> Effect {
   proved require @first_feeds.has(replacement) and issued <= @history.date_of(replacement)
+  spec before = (old self).standing(target)
+  spec through = before.reach_of(issued, now)
+  spec is_repeat = (old @history).links.has(target, replacement, issued)
+  spec is_due = not is_repeat and before.is_open_to(through)
+  spec goes_back = (old @history).goes_back(target, replacement, issued)
+
+  claim (@standing(target) == before.after_withdrawal(through) and is_due and not goes_back)
+    or (@standing(target) == before
+      and (not is_due
+        or goes_back
+        or (steps_left.have_run_out() and (old self).standing(replacement).is_withdrawn())))
+  claim every other: TextId {
+    other == target or @standing(other) == (old self).standing(other)
+  }
+
+  claim every a: TextId, b: TextId, date: Date {
+    @history.links.has(a, b, date)
+      == ((old @history).links.has(a, b, date)
+        or (a == target and b == replacement and (date == issued or date == undated)))
+  }
+
+  claim (result is :withdrew) == (@standing(target).is_withdrawn() and not before.is_withdrawn())
+  claim (result is :refused)
+    == (not @standing(target).is_withdrawn() and (is_due or before.date <= issued))
+  claim if is_repeat { identical(self, old self) and steps_left == old steps_left }
 
   effect = @history.replace(target, replacement, issued, now, edit steps_left)
   if effect is :withdrew { @active.swap_remove(target) }

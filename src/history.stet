@@ -77,6 +77,20 @@ pub fn History.is_withdrawn(self, id: TextId) -> Bool { age_in(@ages, id).is_wit
 
 pub spec fn History.current(self, id: TextId) -> Version { current_in(@ages, id) }
 
+// A text that isn't withdrawn, and is this one or a later version of it.
+pub spec fn History.successor_of(self, id: TextId) -> TextId { @withdrawn.latest(id) }
+
+pub proof fn has_a_successor(past: History, id: TextId) {
+  claim not past.is_withdrawn(past.successor_of(id))
+  claim past.links.leads(past.current(id), past.current(past.successor_of(id)))
+  claim past.successor_of(id) == id
+    or any target: TextId { past.links.has(target, past.successor_of(id), undated) }
+
+  if past.successor_of(id) != id {
+    links.ends_with_a_link(past.links, past.current(id), past.current(past.successor_of(id)))
+  }
+}
+
 // Records a copy that's later than the others. If it's later than the text's withdrawals too, the
 // text is no longer withdrawn.
 pub fn History.redate(edit self, text: TextId, issued: Date) {
@@ -89,18 +103,19 @@ pub fn History.redate(edit self, text: TextId, issued: Date) {
 
   edit age = @ages.get_or_insert(text, Age {})
   age.date = issued
-  cutoff = age.cutoff else return
-  if not @withdrawn.has(text) { return }
-
-  // Even if this issue is withdrawn too, that may be by another replacement.
-  before = @withdrawn.find_latest(text)
-  after = if issued <= cutoff.through { @withdrawn.find_latest(cutoff.replacement) } else { text }
-  if after == before { return }
-
-  @withdrawn.renew(text)
-  if after != text { @withdrawn.add(text, after) }
-  @forked.add(before)
-  @forked.add(after)
+  cutoff = age.cutoff
+  proof dates_still_lead(old @ages, @ages, @links, @withdrawn, text)
+  if @withdrawn.has(text) and cutoff is some(Cutoff { through, replacement }) {
+    // Even if this issue is withdrawn too, that may be by another replacement.
+    before = @withdrawn.find_latest(text)
+    after = if issued <= through { @withdrawn.find_latest(replacement) } else { text }
+    if after != before {
+      @withdrawn.renew(text)
+      if after != text { @withdrawn.add(text, after) }
+      @forked.add(before)
+      @forked.add(after)
+    }
+  }
 }
 
 // Feeds lag, so the replacement may itself have been replaced by now. Its latest version then takes
@@ -143,6 +158,12 @@ pub fn History.replace(
         or (a == target and b == replacement and (date == issued or date == undated)))
   }
 
+  claim every link: Link {
+    @links.holds(link)
+      == (before.links.holds(link)
+        or (not is_repeat and link == Link { target, replacement, issued, through: reach }))
+  }
+
   claim if is_repeat { identical(self, old self) and steps == old steps }
 
   age = age_in(@ages, target)
@@ -177,6 +198,16 @@ pub fn History.replace(
   }
 
   @links.add(link)
+  proof still_leads_to_latest(
+    old @ages,
+    old @links,
+    old @withdrawn,
+    @ages,
+    @links,
+    @withdrawn,
+    link,
+  )
+  proof still_leads_past_cutoffs(old @ages, old @links, @ages, @links, link)
   effect
 }
 
@@ -203,6 +234,7 @@ fn History.may_go_back(self, link: Link, edit steps_left: Size) -> Bool {
 
   Link { target, replacement, issued, .. } = link
   successor = @withdrawn.latest(replacement)
+  proof leads_on_to_latest(self, replacement, issued)
   if successor == target { return true }
   if successor == replacement { return false }
 

@@ -18,12 +18,20 @@ pub type Links {
   // No link leads from a later date than this to an earlier one. Only an undated link can.
   goes_back_from: Date = undated,
 }
+  claim every id, all in @by_replacement {
+    every link in all { link.replacement == id }
+  }
+
   claim every link: Link {
     if @holds(link) {
       @has(link.target, link.replacement, link.issued)
         and link.issued <= @newest
         and (link.through <= link.issued or link.through <= @goes_back_from)
     }
+  }
+
+  claim every a: TextId, b: TextId, issued: Date {
+    if @has(a, b, issued) { @has(a, b, undated) }
   }
 
 pub type Chain = found | absent | gave_up
@@ -111,20 +119,47 @@ pub fn Links.search(self, earlier: Version, later: Version, edit steps_left: Siz
 
   var seen = Map<TextId, Date>(), waiting: List<Version> = [later]
   seen[later.id] = later.date
+  proof dates_lead(self, later, later)
   while waiting.pop() is some(version) {
-    if version.id == earlier.id and version.date >= earlier.date { return :found }
+    invariant covers(seen, later, horizon)
+    invariant every next in waiting { @leads(next, later) }
+    invariant every id, date in seen {
+      waiting.has(Version { id, date }) or @is_done(Version { id, date }, earlier, seen, horizon)
+    }
+
+    if version.id == earlier.id and version.date >= earlier.date {
+      proof dates_lead(self, earlier, version)
+      proof chains_join(self, earlier, version, later)
+      return :found
+    }
+
     all = @by_replacement.get(version.id) else continue
-    for link in all {
+    for at, link in all {
+      invariant covers(seen, later, horizon)
+      invariant every next in waiting { @leads(next, later) }
+      invariant every id, date in seen {
+        Version { id, date } == version
+          or waiting.has(Version { id, date })
+          or @is_done(Version { id, date }, earlier, seen, horizon)
+      }
+
+      invariant every i in 0..at {
+        all[i].issued > version.date or covers(seen, all[i].start(), horizon)
+      }
+
       if steps_left == 0 { return :gave_up }
       steps_left -= 1
       if link.issued > version.date { continue }
 
       reached = Version { id: link.target, date: min(link.through, horizon) }
       if seen.get(reached.id) is some(date) and date >= reached.date { continue }
+      proof link_leads(self, link, reached, version)
+      proof chains_join(self, reached, version, later)
       seen[reached.id] = reached.date
       waiting.push(reached)
     }
   }
 
+  proof chains_stay_inside(self, seen, horizon, earlier, later)
   :absent
 }

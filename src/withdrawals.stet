@@ -44,6 +44,7 @@ pub fn Withdrawals.latest(self, id: TextId) -> TextId {
 
   var version = current_use(@renewals, id)
   while @by_use.get(version) is some(withdrawal) {
+    invariant chain_end(@by_use, version) == chain_end(@by_use, current_use(@renewals, id))
     invariant @by_use.has(version) or version == current_use(@renewals, version.id)
     decreases height(@by_use, version)
 

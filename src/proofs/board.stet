@@ -18,6 +18,40 @@ proof fn new_ids_change_nothing(before: Board, after: Board) {
   }
 }
 
+// Whether a replacement goes back doesn't depend on whether its own entry has been added yet.
+proof fn entries_keep_chains(before: Board, after: Board, notice: Notice, target: Str) {
+  require every text: Text {
+    if before.texts.id_of(text) is some(id) { after.texts.id_of(text) == id }
+  }
+
+  require if before.routes.get(notice.route) is some(known) {
+    after.routes.get(notice.route) is some(later)
+      and identical(later.history.links, known.history.links)
+  }
+
+  require target == notice.text
+    or after.standing(notice.route, target) == before.standing(notice.route, target)
+  claim after.leads(notice.route, notice.text, notice.issued, target)
+      == before.leads(notice.route, notice.text, notice.issued, target)
+    or not before.is_withdrawn(notice.route, notice.text)
+
+  if target != notice.text
+      and after.routes.get(notice.route) is some(known)
+      and after.texts.id_of(notice.text) is some(first)
+      and after.texts.id_of(target) is some(last)
+      and known.history.links.leads(
+        Version { id: first, date: notice.issued },
+        known.history.current(last),
+      ) {
+    links.ends_with_a_link(
+      known.history.links,
+      Version { id: first, date: notice.issued },
+      known.history.current(last),
+    )
+    prove known.first_feeds.has(last)
+  }
+}
+
 proof fn news_makes_the_same_progress(board: Board, feed: Str, notices: [Notice], now: Date) {
   claim if progress_after(board, feed, notices, now) is some(done) {
     identical(

@@ -55,6 +55,70 @@ pub proof fn chains_go_forward(links: Links, earlier: Version, later: Version) {
   }
 }
 
+// A chain between two texts ends with a replacement.
+pub proof fn ends_with_a_link(links: Links, earlier: Version, later: Version) {
+  require links.leads(earlier, later), earlier.id != later.id
+  claim any link: Link { links.holds(link) and link.replacement == later.id }
+}
+
+// A search has reached that version, or one that's as good.
+pub spec fn covers(seen: Map<TextId, Date>, version: Version, horizon: Date) -> Bool {
+  seen.get(version.id) is some(date) and date >= min(version.date, horizon)
+}
+
+// The version isn't what's wanted, and the search has reached all that it replaced.
+pub spec fn Links.is_done(
+  self,
+  version: Version,
+  wanted: Version,
+  seen: Map<TextId, Date>,
+  horizon: Date,
+) -> Bool {
+  not wanted.is_up_to(version) and every link: Link {
+    if @holds(link) and link.end().is_up_to(version) { covers(seen, link.start(), horizon) }
+  }
+}
+
+proof fn chains_stay_inside(
+  links: Links,
+  seen: Map<TextId, Date>,
+  horizon: Date,
+  earlier: Version,
+  later: Version,
+) {
+  require horizon >= links.newest, horizon >= earlier.date, covers(seen, later, horizon)
+  require every id, date in seen { links.is_done(Version { id, date }, earlier, seen, horizon) }
+  claim not links.leads(earlier, later)
+
+  prove every length: Length { not links.leads_within(earlier, later, length.links) } by {
+    stays_within(links, seen, horizon, earlier, later, length.links)
+  }
+}
+
+proof fn stays_within(
+  links: Links,
+  seen: Map<TextId, Date>,
+  horizon: Date,
+  earlier: Version,
+  later: Version,
+  length: Int,
+) {
+  require horizon >= links.newest, horizon >= earlier.date, covers(seen, later, horizon)
+  require every id, date in seen { links.is_done(Version { id, date }, earlier, seen, horizon) }
+  decreases length
+  claim not links.leads_within(earlier, later, length)
+
+  if length > 0 {
+    prove every link: Link {
+      if links.holds(link) and link.end().is_up_to(later) {
+        not links.leads_within(earlier, link.start(), length - 1)
+      }
+    } by {
+      stays_within(links, seen, horizon, earlier, link.start(), length - 1)
+    }
+  }
+}
+
 proof fn has_length(links: Links, earlier: Version, later: Version, length: Length) {
   require links.leads_within(earlier, later, length.links)
   claim links.leads(earlier, later)
@@ -72,7 +136,7 @@ proof fn extends(links: Links, earlier: Version, link: Link, later: Version) {
   }
 }
 
-proof fn ends_later(links: Links, first: Version, middle: Version, last: Version) {
+pub proof fn ends_later(links: Links, first: Version, middle: Version, last: Version) {
   require links.leads(first, middle), middle.is_up_to(last)
   claim links.leads(first, last)
 
