@@ -2,10 +2,12 @@
 part proofs/board
 
 import ./dates { Date, undated }
-import ./history { Effect, History, Steps }
+import ./history { Effect, Steps }
 import ./links { Version }
 import ./notice { Notice }
+import ./route { Route, Status }
 import ./schedule { End, Schedule }
+import ./standing { Standing }
 import ./texts { TextId, Texts }
 
 // Careful: saved polls are replayed under these limits, so others could give another board.
@@ -36,33 +38,6 @@ pub type Board {
     }
   }
 
-type Route {
-  first_feeds: Map<TextId, Text> = Map(),
-  active: Map<TextId, Showing> = Map(),
-  history: History = History.new(),
-}
-  claim every id, _ in @active { @first_feeds.has(id) and not @history.is_withdrawn(id) }
-  claim every id: TextId { @first_feeds.has(id) or @history.date_of(id) == undated }
-  claim every target: TextId, replacement: TextId, issued: Date {
-    if @history.links.has(target, replacement, issued) {
-      @first_feeds.has(replacement) and issued <= @history.date_of(replacement)
-    }
-  }
-
-data Showing { ends: Date? }
-
-fn Route.end_of(self, id: TextId) -> Date? { (try @active.get(id)).ends }
-
-spec fn Route.has_notices_in(self, known: Texts) -> Bool {
-  every id: TextId { known.has(id) or @standing(id) == Standing {} }
-}
-
-spec fn Route.has_targets_in(self, known: Texts) -> Bool {
-  every target: TextId, replacement: TextId, issued: Date {
-    if @history.links.has(target, replacement, issued) { known.has(target) }
-  }
-}
-
 // What receiving a notice did.
 pub data Receipt {
   earlier_feed: Text?,  // the feed that first carried it, if it's a copy
@@ -71,31 +46,10 @@ pub data Receipt {
   effect: Effect,
 }
 
-pub type Status = active | withdrawn | ended
-
 // A notice that was up until its end came.
 pub data Ended { route: Text, text: Text }
 
 pub fn Board.new() -> Board { Board {} }
-
-// All that a route knows of a text, apart from its links.
-data Standing {
-  first_feed: Text? = none,
-  date: Date = undated,
-  withdrawn_through: Date? = none,
-  is_active: Bool = false,
-  ends: Date? = none,  // only while it's active
-}
-
-spec fn Route.standing(self, id: TextId) -> Standing {
-  Standing {
-    first_feed: @first_feeds.get(id),
-    date: @history.date_of(id),
-    withdrawn_through: @history.withdrawn_through(id),
-    is_active: @active.has(id),
-    ends: @end_of(id),
-  }
-}
 
 spec fn Board.standing(self, route: Str, text: Str) -> Standing {
   if @routes.get(route) is some(known) and @texts.id_of(text) is some(id) {
@@ -103,76 +57,6 @@ spec fn Board.standing(self, route: Str, text: Str) -> Standing {
   } else {
     Standing {}
   }
-}
-
-spec fn Standing.withdraws(self, issued: Date) -> Bool {
-  @withdrawn_through is some(through) and issued <= through
-}
-
-spec fn Standing.is_withdrawn(self) -> Bool { @withdraws(@date) }
-
-spec fn Standing.has_ended(self) -> Bool {
-  @first_feed is not none and not @is_active and not @is_withdrawn()
-}
-
-// Neither a text's date nor its withdrawals ever go back, and an ended issue stays down.
-spec fn Standing.can_follow(self, earlier: Standing) -> Bool {
-  @date >= earlier.date
-    and (if earlier.withdrawn_through is some(through) { @withdraws(through) })
-    and (if earlier.has_ended() and @date == earlier.date { @has_ended() or @is_withdrawn() })
-}
-
-spec fn Standing.is_due(self, now: Date) -> Bool { @ends is some(end) and end <= now }
-
-// Once the clock has been looked at.
-spec fn Standing.at(self, now: Date) -> Standing {
-  if @is_due(now) { Standing { ..self, is_active: false, ends: none } } else { self }
-}
-
-// An entry is a new notice if no feed has carried its words, or if they're down, and it was issued
-// later than all their copies and withdrawals.
-spec fn Standing.is_new(self, issued: Date) -> Bool {
-  @first_feed is none or (not @is_active and issued > @date and not @withdraws(issued))
-}
-
-// The latest issue sets the end, and between copies of it, the latest end that's given does.
-spec fn Standing.takes_end_of(self, notice: Notice) -> Bool {
-  @is_new(notice.issued)
-    or notice.issued > @date
-    or (notice.issued == @date
-      and notice.ends is some(given)
-      and if @ends is some(end) { given > end })
-}
-
-spec fn Standing.is_changed_by(self, notice: Notice) -> Bool {
-  @first_feed is none or notice.issued > @date or (@is_active and @takes_end_of(notice))
-}
-
-// Once a feed has carried an entry with these words.
-spec fn Standing.after_entry(self, feed: Str, notice: Notice, now: Date) -> Standing {
-  date = max(@date, notice.issued)
-  is_active = (@is_active or @is_new(notice.issued)) and not @withdraws(date)
-  first_feed: Text? = if @is_new(notice.issued) { feed } else { @first_feed }
-  next = Standing { ..self, first_feed, date, is_active }
-  if is_active and @takes_end_of(notice) {
-    Standing { ..next, ends: notice.ends }.at(now)
-  } else {
-    next
-  }
-}
-
-// The date through which a replacement of these words withdraws them.
-spec fn Standing.reach_of(self, issued: Date, now: Date) -> Date {
-  if issued == undated { max(now, @date) } else { issued }
-}
-
-// Whether withdrawing them through that date would withdraw any more.
-spec fn Standing.is_open_to(self, through: Date) -> Bool {
-  through >= @date and not @withdraws(through)
-}
-
-spec fn Standing.after_withdrawal(self, through: Date) -> Standing {
-  Standing { ..self, withdrawn_through: through, is_active: false, ends: none }
 }
 
 pub fn Board.is_withdrawn(self, route: Str, text: Str) -> Bool {
@@ -518,7 +402,7 @@ fn Board.add(edit self, feed: Str, notice: Notice, id: TextId, now: Date) -> Rec
   claim result.effect is :nothing
   claim if not was.is_changed_by(notice) { identical(self, old self) }
 
-  edit route = @routes.get_or_insert(notice.route, Route {})
+  edit route = @routes.get_or_insert(notice.route, Route.new())
   was_active = route.active.has(id)
   earlier_end = route.end_of(id)
   earlier_feed = route.add(feed, id, notice, now)
@@ -580,101 +464,4 @@ fn Board.replace(
 
   edit route = @routes.get(notice.route) else panic("the notice has been added")
   route.replace(target_id, id, notice.issued, now, edit steps_left)
-}
-
-// Returns the feed that had already carried the notice, if it's a copy.
-fn Route.add(edit self, feed: Str, id: TextId, notice: Notice, now: Date) -> Text? {
-  spec was = (old self).standing(id)
-  claim @standing(id) == was.after_entry(feed, notice, now)
-  claim every other: TextId {
-    other == id or @standing(other) == (old self).standing(other)
-  }
-
-  claim identical(@history.links, old @history.links)
-  claim result == if was.is_new(notice.issued) { none } else { was.first_feed }
-  claim if not was.is_changed_by(notice) { identical(self, old self) }
-
-  is_later = notice.issued > @history.date_of(id)
-  if is_later { @history.redate(id, notice.issued) }
-
-  is_withdrawn = @history.is_withdrawn(id)
-  is_reissued = is_later and not is_withdrawn and not @active.has(id)
-  earlier_feed: Text? = if is_reissued { none } else { @first_feeds.get(id) }
-  if earlier_feed is none { @first_feeds[id] = feed }
-
-  if not is_withdrawn and (earlier_feed is none or is_later or @is_later_end(id, notice)) {
-    if notice.ends is some(end) and end <= now {
-      @active.swap_remove(id)
-    } else {
-      @active[id] = Showing { ends: notice.ends }
-    }
-  }
-
-  earlier_feed
-}
-
-// Whether it's a copy of the issue that's up, and gives a later end than any other copy has.
-fn Route.is_later_end(self, id: TextId, notice: Notice) -> Bool {
-  given = notice.ends else return false
-  showing = @active.get(id) else return false
-  notice.issued == @history.date_of(id) and not (showing.ends is some(end) and end >= given)
-}
-
-fn Route.end_if_due(edit self, id: TextId, now: Date) -> Bool {
-  claim result == (old self).standing(id).is_due(now)
-  claim @standing(id) == (old self).standing(id).at(now)
-  claim every other: TextId {
-    other == id or @standing(other) == (old self).standing(other)
-  }
-
-  claim identical(@history, old @history)
-
-  is_due = @end_of(id) is some(end) and end <= now
-  if is_due { @active.swap_remove(id) }
-  is_due
-}
-
-// Of a notice that a feed has carried.
-fn Route.status_of(self, id: TextId) -> Status {
-  if @active.has(id) { :active } else if @history.is_withdrawn(id) { :withdrawn } else { :ended }
-}
-
-fn Route.replace(
-  edit self,
-  target: TextId,
-  replacement: TextId,
-  issued: Date,
-  now: Date,
-  edit steps_left: Steps,
-) -> Effect {
-  proved require @first_feeds.has(replacement) and issued <= @history.date_of(replacement)
-  spec before = (old self).standing(target)
-  spec through = before.reach_of(issued, now)
-  spec is_repeat = (old @history).links.has(target, replacement, issued)
-  spec is_due = not is_repeat and before.is_open_to(through)
-  spec goes_back = (old @history).goes_back(target, replacement, issued)
-
-  claim (@standing(target) == before.after_withdrawal(through) and is_due and not goes_back)
-    or (@standing(target) == before
-      and (not is_due
-        or goes_back
-        or (steps_left.have_run_out() and (old self).standing(replacement).is_withdrawn())))
-  claim every other: TextId {
-    other == target or @standing(other) == (old self).standing(other)
-  }
-
-  claim every a: TextId, b: TextId, date: Date {
-    @history.links.has(a, b, date)
-      == ((old @history).links.has(a, b, date)
-        or (a == target and b == replacement and (date == issued or date == undated)))
-  }
-
-  claim (result is :withdrew) == (@standing(target).is_withdrawn() and not before.is_withdrawn())
-  claim (result is :refused)
-    == (not @standing(target).is_withdrawn() and (is_due or before.date <= issued))
-  claim if is_repeat { identical(self, old self) and steps_left == old steps_left }
-
-  effect = @history.replace(target, replacement, issued, now, edit steps_left)
-  if effect is :withdrew { @active.swap_remove(target) }
-  effect
 }

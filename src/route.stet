@@ -1,0 +1,144 @@
+// One route's notices: who first carried each, which are up, and until when.
+import ./dates { Date, undated }
+import ./history { Effect, History, Steps }
+import ./notice { Notice }
+import ./standing { Standing }
+import ./texts { TextId, Texts }
+
+pub type Route {
+  pub readonly first_feeds: Map<TextId, Text> = Map(),
+  pub readonly active: Map<TextId, Showing> = Map(),
+  pub readonly history: History = History.new(),
+}
+  claim every id, _ in @active { @first_feeds.has(id) and not @history.is_withdrawn(id) }
+  claim every id: TextId { @first_feeds.has(id) or @history.date_of(id) == undated }
+  claim every target: TextId, replacement: TextId, issued: Date {
+    if @history.links.has(target, replacement, issued) {
+      @first_feeds.has(replacement) and issued <= @history.date_of(replacement)
+    }
+  }
+
+pub data Showing { ends: Date? }
+
+pub type Status = active | withdrawn | ended
+
+pub fn Route.new() -> Route { Route {} }
+
+pub fn Route.end_of(self, id: TextId) -> Date? { (try @active.get(id)).ends }
+
+pub spec fn Route.has_notices_in(self, known: Texts) -> Bool {
+  every id: TextId { known.has(id) or @standing(id) == Standing {} }
+}
+
+pub spec fn Route.has_targets_in(self, known: Texts) -> Bool {
+  every target: TextId, replacement: TextId, issued: Date {
+    if @history.links.has(target, replacement, issued) { known.has(target) }
+  }
+}
+
+pub spec fn Route.standing(self, id: TextId) -> Standing {
+  Standing {
+    first_feed: @first_feeds.get(id),
+    date: @history.date_of(id),
+    withdrawn_through: @history.withdrawn_through(id),
+    is_active: @active.has(id),
+    ends: @end_of(id),
+  }
+}
+
+// Returns the feed that had already carried the notice, if it's a copy.
+pub fn Route.add(edit self, feed: Str, id: TextId, notice: Notice, now: Date) -> Text? {
+  spec was = (old self).standing(id)
+  claim @standing(id) == was.after_entry(feed, notice, now)
+  claim every other: TextId {
+    other == id or @standing(other) == (old self).standing(other)
+  }
+
+  claim identical(@history.links, old @history.links)
+  claim result == if was.is_new(notice.issued) { none } else { was.first_feed }
+  claim if not was.is_changed_by(notice) { identical(self, old self) }
+
+  is_later = notice.issued > @history.date_of(id)
+  if is_later { @history.redate(id, notice.issued) }
+
+  is_withdrawn = @history.is_withdrawn(id)
+  is_reissued = is_later and not is_withdrawn and not @active.has(id)
+  earlier_feed: Text? = if is_reissued { none } else { @first_feeds.get(id) }
+  if earlier_feed is none { @first_feeds[id] = feed }
+
+  if not is_withdrawn and (earlier_feed is none or is_later or @is_later_end(id, notice)) {
+    if notice.ends is some(end) and end <= now {
+      @active.swap_remove(id)
+    } else {
+      @active[id] = Showing { ends: notice.ends }
+    }
+  }
+
+  earlier_feed
+}
+
+// Whether it's a copy of the issue that's up, and gives a later end than any other copy has.
+pub fn Route.is_later_end(self, id: TextId, notice: Notice) -> Bool {
+  given = notice.ends else return false
+  showing = @active.get(id) else return false
+  notice.issued == @history.date_of(id) and not (showing.ends is some(end) and end >= given)
+}
+
+pub fn Route.end_if_due(edit self, id: TextId, now: Date) -> Bool {
+  claim result == (old self).standing(id).is_due(now)
+  claim @standing(id) == (old self).standing(id).at(now)
+  claim every other: TextId {
+    other == id or @standing(other) == (old self).standing(other)
+  }
+
+  claim identical(@history, old @history)
+
+  is_due = @end_of(id) is some(end) and end <= now
+  if is_due { @active.swap_remove(id) }
+  is_due
+}
+
+// Of a notice that a feed has carried.
+pub fn Route.status_of(self, id: TextId) -> Status {
+  if @active.has(id) { :active } else if @history.is_withdrawn(id) { :withdrawn } else { :ended }
+}
+
+pub fn Route.replace(
+  edit self,
+  target: TextId,
+  replacement: TextId,
+  issued: Date,
+  now: Date,
+  edit steps_left: Steps,
+) -> Effect {
+  proved require @first_feeds.has(replacement) and issued <= @history.date_of(replacement)
+  spec before = (old self).standing(target)
+  spec through = before.reach_of(issued, now)
+  spec is_repeat = (old @history).links.has(target, replacement, issued)
+  spec is_due = not is_repeat and before.is_open_to(through)
+  spec goes_back = (old @history).goes_back(target, replacement, issued)
+
+  claim (@standing(target) == before.after_withdrawal(through) and is_due and not goes_back)
+    or (@standing(target) == before
+      and (not is_due
+        or goes_back
+        or (steps_left.have_run_out() and (old self).standing(replacement).is_withdrawn())))
+  claim every other: TextId {
+    other == target or @standing(other) == (old self).standing(other)
+  }
+
+  claim every a: TextId, b: TextId, date: Date {
+    @history.links.has(a, b, date)
+      == ((old @history).links.has(a, b, date)
+        or (a == target and b == replacement and (date == issued or date == undated)))
+  }
+
+  claim (result is :withdrew) == (@standing(target).is_withdrawn() and not before.is_withdrawn())
+  claim (result is :refused)
+    == (not @standing(target).is_withdrawn() and (is_due or before.date <= issued))
+  claim if is_repeat { identical(self, old self) and steps_left == old steps_left }
+
+  effect = @history.replace(target, replacement, issued, now, edit steps_left)
+  if effect is :withdrew { @active.swap_remove(target) }
+  effect
+}

@@ -1,0 +1,82 @@
+// The rules for issues, ends and withdrawals, as they apply to one text. Only claims use these.
+import ./dates { Date, undated }
+import ./notice { Notice }
+
+// All that a route knows of a text, apart from its links.
+pub data Standing {
+  first_feed: Text? = none,
+  date: Date = undated,
+  withdrawn_through: Date? = none,
+  is_active: Bool = false,
+  ends: Date? = none,  // only while it's active
+}
+
+pub spec fn Standing.withdraws(self, issued: Date) -> Bool {
+  @withdrawn_through is some(through) and issued <= through
+}
+
+pub spec fn Standing.is_withdrawn(self) -> Bool { @withdraws(@date) }
+
+pub spec fn Standing.has_ended(self) -> Bool {
+  @first_feed is not none and not @is_active and not @is_withdrawn()
+}
+
+// Neither a text's date nor its withdrawals ever go back, and an ended issue stays down.
+pub spec fn Standing.can_follow(self, earlier: Standing) -> Bool {
+  @date >= earlier.date
+    and (if earlier.withdrawn_through is some(through) { @withdraws(through) })
+    and (if earlier.has_ended() and @date == earlier.date { @has_ended() or @is_withdrawn() })
+}
+
+pub spec fn Standing.is_due(self, now: Date) -> Bool { @ends is some(end) and end <= now }
+
+// Once the clock has been looked at.
+pub spec fn Standing.at(self, now: Date) -> Standing {
+  if @is_due(now) { Standing { ..self, is_active: false, ends: none } } else { self }
+}
+
+// An entry is a new notice if no feed has carried its words, or if they're down, and it was issued
+// later than all their copies and withdrawals.
+pub spec fn Standing.is_new(self, issued: Date) -> Bool {
+  @first_feed is none or (not @is_active and issued > @date and not @withdraws(issued))
+}
+
+// The latest issue sets the end, and between copies of it, the latest end that's given does.
+pub spec fn Standing.takes_end_of(self, notice: Notice) -> Bool {
+  @is_new(notice.issued)
+    or notice.issued > @date
+    or (notice.issued == @date
+      and notice.ends is some(given)
+      and if @ends is some(end) { given > end })
+}
+
+pub spec fn Standing.is_changed_by(self, notice: Notice) -> Bool {
+  @first_feed is none or notice.issued > @date or (@is_active and @takes_end_of(notice))
+}
+
+// Once a feed has carried an entry with these words.
+pub spec fn Standing.after_entry(self, feed: Str, notice: Notice, now: Date) -> Standing {
+  date = max(@date, notice.issued)
+  is_active = (@is_active or @is_new(notice.issued)) and not @withdraws(date)
+  first_feed: Text? = if @is_new(notice.issued) { feed } else { @first_feed }
+  next = Standing { ..self, first_feed, date, is_active }
+  if is_active and @takes_end_of(notice) {
+    Standing { ..next, ends: notice.ends }.at(now)
+  } else {
+    next
+  }
+}
+
+// The date through which a replacement of these words withdraws them.
+pub spec fn Standing.reach_of(self, issued: Date, now: Date) -> Date {
+  if issued == undated { max(now, @date) } else { issued }
+}
+
+// Whether withdrawing them through that date would withdraw any more.
+pub spec fn Standing.is_open_to(self, through: Date) -> Bool {
+  through >= @date and not @withdraws(through)
+}
+
+pub spec fn Standing.after_withdrawal(self, through: Date) -> Standing {
+  Standing { ..self, withdrawn_through: through, is_active: false, ends: none }
+}
