@@ -6,7 +6,7 @@ import server/scenarios {
   count_writes_containing, kill, main_host, move_clock, peer_address, power_loss, run_command,
   send_sigterm, set_disk_fault, set_peer, set_peer_behavior, start, wait, write_file,
 }
-import ./model { Line, Model, Poll, Wording }
+import ./model { Carried, Line, Model, Poll, Wording }
 import ./old_journal
 
 // What each feed is serving, by its name. A feed first redirects to each of its `detours` in turn.
@@ -755,5 +755,80 @@ test "whatever fails, a notice ends for good, and the log says so" with scenario
     restart(:power_loss)
     expect consistently(2s, () => notices_on("12").is_empty())
     expect not ends_logged(since).is_empty()
+  })
+}
+
+test "whether an extension or the end comes first, readers and a restart agree" with scenarios {
+  polling_every(1s, () => {
+    since = checkpoint()
+    end = from_now(3s)
+    _ = seen_after("rail", [diverted("08:00", end)])
+    wait(each(0s, 500ms, 1s, 1500ms))
+    serve("bus", [diverted("08:00", from_now(24h))])
+    histories = simulate(only: [], () => tasks.map_index(2, reader => List.filled_by(5, _ => {
+      wait(500ms + 1ms * reader)
+      notices_on("12")
+    })))
+
+    seen = notices_on("12")
+    expect seen.is_empty() == (ends_logged(since) == [diversion_ended])
+    for history in histories {
+      var changes = [["Diverted"]] + history + [seen]
+      changes.dedup()
+      expect changes == [["Diverted"]] or changes == [["Diverted"], []]
+    }
+
+    restart(:kill)
+    expect notices_on("12") == seen
+  })
+}
+
+// How long after its poll is served an entry ends.
+table Lifetime | seconds: Int {
+  over         | -100_000
+  brief        | 3
+  long         | 100_000
+}
+
+type Hour = Int where 1 <= it <= 4
+data DatedEntry { wording: Wording, replaces: Wording?, issued: Hour?, lifetime: Lifetime? }
+type DatedPoll = List<DatedEntry> where it.size <= 3
+data DatedRound { agency: Agency, entries: DatedPoll, sets_clock_back: Bool, stop: Stop? }
+type DatedRounds = List<DatedRound> where it.size <= 5
+
+fn DatedEntry.json(self) -> Text {
+  issued = @issued.map(hour => at("0{hour}:00"))
+  ends = @lifetime.map(lifetime => from_now(1s * lifetime.seconds))
+  listed(@wording.text, @replaces?.text, issued, ends)
+}
+
+fn DatedEntry.carried(self, now: Int) -> Carried {
+  ends = @lifetime.map(lifetime => now + lifetime.seconds)
+  Carried { line: :north, text: @wording.text, target: @replaces?.text, issued: @issued, ends, now }
+}
+
+test "dated notices do what the model says, across restarts and changes of the clock" (
+  rounds: DatedRounds,
+) with scenarios {
+  polling_every(1s, () => {
+    var model = Model {}, now = 1_000_000
+    for round in rounds {
+      seen = seen_after(round.agency.name, round.entries.map(entry => entry.json()))
+      for entry in round.entries { model.apply(entry.carried(now)) }
+      expect seen == model.active_on(:north)
+
+      // The feed is emptied, so only the journal can bring its notices back.
+      serve(round.agency.name, [])
+      wait(2s)
+      now += 4
+      model.look_at_clock(now)
+      if round.sets_clock_back {
+        move_clock(-1h)
+        now -= 3600
+      }
+
+      if round.stop is some(stop) { restart(stop) }
+      expect notices_on("12") == model.active_on(:north)
+    }
   })
 }
