@@ -6,7 +6,8 @@ SPEC.md and the tickets don't settle these. Each has the answer that the program
 - **What if a notice's end comes while the disk is full or failing?** It comes off the answers
   anyway, and that it has ended is saved as soon as the disk allows. If the program is restarted
   before then, *and* the clock is set back to before the end, rule 4 gives way, and the notice is up
-  until its end comes again. The other choice is to show ended notices for as long as the disk fails.
+  until its end comes again. The other choice is to show ended notices for as long as the disk
+  fails.
 - **What if one copy gives an end, and another issued at the same time gives none?** The end stands,
   whichever came first. Only a later issue lifts it.
 - **What if one poll has two copies issued at the same time, and the first one's end has passed?**
@@ -83,7 +84,7 @@ SPEC.md and the tickets don't settle these. Each has the answer that the program
   journal is in use or is damaged before its last record, or if there's no room to recover it after
   a crash. One that has lost its end looks like a crash during a write, so the program starts, and
   what was in the lost part is undone until a feed repeats it.
-- Nothing limits the notices, and none is ever forgotten. The largest poll takes about 500 MB. Near
+- Nothing limits the notices, and none is ever forgotten. The largest poll takes up to 650 MB. Near
   the memory's limit, polls are stopped and tried again. One that goes far past it ends the program,
   which may then need more memory to start again.
 - Withdrawals from before notices had dates count as made at this version's first start. That start

@@ -1,8 +1,8 @@
 # Notice reconciler
 
 Polls several agencies' feeds of service-disruption notices at once, keeps one copy of notices that
-differ only in spacing, applies replacements, and tells readers over HTTP which notices are active
-for a route. NOTES.md has its rules, and the questions that SPEC.md leaves open.
+differ only in spacing, applies replacements and ends, and tells readers over HTTP which notices are
+active for a route. NOTES.md has its rules and limits, and the questions that are still open.
 
 ## Running it
 Build it with `stet build`. Then, to try it on the two feeds in example/:
@@ -26,22 +26,62 @@ slowly loses lines. They look like these:
     info: first carried text="Lift closed" status=active feed="rail" route="12"
     info: dropped a copy text="Lift  closed" status=active first_feed="rail" feed="bus" route="12"
     info: withdrew text="Lift closed" replacement="Lift open" feed="bus" route="12"
+    info: ended text="Diverted" route="12"
+
+## Dates
+An entry may say when the agency `issued` it, and when it `ends`. Here the lift fails twice, so
+readers see "Lift closed" again, and they see "Diverted" until 18:00:
+
+    {"notices": [
+      {"route": "12", "text": "Lift closed", "issued": "2026-03-01T08:00:00Z"},
+      {"route": "12", "text": "Lift open", "replaces": "Lift closed", "issued": "2026-03-01T09:00:00Z"},
+      {"route": "12", "text": "Lift closed", "replaces": "Lift open", "issued": "2026-03-01T10:00:00Z"},
+      {"route": "12", "text": "Diverted", "issued": "2026-03-01T09:00:00+01:00",
+       "ends": "2026-03-01T18:00:00+01:00"}
+    ]}
+
+- Times are RFC 3339, compared as instants, with fractions of a second dropped. A null or unreadable
+  time is ignored, as is `ends` without `issued`. An entry that's issued later than the program's
+  clock is left out until a poll lists it at or after that time.
+- A notice's date is the latest `issued` among its copies, and undated is older than any date. Words
+  that were withdrawn or have ended go up again, as a new notice, if they're issued later than all
+  their earlier copies and withdrawals.
+- A replacement withdraws its target's issues up to and including its own date, even those that
+  arrive afterward. An undated one counts as dated when it first arrives, and withdraws nothing more
+  if any feed has carried it before.
+- The copy with the latest `issued` sets the end, or lifts it by giving none. So an agency extends,
+  shortens or cancels a notice by issuing it again. Between copies issued at the same time, the
+  latest end wins, unless the notice has already ended.
+- A notice is off the answers within a second of its end. A replacement doesn't inherit its target's
+  end, and its own end doesn't bring the target back.
+
+**The limit:** a feed that stamps a copy with a time of its own is taken to have issued it again. So
+it can bring back a withdrawn or ended notice, or lift an end. If it does that at every poll, the
+journal grows at every poll too.
 
 ## What's proved
 - Normalizing trims both ends, turns each run of whitespace into one space, and changes no other
   character. Doing it twice is the same as doing it once.
 - A new notice's route and text are normalized, and a route's answer has each of its active texts
   exactly once.
-- A notice that's received is active, unless it had been withdrawn. If it's an active replacement,
-  the same call leaves its target withdrawn. No other notice appears or is withdrawn.
-- Once a replacement has been received, it and its target are never both active, and readers see the
-  replacement or a later version of it.
-- A withdrawn notice can't withdraw a later version of itself, by any chain of replacements. It does
-  withdraw any other target, unless a poll's searches have reached their limit (see NOTES.md). That
-  ordinary polls stay under the limit is only tested.
-- While the program runs, a withdrawn notice never becomes active again.
-- The first feed to carry a notice keeps the credit for it, and a feed's repeat changes nothing.
-- Whatever a poll changes is saved before readers can see it, and nothing else changes their board.
+- An entry puts its notice up, unless it's a late copy of one that was withdrawn or has ended, or
+  its own end has passed. The notice's date and end follow the rules above. If it's up and is a
+  replacement that no feed had carried, the same call withdraws its target's issues as of its date.
+  No other notice appears or is withdrawn.
+- Once a replacement has been received, it and its target are never both active, unless the target
+  has a later date than it, or it was withdrawn and has been issued again. Readers see the
+  replacement or a later version of it, unless that has ended.
+- A withdrawn notice can't withdraw a later version of itself, by any chain of replacements that
+  their dates allow. It does withdraw any other target, unless a poll's searches have reached their
+  limit (see NOTES.md). That ordinary polls stay under the limit is only tested.
+- While the program runs, a withdrawn or ended notice never becomes active again, whatever the clock
+  says. Only a later issue shows its words.
+- Each look at the clock takes down exactly the notices whose ends have come. That it looks in time
+  is only tested.
+- The first feed to carry a notice keeps the credit for it until it's a new notice, and a feed's
+  repeat changes nothing.
+- Whatever a poll changes is saved before readers can see it. Only polls and ends change their
+  board.
 - Replaying a saved poll changes a board exactly as the poll did, given enough memory. That a
   restart gets all of the saved polls back from the disk, in order, is only tested.
 
@@ -54,11 +94,16 @@ or the words in the log.
 - That readers see the same notices after a stop, a kill or a power cut, and that withdrawals
   outlast a failing disk. Also that a journal from the first version brings no withdrawn notice
   back.
-- That replacements with no circle among them end the same way in whatever order they arrive.
+- That replacements with no circle among them end the same way in whatever order they arrive,
+  and that so do any entries whose dates all differ.
+- That a notice ends within a second, with the feeds down, the disk failing or the program stopped,
+  that the log says so, and that it stays ended across a restart with the clock set back. NOTES.md
+  has the one exception.
+- That withdrawals from before notices had dates count as made at the first start.
 - That the log credits each notice to its first feed and lists the dropped copies, and that no
   credit is lost when the program is stopped or killed, or a feed's task is stopped at a limit.
 - That a poll's memory and time go by its size, even if many replacements lead to one long notice.
-- Reading the config and the feeds, a poll's limits, carrying on past a slow or broken feed, the
-  HTTP reply, and refusing a journal that's damaged or in use. One that has lost its end isn't
-  refused (see NOTES.md).
-- The built program, with real sockets and 16 MiB feeds (test/run.py).
+- Reading the config, the feeds and their times, leaving out entries from the future, a poll's
+  limits, carrying on past a slow or broken feed, the HTTP reply, and refusing a journal that's
+  damaged or in use. One that has lost its end isn't refused (see NOTES.md).
+- The built program, with real sockets and 16 MiB feeds (test/run.py and test/dated.py).
