@@ -175,10 +175,6 @@ pub fn Board.end_due(edit self, now: Date) -> List<Ended> {
       }
     }
 
-    invariant every route: Text, target: Text, text: Text, issued: Date {
-      @has_link(route, target, text, issued) == (old self).has_link(route, target, text, issued)
-    }
-
     if not @end_next(now, edit ended) { return ended }
   }
 }

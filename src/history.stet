@@ -63,7 +63,6 @@ pub fn History.new() -> History {
 
   claim every a: TextId, b: TextId, issued: Date { not result.links.has(a, b, issued) }
 
-  proof starts_at_latest()
   History {}
 }
 

@@ -48,7 +48,6 @@ proof fn entries_keep_chains(before: Board, after: Board, notice: Notice, target
       Version { id: first, date: notice.issued },
       known.history.current(last),
     )
-    prove known.first_feeds.has(last)
   }
 }
 

@@ -27,8 +27,6 @@ spec fn marks_every_fork(forked: Set<TextId>, all: Links, withdrawn: Withdrawals
   }
 }
 
-proof fn starts_at_latest() { claim leads_to_latest(Map(), Links.new(), Withdrawals.new()) }
-
 // A notice that isn't marked as forked is the latest version of all its earlier versions.
 proof fn no_other_way_in(past: History, earlier: Version, later: Version) {
   claim if past.links.leads(earlier, later)
@@ -113,14 +111,6 @@ proof fn dates_still_lead(
 
   prove every id: TextId {
     all.leads(current_in(before, id), current_in(after, withdrawn.latest(id)))
-  } by {
-    latest = withdrawn.latest(id)
-    links.ends_later(
-      all,
-      current_in(before, id),
-      current_in(before, latest),
-      current_in(after, latest),
-    )
   }
 
   prove every id: TextId {
@@ -143,10 +133,11 @@ proof fn dates_still_lead(
   if age_in(before, text).cutoff is some(cutoff) and issue.date <= cutoff.through {
     last = Version { id: text, date: cutoff.through }
     replacement = current_in(before, cutoff.replacement)
-    successor = current_in(after, withdrawn.latest(cutoff.replacement))
     links.dates_lead(all, issue, last)
     links.chains_join(all, issue, last, replacement)
-    links.chains_join(all, issue, replacement, successor)
+
+    // The copy leads to the replacement that withdraws it, and on to that one's latest version.
+    links.chains_join(all, issue, replacement, current_in(after, withdrawn.latest(replacement.id)))
   }
 }
 
@@ -176,7 +167,6 @@ proof fn still_leads_to_latest(
   target = current_in(ages, link.target)
   replacement = current_in(ages, link.replacement)
   successor = current_in(ages, old_withdrawn.latest(link.replacement))
-  links.chains_last(old_links, new_links, replacement, successor)
   prove every id: TextId {
     new_links.leads(current_in(ages, id), current_in(ages, new_withdrawn.latest(id)))
   } by {
@@ -185,7 +175,6 @@ proof fn still_leads_to_latest(
     if new_withdrawn.latest(id) != old_withdrawn.latest(id) {
       links.link_leads(new_links, link, target, replacement)
       links.chains_join(new_links, target, replacement, successor)
-      links.chains_join(new_links, first, target, successor)
     }
   }
 }

@@ -3,15 +3,12 @@ part of links
 pub proof fn dates_lead(links: Links, earlier: Version, later: Version) {
   require earlier.is_up_to(later)
   claim links.leads(earlier, later)
-
-  has_length(links, earlier, later, Length { links: 0 })
 }
 
 pub proof fn link_leads(links: Links, link: Link, earlier: Version, later: Version) {
   require links.holds(link), earlier.is_up_to(link.start()), link.end().is_up_to(later)
   claim links.leads(earlier, later)
 
-  dates_lead(links, earlier, link.start())
   extends(links, earlier, link, later)
 }
 
@@ -139,12 +136,6 @@ proof fn extends(links: Links, earlier: Version, link: Link, later: Version) {
 pub proof fn ends_later(links: Links, first: Version, middle: Version, last: Version) {
   require links.leads(first, middle), middle.is_up_to(last)
   claim links.leads(first, last)
-
-  prove every length: Length {
-    if links.leads_within(first, middle, length.links) { links.leads(first, last) }
-  } by {
-    has_length(links, first, last, length)
-  }
 }
 
 proof fn joins_within(links: Links, first: Version, middle: Version, last: Version, length: Int) {
@@ -152,9 +143,7 @@ proof fn joins_within(links: Links, first: Version, middle: Version, last: Versi
   decreases length
   claim links.leads(first, last)
 
-  if middle.is_up_to(last) {
-    ends_later(links, first, middle, last)
-  } else {
+  if not middle.is_up_to(last) {
     prove every link: Link {
       if links.holds(link)
           and link.end().is_up_to(last)
@@ -174,9 +163,7 @@ proof fn lasts_within(fewer: Links, more: Links, earlier: Version, later: Versio
   decreases length
   claim more.leads(earlier, later)
 
-  if earlier.is_up_to(later) {
-    dates_lead(more, earlier, later)
-  } else {
+  if not earlier.is_up_to(later) {
     prove every link: Link {
       if fewer.holds(link)
           and link.end().is_up_to(later)
