@@ -115,21 +115,27 @@ fn Recovered.replay(edit self, record: [u8]) -> Bool {
 }
 
 fn Recovered.apply_old_polls(edit self, arrived: Date) {
-  for poll in take replace(edit @old_polls, []) {
-    SavedPoll { feed, notices, keeps_every_link } = take poll
-    receipts = if keeps_every_link {
-      @board.receive_all(feed, notices, arrived)
-    } else {
-      notices.flat_map(
-        notice => @board.receive_all(feed, [as_first_applied(@board, notice)], arrived)
-      )
-    }
+  for poll in take replace(edit @old_polls, []) { @apply_old_poll(poll, arrived) }
+}
 
-    if notices.is_empty() {
-      _ = @unlogged.swap_remove(feed)
-    } else {
-      @unlogged[feed] = Frozen.of(AppliedPoll { notices, receipts })
-    }
+fn Recovered.apply_old_poll(edit self, take poll: SavedPoll, arrived: Date) {
+  claim if (old poll).keeps_every_link {
+    (old @board).becomes(@board, (old poll).feed, (old poll).notices, arrived)
+  }
+
+  SavedPoll { feed, notices, keeps_every_link } = take poll
+  receipts = if keeps_every_link {
+    @board.receive_all(feed, notices, arrived)
+  } else {
+    notices.flat_map(
+      notice => @board.receive_all(feed, [as_first_applied(@board, notice)], arrived)
+    )
+  }
+
+  if notices.is_empty() {
+    _ = @unlogged.swap_remove(feed)
+  } else {
+    @unlogged[feed] = Frozen.of(AppliedPoll { notices, receipts })
   }
 }
 
