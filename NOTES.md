@@ -3,19 +3,14 @@
 ## Open questions
 SPEC.md and the tickets don't settle these. Each has the answer that the program goes by.
 
-- **What if a notice's end comes while the disk is full or failing?** It comes off the answers
-  anyway, and that it has ended is saved as soon as the disk allows. If the program is restarted
-  before then, *and* the clock is set back to before the end, rule 4 gives way, and the notice is up
-  until its end comes again. The other choice is to show ended notices for as long as the disk
-  fails.
-- **What if one copy gives an end, and another issued at the same time gives none?** The end stands,
-  whichever came first. Only a later issue lifts it.
-- **What if one poll has two copies issued at the same time, and the first one's end has passed?**
-  A poll's entries are taken in order, so the notice has already ended, and the second is too late.
-- **What if the clock has been set back when an undated replacement arrives?** It still withdraws
-  every issue of its target that has arrived, even one that's dated after the clock.
-- **What if a replacement goes back to a notice that's withdrawn already?** It's refused all the
-  same, so it doesn't withdraw the issues that arrive afterward. Nothing is logged about that.
+- **What if a notice has gone stale, and then a copy of the same issue gives a later end?** It stays
+  down, even if it was stale when it arrived: rule 4 outranks rule 11. So if an issue is already
+  stale when two feeds bring it, and only one gives its end, it's shown only if that one is first.
+  The other choice is to let such a copy bring an ended notice back.
+- **What if a notice would have gone stale while the program was stopped, and the next start raises
+  or removes `seconds_until_stale`?** Only the new setting counts, so it's still up. A start can't
+  tell that from a notice whose end a failing disk never saved, so that one comes back too (see the
+  limit on failing disks below). The other choice is to apply the old setting one last time.
 
 ## Rules that must always hold
 1. I never see one notice twice because feeds spaced it differently, and notices that differ in
@@ -24,19 +19,32 @@ SPEC.md and the tickets don't settle these. Each has the answer that the program
    changes nothing else. Tidying it again changes nothing.
 3. When a notice is replaced, I see the old issue or its successor: never both, and neither only
    after an end.
-4. A withdrawn or ended notice never comes back, whatever late copy arrives, even after a restart or
-   if the clock is set back. Only a later issue shows its words again.
+4. A withdrawn or ended notice never comes back, whatever late copy arrives, even after a restart,
+   or if the clock is set back or `seconds_until_stale` changes. Only a later issue shows its words
+   again.
 5. A notice stays up until it ends, or a replacement on its own route withdraws it.
 6. A slow or broken feed doesn't hold up the other feeds, the readers, or a notice's end.
 7. The log tells me which feed first carried each notice, and which copies were dropped.
 8. A restart takes back nothing that I've seen.
 9. Entries that all have dates, no two the same, leave me the same notices in whatever order they
    arrive.
+10. With `seconds_until_stale`, I never see a notice that has no end of its own more than a second
+    after it has gone stale.
+11. That setting never changes an end that an agency gave.
+12. A site that never uses that setting gets the answers and the log that it got before there was
+    one.
 
 ## Other rules
 - A notice is its route and its text, so the same text on two routes is two notices. A replacement
   names its target by quoting its text, in any spacing, and any feed may replace any notice.
-- A notice doesn't end when its feeds stop listing it.
+- A notice doesn't end when its feeds stop listing it, and listing it doesn't keep it from going
+  stale.
+- A dated copy of an undated notice is a later issue. So the count goes by its date, even one from
+  before the notice was first carried, and the notice may be stale at once.
+- If one copy gives an end, and another issued at the same time gives none, the end stands,
+  whichever came first, unless the notice has gone stale by then. Only a later issue lifts it.
+- A poll's entries are taken in order. So if it has two copies issued at the same time, and the
+  first one's end has passed, the notice has already ended, and the second is too late.
 - Whitespace is Unicode's, so a no-break space counts, and a zero-width space doesn't. A route's
   name is normalized like a text, and case matters in both.
 - An answer is sorted by text. An unknown route has no notices, and so has every route until the
@@ -44,6 +52,8 @@ SPEC.md and the tickets don't settle these. Each has the answer that the program
 - A replacement that arrives before its target is active at once.
 - If a feed carries a replacement's text without `replaces`, it's an ordinary notice, and is shown
   beside the old one until some feed links the two.
+- An undated replacement withdraws every issue of its target that has arrived, even one that's dated
+  after the clock because that has been set back.
 - Two different replacements of one notice are both active.
 - If C replaced B, and B then arrives to replace A, B stays withdrawn and A is withdrawn too.
 - If B replaced A, and that same issue of A then replaces B, it's going back, and is refused: A
@@ -51,11 +61,14 @@ SPEC.md and the tickets don't settle these. Each has the answer that the program
   of replacements leads to its target. The chain may use any replacement that a feed has carried,
   whether or not it withdrew anything, so long as each is dated late enough to withdraw the one
   before. An undated replacement can follow any other.
+- A replacement that goes back to a notice that's withdrawn already is refused all the same, so it
+  doesn't withdraw the issues that arrive afterward. Nothing is logged about that.
 - Where a notice has had two replacements or has recurred, and the dates don't settle it, telling a
   late replacement from one that goes back takes a search. A poll's searches follow at most a
-  million links, and as many again for targets that are withdrawn already. After that, the poll's
-  other replacements that need a search are refused for good, so their targets stay up. Some 2,000
-  versions of one notice, out of order in one poll, can be enough.
+  million links, and as many again for targets that are withdrawn already. Once a limit is reached,
+  the poll's other replacements that need a search under that limit are refused for good. So only
+  the first limit can leave a target up. Some 2,000 versions of one notice, out of order in one
+  poll, can be enough.
 - A `replaces` that's blank, null or the notice's own text is ignored.
 - An entry with no route or text, or one of the wrong type, is skipped, and the poll logs one
   warning for all of those. Unknown fields are ignored.
@@ -68,6 +81,10 @@ SPEC.md and the tickets don't settle these. Each has the answer that the program
   break that isn't escaped, fails the whole poll.
 - If a crash or a failing disk leaves a poll in the journal that was never shown, a restart applies
   it.
+- A notice whose end comes while the disk is full or failing comes off the answers anyway, and that
+  is saved as soon as the disk allows. If the program is restarted before then, *and* the clock is
+  set back to before the end, rule 4 gives way, and the notice is up until its end comes again. So
+  it is if the notice went stale, and that restart raises or removes `seconds_until_stale`.
 - An entry that its feed also listed in its last good poll isn't logged again, except once after a
   restart, as a dropped copy. The log cuts a text off at 1,000 bytes.
 - SIGTERM waits until the polls in hand are logged. After a crash, the next start logs each poll
@@ -87,7 +104,10 @@ SPEC.md and the tickets don't settle these. Each has the answer that the program
 - Nothing limits the notices, and none is ever forgotten. The largest poll takes up to 650 MB. Near
   the memory's limit, polls are stopped and tried again. One that goes far past it ends the program,
   which may then need more memory to start again.
-- Withdrawals from before notices had dates count as made at this version's first start. That start
-  has to save its time, so it fails on a full disk.
+- Withdrawals from before notices had dates count as made at the first start of a version with
+  dates, and the notices saved with them count as first carried then. That start has to save its
+  time, so it fails on a full disk.
 - A journal from the first version, which could withdraw a second replacement by going back, keeps
-  those withdrawals. No earlier version can start on a journal that this one has written to.
+  those withdrawals.
+- No version from before dates can start on a journal that this one has written to. Nor can one from
+  before `seconds_until_stale`, once that has been used.
