@@ -73,7 +73,8 @@ journal grows at every poll too.
   replacement or a later version of it, unless that has ended.
 - A withdrawn notice can't withdraw a later version of itself, by any chain of replacements that
   their dates allow. It does withdraw any other target, unless a poll's searches have reached their
-  limit (see NOTES.md). That ordinary polls stay under the limit is only tested.
+  limit for that kind of target (see NOTES.md). Searches for targets that are withdrawn already
+  never leave another up. That ordinary polls stay under the limits is only tested.
 - While the program runs, a withdrawn or ended notice never becomes active again, whatever the clock
   says. Only a later issue shows its words.
 - Each look at the clock takes down exactly the notices whose ends have come. That it looks in time

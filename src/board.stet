@@ -282,7 +282,7 @@ fn Board.receive(
 
   // A replacement withdraws its target as of its date, or its first arrival. One that goes back
   // withdraws nothing, and nor need one that's withdrawn itself, once the poll has run out of
-  // steps.
+  // steps for that kind of target.
   claim if notice.target is some(target) and target != notice.text {
     before = (old self).standing(notice.route, target)
     after = @standing(notice.route, target)
@@ -290,10 +290,16 @@ fn Board.receive(
     is_due = not (old self).has_link(notice.route, target, notice.text, notice.issued)
       and before.is_open_to(through)
     goes_back = (old self).goes_back(notice, target)
-    is_in_doubt = steps_left.have_run_out() and @is_withdrawn(notice.route, notice.text)
+    is_in_doubt =
+      steps_left.have_run_out(before.is_withdrawn()) and @is_withdrawn(notice.route, notice.text)
     (after == before.after_withdrawal(through) and is_due and not goes_back)
       or (after == before and (not is_due or goes_back or is_in_doubt))
   }
+
+  // Only a target that's still to be withdrawn uses up the steps that could leave another up.
+  claim steps_left.to_withdraw == old steps_left.to_withdraw
+    or (notice.target is some(target)
+      and (target == notice.text or not (old self).is_withdrawn(notice.route, target)))
 
   // The links are exactly the replacements that have been received.
   claim every route: Text, target: Text, text: Text, issued: Date {
@@ -434,8 +440,9 @@ fn Board.replace(
     or (@standing(notice.route, target) == before
       and (not is_due
         or goes_back
-        or (steps_left.have_run_out()
+        or (steps_left.have_run_out(before.is_withdrawn())
           and (old self).standing(notice.route, notice.text).is_withdrawn())))
+  claim if before.is_withdrawn() { steps_left.to_withdraw == old steps_left.to_withdraw }
   claim every route: Text, text: Text {
     if route != notice.route or text != target {
       @standing(route, text) == (old self).standing(route, text)

@@ -96,6 +96,23 @@ test "once a poll has run out of steps, a doubtful replacement leaves its target
   expect active_after("X Y<X Z<X A B<A D<C C<B", max_links: 0) == "D Y Z"
 }
 
+test "searches for withdrawn targets can't leave another target up, however many a poll has" {
+  // "Late" is withdrawn, so each time that it replaces a version takes a search of those before.
+  chain = List.filled_by(2000, n => Notice("40", "{n + 1}", "{n}")) + [Notice("40", "2000", "Late")]
+  late = List.filled_by(2000, n => Notice("40", "Late", "{n}"))
+  doubtful = [("B", "A"), ("C", "A"), ("D", "B"), ("B", "C")].map(
+    ((text, target)) => Notice("12", text, target)
+  )
+
+  var board = Board.new(), steps_left = steps_per_poll
+  for notice in chain { _ = board.receive("rail", notice, 0, edit steps_left) }
+  for notice in late { _ = board.receive("rail", notice, 1, edit steps_left) }
+  expect steps_left == Steps { ..steps_per_poll, to_withdraw_again: 0 }
+
+  for notice in doubtful { _ = board.receive("rail", notice, 1, edit steps_left) }
+  expect board.active_on("12") == ["D"]
+}
+
 test "replacements that fork and join end the same way in whatever order they arrive" {
   var steps: List<Text> = ["B<A", "C<A", "B<C", "D<B", "E<C"], order = List<Text>()
   while not steps.is_empty() { order.push(steps.remove(each(0..steps.size))) }

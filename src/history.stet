@@ -48,7 +48,9 @@ fn Age.is_withdrawn(self) -> Bool { @withdraws(@date) }
 // targets that are withdrawn already have their own allowance, so that they can't leave another up.
 pub data Steps { to_withdraw: Size, to_withdraw_again: Size }
 
-pub spec fn Steps.have_run_out(self) -> Bool { @to_withdraw == 0 or @to_withdraw_again == 0 }
+pub spec fn Steps.have_run_out(self, is_target_withdrawn: Bool) -> Bool {
+  if is_target_withdrawn { @to_withdraw_again == 0 } else { @to_withdraw == 0 }
+}
 
 // What happened to a notice's target.
 pub type Effect =
@@ -145,7 +147,10 @@ pub fn History.replace(
 
   claim (@withdrawn_through(target) == reach and is_due and not goes_back)
     or (@withdrawn_through(target) == (old self).withdrawn_through(target)
-      and (not is_due or goes_back or (may_search and steps.have_run_out())))
+      and (not is_due
+        or goes_back
+        or (may_search and steps.have_run_out(before.is_withdrawn(target)))))
+  claim if before.is_withdrawn(target) { steps.to_withdraw == old steps.to_withdraw }
 
   claim (result is :withdrew) == (@is_withdrawn(target) and not (old self).is_withdrawn(target))
   claim (result is :refused)

@@ -122,7 +122,9 @@ pub fn Route.replace(
     or (@standing(target) == before
       and (not is_due
         or goes_back
-        or (steps_left.have_run_out() and (old self).standing(replacement).is_withdrawn())))
+        or (steps_left.have_run_out(before.is_withdrawn())
+          and (old self).standing(replacement).is_withdrawn())))
+  claim if before.is_withdrawn() { steps_left.to_withdraw == old steps_left.to_withdraw }
   claim every other: TextId {
     other == target or @standing(other) == (old self).standing(other)
   }
