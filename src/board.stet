@@ -1,7 +1,7 @@
 // The notices of every route. It uses no ports, so its rules can be proved.
 part proofs/board
 
-import ./dates { Date, undated }
+import ./dates { Date, Seconds, undated }
 import ./history { Effect, Steps }
 import ./links { Version }
 import ./notice { Notice }
@@ -17,6 +17,8 @@ pub type Board {
   routes: Map<Text, Route> = Map(),
   texts: Texts = Texts.new(),
   schedule: Schedule = Schedule.new(),
+  // How long a notice with no end of its own stays up, if that's limited.
+  pub readonly stale_after: Seconds? = none,
 }
   // No route has heard of an id that's still to be given out.
   claim every _, route in @routes {
@@ -150,14 +152,29 @@ pub fn Board.active_on(self, route: Str) -> List<Text> {
   texts
 }
 
-// Takes down the notices whose ends have come, and returns them.
+// The limit applies to the notices that are up too. `end_due` takes down those that are now
+// overdue.
+pub fn Board.set_stale_after(edit self, stale_after: Seconds?) {
+  var schedule = Schedule.new()
+  for name, route in @routes {
+    for id, _ in route.active {
+      at = route.end_of(id) else route.stale_at(id, stale_after) else continue
+      schedule.add(End { at, route: name, id })
+    }
+  }
+
+  @schedule = schedule
+  @stale_after = stale_after
+}
+
+// Takes down the notices whose ends have come or that have gone stale, and returns them.
 pub fn Board.end_due(edit self, now: Date) -> List<Ended> {
   claim every route: Text, text: Text {
-    @standing(route, text) == (old self).standing(route, text).at(now)
+    @standing(route, text) == (old self).standing(route, text).at(now, @stale_after)
   }
 
   claim every route: Text, text: Text {
-    result.has(Ended { route, text }) == (old self).standing(route, text).is_due(now)
+    result.has(Ended { route, text }) == (old self).standing(route, text).is_due(now, @stale_after)
   }
 
   claim every route: Text, target: Text, text: Text, issued: Date {
@@ -169,7 +186,7 @@ pub fn Board.end_due(edit self, now: Date) -> List<Ended> {
     invariant every route: Text, text: Text {
       was = (old self).standing(route, text)
       if ended.has(Ended { route, text }) {
-        was.is_due(now) and @standing(route, text) == was.at(now)
+        was.is_due(now, @stale_after) and @standing(route, text) == was.at(now, @stale_after)
       } else {
         @standing(route, text) == was
       }
@@ -184,19 +201,24 @@ fn Board.end_next(edit self, now: Date, edit ended: List<Ended>) -> Bool {
   claim every route: Text, text: Text {
     was = (old self).standing(route, text)
     is_listed = ended.has(Ended { route, text })
-    (is_listed and was.is_due(now) and @standing(route, text) == was.at(now))
+    (is_listed
+        and was.is_due(now, @stale_after)
+        and @standing(route, text) == was.at(now, @stale_after))
       or (is_listed == (old ended).has(Ended { route, text }) and @standing(route, text) == was)
   }
 
-  claim result or every route: Text, text: Text { not @standing(route, text).is_due(now) }
+  claim result
+    or every route: Text, text: Text { not @standing(route, text).is_due(now, @stale_after) }
   claim every route: Text, target: Text, text: Text, issued: Date {
     @has_link(route, target, text, issued) == (old self).has_link(route, target, text, issued)
   }
 
   end = @schedule.take_due(now) else return false
   edit route = @routes.get(end.route) else panic("a route is never removed")
-  if route.end_if_due(end.id, now) {
+  if route.end_if_due(end.id, now, @stale_after) {
     ended.push(Ended { route: end.route, text: @texts.text_of(end.id) })
+  } else if route.stale_at(end.id, @stale_after) is some(at) {
+    @schedule.add(End { ..end, at })  // It has been issued again since.
   }
 
   true
@@ -278,7 +300,7 @@ fn Board.receive(
 ) -> Receipt {
   // A notice is active unless it had been withdrawn or has ended. Its first feed keeps the credit.
   spec was = (old self).standing(notice.route, notice.text)
-  claim @standing(notice.route, notice.text) == was.after_entry(feed, notice, now)
+  claim @standing(notice.route, notice.text) == was.after_entry(feed, notice, now, @stale_after)
 
   // A replacement withdraws its target as of its date, or its first arrival. One that goes back
   // withdraws nothing, and nor need one that's withdrawn itself, once the poll has run out of
@@ -380,7 +402,7 @@ fn Board.id_for(edit self, text: Str) -> TextId {
 fn Board.add(edit self, feed: Str, notice: Notice, id: TextId, now: Date) -> Receipt {
   proved require @texts.id_of(notice.text) == id
   spec was = (old self).standing(notice.route, notice.text)
-  claim @standing(notice.route, notice.text) == was.after_entry(feed, notice, now)
+  claim @standing(notice.route, notice.text) == was.after_entry(feed, notice, now, @stale_after)
   claim every route: Text, text: Text {
     if route != notice.route or text != notice.text {
       @standing(route, text) == (old self).standing(route, text)
@@ -407,8 +429,16 @@ fn Board.add(edit self, feed: Str, notice: Notice, id: TextId, now: Date) -> Rec
   edit route = @routes.get_or_insert(notice.route, Route.new())
   was_active = route.active.has(id)
   earlier_end = route.end_of(id)
-  earlier_feed = route.add(feed, id, notice, now)
+  earlier_stale_at = route.stale_at(id, @stale_after)
+  earlier_feed = route.add(feed, id, notice, now, @stale_after)
   if route.end_of(id) is some(at) and at != earlier_end {
+    @schedule.add(End { at, route: notice.route, id })
+  }
+
+  // A later time waits until the earlier one comes up. Otherwise a feed that issues its notices
+  // again at every poll would fill the schedule.
+  if route.stale_at(id, @stale_after) is some(at)
+      and not (earlier_stale_at is some(earlier) and earlier <= at) {
     @schedule.add(End { at, route: notice.route, id })
   }
 

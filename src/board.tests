@@ -29,8 +29,9 @@ test "each route has its own notices, sorted, and one copy of each" {
 // Each step is a text, or "B<A" for B replacing A. "@5" after it is its date, and "@5-9" also gives
 // an end. The first arrives at time 100, and the others a second apart. Returns the notices that
 // are left active.
-fn active_after(steps: Str, max_links: Size = 1000) -> Text {
+fn active_after(steps: Str, max_links: Size = 1000, stale_after: Seconds? = none) -> Text {
   var board = Board.new(), now = 100
+  board.set_stale_after(stale_after)
   var steps_left = Steps { to_withdraw: max_links, to_withdraw_again: max_links }
   for step in steps.words() {
     (words, times) = step.cut('@')
@@ -198,6 +199,52 @@ test "a replacement's end is its own, and doesn't bring its target back" {
   expect active_after("A@1 B<A@2-50") == ""
 }
 
+test "a notice with no end goes stale by its date, or else by when it was first carried" {
+  expect active_after("A@99 X", stale_after: 3) == "A X"
+  expect active_after("A@99 X X", stale_after: 3) == "X"
+  expect active_after("A@97 B@99", stale_after: 3) == "B"
+  expect active_after("A A A", stale_after: 3) == "A"
+  expect active_after("A A A A A", stale_after: 3) == ""
+}
+
+test "a later issue counts from its own date, whether that's sooner or later" {
+  expect active_after("A@99 A@101 A@99 A", stale_after: 3) == "A"
+  expect active_after("A@99 A@101 A@99 A A", stale_after: 3) == ""
+  expect active_after("A A@99 A", stale_after: 3) == ""
+  expect active_after("A@50 A@101", stale_after: 3) == "A"
+  expect active_after("A@50-200 A@51", stale_after: 3) == ""
+}
+
+test "an agency's end stands, unless it only comes once that issue has gone stale" {
+  expect active_after("A@1-200 A@1 A A", stale_after: 2) == "A"
+  expect active_after("A@100 A@100-200 A A", stale_after: 2) == "A"
+  expect active_after("A@100-101 A@100", stale_after: 50) == ""
+  expect active_after("A@100 A A@100-200", stale_after: 2) == ""
+  expect active_after("A@1 A@1-200", stale_after: 2) == ""
+}
+
+test "a replacement has its own count, and withdraws its target even if it's stale" {
+  expect active_after("A A B<A A", stale_after: 3) == "B"
+  expect active_after("A B<A@50", stale_after: 3) == ""
+}
+
+test "the largest limit ends nothing" {
+  expect active_after("A B@0 C@1", stale_after: Int.max_value()) == "A B C"
+}
+
+test "a notice that's issued again at every poll doesn't fill the schedule" {
+  var board = Board.new()
+  board.set_stale_after(1000)
+  _ = board.receive_all("rail", [Notice("12", "A", issued: 0)], now: 0)
+  first = copy board.schedule
+  for now in 1..=100 {
+    _ = board.receive_all("rail", [Notice("12", "A", issued: now)], now)
+  }
+
+  expect board.schedule == first
+  expect board.end_due(1099).is_empty() and board.end_due(1100).size == 1
+}
+
 data Issue { text: Letter, target: Letter?, has_ended: Bool }
 type Issues = List<Issue> where it.size <= 12
 
@@ -217,6 +264,11 @@ test "entries with different dates end the same way in whatever order they arriv
   var rng = random.new(seed)
   rng.shuffle(edit steps)
   expect active_after(steps.join(" "), max_links: 0) == up.keys().sorted().join(" ")
+
+  // Where those that have ended give no end, and are stale instead.
+  endless = steps.map(step => step.trim_suffix("-50"))
+  expect active_after(endless.join(" "), max_links: 0, stale_after: 50)
+    == up.keys().sorted().join(" ")
 }
 
 // Few dates, so that many are equal. The clock jumps about among them.
@@ -224,30 +276,45 @@ type Tick = Int where 0 <= it <= 5
 data Arrival { text: Letter, target: Letter?, issued: Tick?, ends: Tick?, now: Tick }
 type Arrivals = List<Arrival> where it.size <= 20
 
+fn expect_same_outcome(edit board: Board, edit expected: Model, arrival: Arrival) {
+  Arrival { text, target, issued, ends, now } = arrival
+  expect board.end_due(now).map(ended => ended.text).sorted() == expected.look_at_clock(now)
+
+  was_up = expected.active_on(:north).has(text.name)
+  withdrawals = expected.withdrawn.size
+  is_new = expected.apply(Carried {
+    line: :north,
+    text: text.name,
+    target: target?.name,
+    issued,
+    ends,
+    now,
+  })
+
+  is_up = expected.active_on(:north).has(text.name)
+
+  notice = Notice("north", text.name, target?.name else "", issued else undated, ends)
+  receipt = board.receive_all("rail", [notice], now)[0]
+  expect board.active_on("north") == expected.active_on(:north)
+  expect (receipt.earlier_feed is none) == is_new
+  expect receipt.was_cut_short == (was_up and not is_up)
+  expect (receipt.effect is :withdrew) == (expected.withdrawn.size > withdrawals)
+}
+
 test "any mix of dated and undated entries does what the model says" (arrivals: Arrivals) {
   var board = Board.new(), expected = Model {}
-  for Arrival { text, target, issued, ends, now } in arrivals {
-    expect board.end_due(now).map(ended => ended.text).sorted() == expected.look_at_clock(now)
+  for arrival in arrivals { expect_same_outcome(edit board, edit expected, arrival) }
+}
 
-    was_up = expected.active_on(:north).has(text.name)
-    withdrawals = expected.withdrawn.size
-    is_new = expected.apply(Carried {
-      line: :north,
-      text: text.name,
-      target: target?.name,
-      issued,
-      ends,
-      now,
-    })
+type FewSeconds = Int where 1 <= it <= 5
+data Run { stale_after: FewSeconds?, arrivals: Arrivals }
 
-    is_up = expected.active_on(:north).has(text.name)
-
-    notice = Notice("north", text.name, target?.name else "", issued else undated, ends)
-    receipt = board.receive_all("rail", [notice], now)[0]
-    expect board.active_on("north") == expected.active_on(:north)
-    expect (receipt.earlier_feed is none) == is_new
-    expect receipt.was_cut_short == (was_up and not is_up)
-    expect (receipt.effect is :withdrew) == (expected.withdrawn.size > withdrawals)
+test "notices go stale as the model says, however the limit changes" (runs: [Run; 3]) {
+  var board = Board.new(), expected = Model {}
+  for Run { stale_after, arrivals } in runs {
+    board.set_stale_after(stale_after)
+    expected.seconds_until_stale = stale_after
+    for arrival in arrivals { expect_same_outcome(edit board, edit expected, arrival) }
   }
 }
 

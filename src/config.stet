@@ -4,6 +4,7 @@ import error
 import json { Json }
 import settings
 import system
+import ./dates { Seconds }
 import ./feeds { Feed }
 
 pub data Config { feeds: List<Feed>, pause: Duration }
@@ -13,7 +14,6 @@ data Options { config: cli.File }
 
 Options is cli.Cli { config as "CONFIG" }
 
-type Seconds = Int where it >= 1
 type Name = Text where not it.is_blank(), "can't be blank"
 
 data ConfigFile is Json { feeds: List<FeedEntry>, seconds_between_polls: Seconds = 30 }

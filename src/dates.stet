@@ -4,6 +4,8 @@ import time
 // Seconds since the start of 1970.
 pub type Date = Int
 
+pub type Seconds = Int where it >= 1
+
 // Undated is older than any date.
 pub const undated: Date = Int.min_value()
 

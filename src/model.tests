@@ -43,6 +43,7 @@ pub data Model {
   replacements: List<Replacement> = [],
   withdrawn: List<(Line, Text)> = [],   // each time that a notice has been withdrawn
   ended: List<(Line, Text, Int)> = [],  // the issues that have ended, by their dates
+  seconds_until_stale: Int? = none,
 }
 
 pub data Carried {
@@ -79,14 +80,22 @@ fn Model.is_up(self, line: Line, text: Str) -> Bool {
     and not @ended.has((line, text, @date_of(line, text)))
 }
 
+fn Model.end_of(self, line: Line, text: Str) -> Int? {
+  copies = @copies(line, text)
+  date = @date_of(line, text)
+  ends = copies.filter(other => other.issued == date).filter_map(other => other.ends)
+  if not ends.is_empty() { return ends.max() }
+
+  is_undated = copies.all(other => other.issued is none)
+  (if is_undated { copies[0].now } else { date }) + try @seconds_until_stale
+}
+
 // Returns the notices that end now.
 pub fn Model.look_at_clock(edit self, now: Int) -> ignorable List<Text> {
   var texts = List<Text>()
   for Carried { line, text, .. } in copy @carried {
-    date = @date_of(line, text)
-    ends = @copies(line, text).filter(other => other.issued == date).filter_map(other => other.ends)
-    if @is_up(line, text) and ends.max() is some(end) and end <= now {
-      @ended.push((line, text, date))
+    if @is_up(line, text) and @end_of(line, text) is some(end) and end <= now {
+      @ended.push((line, text, @date_of(line, text)))
       texts.push(text)
     }
   }

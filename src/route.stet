@@ -1,5 +1,5 @@
 // One route's notices: who first carried each, which are up, and until when.
-import ./dates { Date, undated }
+import ./dates { Date, Seconds, undated }
 import ./history { Effect, History, Steps }
 import ./notice { Notice }
 import ./standing { Standing }
@@ -18,13 +18,29 @@ pub type Route {
     }
   }
 
-pub data Showing { ends: Date? }
+// `ends` is the agency's own. `counts_from` is the notice's date, or else when it was first
+// carried.
+pub data Showing { ends: Date?, counts_from: Date }
+
+// It's none if the notice never goes stale, or only after the last date that there can be.
+fn Showing.stale_at(self, stale_after: Seconds?) -> Date? {
+  if @ends is none { @counts_from.checked_add(try stale_after) } else { none }
+}
+
+fn Showing.is_due(self, now: Date, stale_after: Seconds?) -> Bool {
+  (@ends else @stale_at(stale_after)) is some(end) and end <= now
+}
 
 pub type Status = active | withdrawn | ended
 
 pub fn Route.new() -> Route { Route {} }
 
 pub fn Route.end_of(self, id: TextId) -> Date? { (try @active.get(id)).ends }
+
+pub fn Route.stale_at(self, id: TextId, stale_after: Seconds?) -> Date? {
+  if stale_after is none { return none }  // This saves the lookup.
+  (try @active.get(id)).stale_at(stale_after)
+}
 
 pub spec fn Route.has_notices_in(self, known: Texts) -> Bool {
   every id: TextId { known.has(id) or @standing(id) == Standing {} }
@@ -43,13 +59,21 @@ pub spec fn Route.standing(self, id: TextId) -> Standing {
     withdrawn_through: @history.withdrawn_through(id),
     is_active: @active.has(id),
     ends: @end_of(id),
+    counts_from: @active.get(id)?.counts_from,
   }
 }
 
 // Returns the feed that had already carried the notice, if it's a copy.
-pub fn Route.add(edit self, feed: Str, id: TextId, notice: Notice, now: Date) -> Text? {
+pub fn Route.add(
+  edit self,
+  feed: Str,
+  id: TextId,
+  notice: Notice,
+  now: Date,
+  stale_after: Seconds?,
+) -> Text? {
   spec was = (old self).standing(id)
-  claim @standing(id) == was.after_entry(feed, notice, now)
+  claim @standing(id) == was.after_entry(feed, notice, now, stale_after)
   claim every other: TextId {
     other == id or @standing(other) == (old self).standing(other)
   }
@@ -67,11 +91,9 @@ pub fn Route.add(edit self, feed: Str, id: TextId, notice: Notice, now: Date) ->
   if earlier_feed is none { @first_feeds[id] = feed }
 
   if not is_withdrawn and (earlier_feed is none or is_later or @is_later_end(id, notice)) {
-    if notice.ends is some(end) and end <= now {
-      @active.swap_remove(id)
-    } else {
-      @active[id] = Showing { ends: notice.ends }
-    }
+    counts_from = if notice.issued == undated { now } else { notice.issued }
+    showing = Showing { ends: notice.ends, counts_from }
+    if showing.is_due(now, stale_after) { @active.swap_remove(id) } else { @active[id] = showing }
   }
 
   earlier_feed
@@ -84,16 +106,16 @@ pub fn Route.is_later_end(self, id: TextId, notice: Notice) -> Bool {
   notice.issued == @history.date_of(id) and not (showing.ends is some(end) and end >= given)
 }
 
-pub fn Route.end_if_due(edit self, id: TextId, now: Date) -> Bool {
-  claim result == (old self).standing(id).is_due(now)
-  claim @standing(id) == (old self).standing(id).at(now)
+pub fn Route.end_if_due(edit self, id: TextId, now: Date, stale_after: Seconds?) -> Bool {
+  claim result == (old self).standing(id).is_due(now, stale_after)
+  claim @standing(id) == (old self).standing(id).at(now, stale_after)
   claim every other: TextId {
     other == id or @standing(other) == (old self).standing(other)
   }
 
   claim identical(@history, old @history)
 
-  is_due = @end_of(id) is some(end) and end <= now
+  is_due = @active.get(id) is some(showing) and showing.is_due(now, stale_after)
   if is_due { @active.swap_remove(id) }
   is_due
 }

@@ -1,5 +1,5 @@
 // The rules for issues, ends and withdrawals, as they apply to one text. Only claims use these.
-import ./dates { Date, undated }
+import ./dates { Date, Seconds, undated }
 import ./notice { Notice }
 
 // All that a route knows of a text, apart from its links.
@@ -8,7 +8,8 @@ pub data Standing {
   date: Date = undated,
   withdrawn_through: Date? = none,
   is_active: Bool = false,
-  ends: Date? = none,  // only while it's active
+  ends: Date? = none,         // the agency's own, and only while it's active
+  counts_from: Date? = none,  // when its count toward going stale began, only while it's active
 }
 
 pub spec fn Standing.withdraws(self, issued: Date) -> Bool {
@@ -28,11 +29,21 @@ pub spec fn Standing.can_follow(self, earlier: Standing) -> Bool {
     and (if earlier.has_ended() and @date == earlier.date { @has_ended() or @is_withdrawn() })
 }
 
-pub spec fn Standing.is_due(self, now: Date) -> Bool { @ends is some(end) and end <= now }
+pub spec fn Standing.is_due(self, now: Date, stale_after: Seconds?) -> Bool {
+  if @ends is some(end) {
+    end <= now
+  } else {
+    @counts_from is some(start) and stale_after is some(seconds) and now - start >= seconds
+  }
+}
+
+spec fn Standing.taken_down(self) -> Standing {
+  Standing { ..self, is_active: false, ends: none, counts_from: none }
+}
 
 // Once the clock has been looked at.
-pub spec fn Standing.at(self, now: Date) -> Standing {
-  if @is_due(now) { Standing { ..self, is_active: false, ends: none } } else { self }
+pub spec fn Standing.at(self, now: Date, stale_after: Seconds?) -> Standing {
+  if @is_due(now, stale_after) { @taken_down() } else { self }
 }
 
 // An entry is a new notice if no feed has carried its words, or if they're down, and it was issued
@@ -55,13 +66,20 @@ pub spec fn Standing.is_changed_by(self, notice: Notice) -> Bool {
 }
 
 // Once a feed has carried an entry with these words.
-pub spec fn Standing.after_entry(self, feed: Str, notice: Notice, now: Date) -> Standing {
+pub spec fn Standing.after_entry(
+  self,
+  feed: Str,
+  notice: Notice,
+  now: Date,
+  stale_after: Seconds?,
+) -> Standing {
   date = max(@date, notice.issued)
   is_active = (@is_active or @is_new(notice.issued)) and not @withdraws(date)
   first_feed: Text? = if @is_new(notice.issued) { feed } else { @first_feed }
   next = Standing { ..self, first_feed, date, is_active }
   if is_active and @takes_end_of(notice) {
-    Standing { ..next, ends: notice.ends }.at(now)
+    counts_from = if date == undated { now } else { date }
+    Standing { ..next, ends: notice.ends, counts_from }.at(now, stale_after)
   } else {
     next
   }
@@ -78,5 +96,5 @@ pub spec fn Standing.is_open_to(self, through: Date) -> Bool {
 }
 
 pub spec fn Standing.after_withdrawal(self, through: Date) -> Standing {
-  Standing { ..self, withdrawn_through: through, is_active: false, ends: none }
+  Standing { ..@taken_down(), withdrawn_through: through }
 }
