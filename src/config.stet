@@ -7,7 +7,7 @@ import system
 import ./dates { Seconds }
 import ./feeds { Feed }
 
-pub data Config { feeds: List<Feed>, pause: Duration }
+pub data Config { feeds: List<Feed>, pause: Duration, stale_after: Seconds? }
 
 // Polls the feeds that CONFIG lists, and serves each route's active notices at HOST and PORT.
 data Options { config: cli.File }
@@ -16,7 +16,14 @@ Options is cli.Cli { config as "CONFIG" }
 
 type Name = Text where not it.is_blank(), "can't be blank"
 
-data ConfigFile is Json { feeds: List<FeedEntry>, seconds_between_polls: Seconds = 30 }
+data ConfigFile {
+  feeds: List<FeedEntry>,
+  seconds_between_polls: Seconds = 30,
+  seconds_until_stale: Seconds?,
+}
+
+ConfigFile is Json { null_is_none = false }
+
 data FeedEntry is Json { name: Name, url: system.Setting }
 
 pub fn load() -> Config {
@@ -35,5 +42,6 @@ pub fn load() -> Config {
     feeds.push(Feed { name: entry.name, url })
   }
 
-  Config { feeds, pause: Duration.from_seconds(file.seconds_between_polls) }
+  pause = Duration.from_seconds(file.seconds_between_polls)
+  Config { feeds, pause, stale_after: file.seconds_until_stale }
 }

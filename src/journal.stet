@@ -4,7 +4,7 @@ import bytes { Bytes }
 import error
 import server/wal
 import ./board { Board, Ended, Receipt }
-import ./dates { Date }
+import ./dates { Date, Seconds }
 import ./notice { Notice }
 
 pub shared port Journal = JournalFile {
@@ -24,6 +24,9 @@ pub type JournalFile {
   ends_to_log: Batches,
   // The latest time at which notices have ended without that being saved.
   ends_to_save: Date? = none,
+  // This run's limit for stale notices, and the one that a replay would be left with.
+  stale_after: Seconds?,
+  saved_stale_after: Seconds?,
 }
 
 // The notices that ended together, for each time that some did.
@@ -46,6 +49,8 @@ type Event =
   // The notices that were due by this time ended. They stay so even if the clock is set back.
   | ends(Date)
   | ends_logged
+  // The limit that the records after this one were made under. Before the first, there's none.
+  | stale_after(Seconds?)
 
 Record is Bytes {
   is_saved = true
@@ -71,8 +76,9 @@ data Recovered {
   old_polls: List<SavedPoll> = [],  // These can't be applied until their time is known.
 }
 
-// Opens the journal, and rebuilds the board from it. It fails if another process has it open.
-pub fn open(folder: Path) -> (JournalFile, Board) {
+// Opens the journal, rebuilds the board from it, and gives that this run's limit for stale notices.
+// It fails if another process has it open.
+pub fn open(folder: Path, stale_after: Seconds?) -> (JournalFile, Board) {
   var recovered = Recovered {}
   var log = wal.open_blocking(folder, "notices", record => recovered.replay(record))
 
@@ -87,8 +93,11 @@ pub fn open(folder: Path) -> (JournalFile, Board) {
     recovered.apply_old_polls(now)
   }
 
+  saved_stale_after = recovered.board.stale_after
+  if stale_after != saved_stale_after { recovered.board.set_stale_after(stale_after) }
+
   Recovered { board, unlogged, ends_to_log, .. } = take recovered
-  (JournalFile { log, unlogged, ends_to_log }, board)
+  (JournalFile { log, unlogged, ends_to_log, stale_after, saved_stale_after }, board)
 }
 
 // Returns false if the record can't be read.
@@ -109,6 +118,7 @@ fn Recovered.replay(edit self, record: [u8]) -> Bool {
     :first_start(time) => @apply_old_polls(time)
     :ends(time) => @ends_to_log.push(Frozen.of(@board.end_due(time)))
     :ends_logged => @ends_to_log.clear()
+    :stale_after(limit) => @board.set_stale_after(limit)
   }
 
   true
@@ -158,7 +168,8 @@ fn JournalFile.append(edit self, feed: Str, notices: [Notice], arrived: Date) fa
     wal.BlockingLog.append(record: encode_poll(feed, notices, arrived)) returned _
   }
 
-  // What a poll does depends on what has ended, so a replay has to see that first.
+  // What a poll does depends on the limit and on what has ended, so a replay has to see those
+  // first.
   @save_ends()
   @log.append(encode_poll(feed, notices, arrived))
 }
@@ -186,9 +197,16 @@ fn JournalFile.record_ends(edit self, now: Date, ended: [Ended]) fails error.Err
   @save_ends()
 }
 
+// Saves the ends that are still unsaved, and before them any change of the limit for stale notices.
+// That waits for the disk as they do, so that a full one doesn't stop a start.
 fn JournalFile.save_ends(edit self) fails error.Error {
   claim if succeeds and old @ends_to_save is some(time) {
     wal.BlockingLog.append(record: encode(:ends(time))) returned _
+  }
+
+  if @stale_after != @saved_stale_after {
+    @log.append(encode(:stale_after(@stale_after)))
+    @saved_stale_after = @stale_after
   }
 
   time = @ends_to_save else return

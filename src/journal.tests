@@ -32,7 +32,7 @@ test "old polls are applied as of the first start, at every start"
   )
 
   for _ in 0..3 {
-    (file, board) = open("data")
+    (file, board) = open("data", stale_after: none)
     expect board == expected and file.unlogged_feeds() == ["rail"]
     _ = tasks.sleep(1h)
   }

@@ -24,12 +24,12 @@ fn show_notices(_: Anyone, route: http.WithSlashes) -> ActiveNotices {
 }
 
 fn main() {
-  config.Config { feeds, pause } = config.load()
+  config.Config { feeds, pause, stale_after } = config.load()
   host: Host = settings.host("HOST") else "127.0.0.1"
   port = settings.port("PORT") else 8080
   folder: Path = settings.path("DATA") else "data"
 
-  (file, board) = journal.open(folder)
+  (file, board) = journal.open(folder, stale_after)
   unlogged_feeds = file.unlogged_feeds()
   with Journal = take file, Notices = take board {
     for feed in unlogged_feeds { polling.log_recovered(feed) }

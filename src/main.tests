@@ -34,15 +34,21 @@ const one_poll = 11s
 
 fn with_reconciler(scene: fn()) { polling_every(10s, scene) }
 
-fn polling_every(pause: Duration, scene: fn()) {
+fn polling_every(pause: Duration, scene: fn()) { run_with(config_file(pause), scene) }
+
+fn run_with(config: Str, scene: fn()) {
+  scenarios.run(main, settings: ["feeds.json"], files: [("feeds.json", config)], scene)
+}
+
+fn config_file(pause: Duration, stale_after: Int? = none) -> Text {
   feeds = ["rail", "bus"].map(
     name => json.object()
       .put("name", name)
       .put("url", "{peer_address(name)}/notices.json?key=k")
       .finish()
   )
-  config = "\{\"feeds\": [{feeds.join(",")}], \"seconds_between_polls\": {pause.seconds()}}"
-  scenarios.run(main, settings: ["feeds.json"], files: [("feeds.json", config)], scene)
+  stale = stale_after.map(seconds => ", \"seconds_until_stale\": {seconds}") else ""
+  "\{\"feeds\": [{feeds.join(",")}], \"seconds_between_polls\": {pause.seconds()}{stale}}"
 }
 
 fn serve(feed: Str, entries: [Str]) {
@@ -830,5 +836,119 @@ test "dated notices do what the model says, across restarts and changes of the c
       if round.stop is some(stop) { restart(stop) }
       expect notices_on("12") == model.active_on(:north)
     }
+  })
+}
+
+// The tests from here on are of `seconds_until_stale`. A scene is given a whole second to count
+// from.
+fn stale_after(seconds: Int?, scene: fn(Moment)) {
+  run_with(config_file(1s, seconds), () => {
+    zero = Moment.from_ms(checkpoint().at).round_down(1s) + 1s
+    _ = seen_at(zero)
+    scene(zero)
+  })
+}
+
+fn seen_at(time: Moment) -> List<Text> {
+  wait(time - Moment.from_ms(checkpoint().at))
+  notices_on("12")
+}
+
+fn start_with(stale_after: Int?) {
+  write_file("feeds.json", config_file(1s, stale_after))
+  start([])
+}
+
+fn ended(text: Str) -> Text { "info: ended text=\"{text}\" route=\"12\"" }
+
+test "an undated notice goes stale, though feeds repeat and copy it" with scenarios {
+  stale_after(10, zero => {
+    since = checkpoint()
+    serve("rail", [listed("Signal failure")])
+    _ = seen_at(zero + 5s)
+    serve("bus", [listed("Signal  failure")])
+    expect seen_at(zero + 8s) == ["Signal failure"]
+    _ = seen_at(zero + 12s)
+    expect anonymous().get("/routes/12/notices").body == `{"notices":[]}`
+    expect ends_logged(since) == [ended("Signal failure")]
+  })
+}
+
+test "a dated notice goes stale by its date, and isn't shown if it already has" with scenarios {
+  stale_after(10, zero => {
+    serve("rail", [listed("A", issued: "{zero - 4s}"), listed("B", issued: "{zero - 1h}")])
+    expect consistently(2500ms, () => not notices_on("12").has("B"))
+    expect seen_at(zero + 3s) == ["A"]
+    expect seen_at(zero + 5900ms) == ["A"]
+    expect seen_at(zero + 6100ms).is_empty()
+    expect seen_at(zero + 8s).is_empty()
+  })
+}
+
+test "an agency's own end stands, whether it's sooner or later" with scenarios {
+  stale_after(10, zero => {
+    serve("rail", [
+      listed("A", issued: "{zero - 1h}", ends: "{zero + 24h}"),
+      listed("B", issued: "{zero}", ends: "{zero + 4s}"),
+    ])
+    serve("bus", [listed("B", issued: "{zero}")])
+    expect seen_at(zero + 2s) == ["A", "B"]
+    expect seen_at(zero + 6s) == ["A"]
+    expect seen_at(zero + 13s) == ["A"]
+  })
+}
+
+test "a notice that's issued again goes stale by its new date" with scenarios {
+  stale_after(10, zero => {
+    since = checkpoint()
+    serve("rail", [listed("Diverted", issued: "{zero}")])
+    _ = seen_at(zero + 6s)
+    serve("rail", [listed("Diverted", issued: "{zero + 6s}")])
+    expect seen_at(zero + 13s) == ["Diverted"]
+    expect route_log(since).count(line => line.contains("first carried")) == 1
+    expect seen_at(zero + 18s).is_empty()
+  })
+}
+
+test "a replacement has its own count, and a stale one still withdraws its target" with scenarios {
+  stale_after(10, zero => {
+    since = checkpoint()
+    targets = [listed("Lift closed"), listed("Stop moved")]
+    _ = seen_after("rail", targets)
+    _ = seen_at(zero + 6s)
+    _ = seen_after(
+      "rail",
+      targets
+        + [listed("Lift open", "Lift closed"), listed("Stop back", "Stop moved", "{zero - 1h}")],
+    )
+    expect seen_at(zero + 8s) == ["Lift open"]
+    expect seen_at(zero + 13s) == ["Lift open"]
+    expect seen_at(zero + 18s).is_empty()
+    expect ends_logged(since) == [ended("Lift open")]
+  })
+}
+
+test "turning the setting on applies it to the notices that are up" with scenarios {
+  stale_after(none, zero => {
+    since = checkpoint()
+    serve("rail", [listed("Old")])
+    _ = seen_at(zero + 12s)
+    serve("rail", [listed("Old"), listed("New")])
+    expect seen_at(zero + 15s) == ["New", "Old"]
+    send_sigterm()
+    wait(2s)
+    start_with(10)
+    expect notices_on("12") == ["New"] and ends_logged(since) == [ended("Old")]
+    expect seen_at(zero + 20s) == ["New"]
+    expect seen_at(zero + 24s).is_empty()
+  })
+}
+
+test "a bad seconds_until_stale stops the start" with scenarios {
+  scenarios.run(main, autostart: false, () => {
+    value = each("0", "-1", "2.5", `"10"`, "null", "9223372036854775808")
+    write_file("feeds.json", "\{\"feeds\": [], \"seconds_until_stale\": {value}}")
+    result = run_command("feeds.json")
+    expect result.exit_code == 2 and result.stderr.contains("seconds_until_stale")
   })
 }

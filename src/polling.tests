@@ -43,7 +43,7 @@ fn run_task(name: Str, entries: [Text], max_lines: Int = 100) {
 }
 
 test "a poll is still logged if its task is stopped just after publishing it" {
-  (file, _) = journal.open("data")
+  (file, _) = journal.open("data", stale_after: none)
   with Journal = take file {
     run_task(
       "rail",
@@ -74,7 +74,7 @@ fn was_logged(event: Str, agency: Agency, line: Line) -> Bool {
 test "wherever tasks are stopped, the log has each notice's first feed and each withdrawal" (
   runs: Runs,
 ) {
-  (file, _) = journal.open("data")
+  (file, _) = journal.open("data", stale_after: none)
   with Journal = take file {
     var model = Model {}, events = List<(Text, Agency, Line)>()
     for run in runs {
