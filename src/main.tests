@@ -210,13 +210,16 @@ test "the log says once who first carried a notice, and which copies were droppe
 
 type Stop = kill | power_loss | sigterm
 
-fn restart(stop: Stop) {
+fn stop_by(stop: Stop) {
   match stop {
     :kill => kill()
     :power_loss => power_loss()
     :sigterm => send_sigterm()
   }
+}
 
+fn restart(stop: Stop) {
+  stop_by(stop)
   start([])
 }
 
@@ -950,5 +953,142 @@ test "a bad seconds_until_stale stops the start" with scenarios {
     write_file("feeds.json", "\{\"feeds\": [], \"seconds_until_stale\": {value}}")
     result = run_command("feeds.json")
     expect result.exit_code == 2 and result.stderr.contains("seconds_until_stale")
+  })
+}
+
+test "raising or removing the setting extends what's up, and brings nothing back" with scenarios {
+  stale_after(10, zero => {
+    since = checkpoint()
+    entries = [listed("Ended"), listed("Never shown", issued: "{zero - 10s}")]
+    _ = seen_after("rail", entries)
+    _ = seen_at(zero + 6s)
+    expect seen_after("rail", entries + [listed("Up")]) == ["Ended", "Up"]
+    expect seen_at(zero + 12s) == ["Up"]
+
+    // "Up" may pass its old limit while the program is stopped.
+    stop_by(each(Stop.all))
+    wait(each(0s, 8s))
+    seconds: Int? = each(30, none)
+    start_with(seconds)
+    expect notices_on("12") == ["Up"] and seen_at(zero + 35s) == ["Up"]
+    restart(:kill)
+    expect seen_at(zero + 38s).is_empty() == (seconds is not none)
+    expect ends_logged(since).count(line => not line.contains(`"Up"`)) == 1
+  })
+}
+
+test "a restart doesn't restart the count" with scenarios {
+  stale_after(10, zero => {
+    _ = seen_after("rail", [listed("A")])
+    _ = seen_at(zero + 5s)
+    restart(each(Stop.all))
+    expect seen_at(zero + 9900ms) == ["A"]
+    expect seen_at(zero + 11100ms).is_empty()
+  })
+}
+
+test "a notice from before dates counts from the first start, whenever the setting comes"
+    with scenarios {
+  stale_after(each(10, none), zero => {
+    kill()
+    main_host().run_function(() => old_journal.save_replacement("old"))
+    wait(zero + 1h - Moment.from_ms(checkpoint().at))
+    start(["DATA=old"])
+    expect seen_at(zero + 1h + 5s) == ["Lift open"]
+
+    kill()
+    write_file("feeds.json", config_file(1s, 10))
+    start(["DATA=old"])
+    expect seen_at(zero + 1h + 9900ms) == ["Lift open"]
+    expect seen_at(zero + 1h + 10100ms).is_empty()
+  })
+}
+
+test "the setting applies though the disk is full, and what it ended is saved later"
+    with scenarios {
+  stale_after(none, zero => {
+    _ = seen_after("rail", [listed("Old")])
+    _ = seen_at(zero + 12s)
+    send_sigterm()
+    set_disk_fault(:full)
+    start_with(10)
+    expect notices_on("12").is_empty()
+
+    set_disk_fault(:ok)
+    wait(next_poll)
+    power_loss()
+    start_with(none)
+    expect consistently(2s, () => notices_on("12").is_empty())
+  })
+}
+
+test "whatever fails, a stale notice stays down without the setting, and the log says so"
+    with scenarios {
+  stale_after(3, _ => {
+    since = checkpoint()
+    _ = seen_after("rail", [listed("A")])
+    simulate(() => wait(3s))
+    expect seen_after("bus", [listed("A")]).is_empty()
+
+    power_loss()
+    start_with(none)
+    expect consistently(2s, () => notices_on("12").is_empty())
+    expect not ends_logged(since).is_empty()
+  })
+}
+
+// A round lasts 10 s, and its poll comes in its first two. These limits keep clear of that doubt.
+table Limit   | seconds: Int {
+  this_round  | 5
+  next_round  | 15
+  third_round | 25
+}
+
+// An entry is issued some rounds before its own.
+type RoundsAgo = Int where 0 <= it <= 3
+data AgedEntry { wording: Wording, replaces: Wording?, age: RoundsAgo?, lifetime: Lifetime? }
+type AgedPoll = List<AgedEntry> where it.size <= 3
+data StaleRound { agency: Agency, entries: AgedPoll, restart: (Stop, Limit?)? }
+
+test "notices go stale as the model says, across restarts that change the setting" (
+  first_limit: Limit?,
+  rounds: [StaleRound; 4],
+) with scenarios {
+  stale_after(first_limit?.seconds, zero => {
+    var model = Model { seconds_until_stale: first_limit?.seconds }
+    for number, round in rounds {
+      began = zero + 10s * number
+      var entries = List<Text>()
+      _ = seen_at(began)
+      for AgedEntry { wording, replaces, age, lifetime } in round.entries {
+        issued = age.map(ago => began - 10s * ago)
+        ends = lifetime.map(length => began + 1s * length.seconds)
+        entries.push(
+          listed(wording.text, replaces?.text, issued.map(t => "{t}"), ends.map(t => "{t}"))
+        )
+        model.apply(Carried {
+          line: :north,
+          text: wording.text,
+          target: replaces?.text,
+          issued: issued?.seconds(),
+          ends: ends?.seconds(),
+          now: began.seconds(),
+        })
+      }
+
+      expect seen_after(round.agency.name, entries) == model.active_on(:north)
+
+      // The feed is emptied, so only the journal can bring its notices back.
+      serve(round.agency.name, [])
+      model.look_at_clock(began.seconds() + 8)
+      expect seen_at(began + 8s) == model.active_on(:north)
+
+      (stop, limit) = round.restart else continue
+      stop_by(stop)
+      start_with(limit?.seconds)
+      model.seconds_until_stale = limit?.seconds
+      model.look_at_clock(began.seconds() + 8)
+      expect notices_on("12") == model.active_on(:north)
+    }
   })
 }
