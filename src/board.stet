@@ -30,6 +30,13 @@ pub type Board {
     if @routes.get(route)?.end_of(id) is some(at) { @schedule.has(End { at, route, id }) }
   }
 
+  // Nor is any notice that will go stale.
+  claim every route: Text, id: TextId {
+    if @routes.get(route)?.stale_at(id, @stale_after) is some(at) {
+      @schedule.has_by(End { at, route, id })
+    }
+  }
+
   // A withdrawn or ended notice never becomes active again. Only a later issue shows its words.
   claim every route: Text, text: Text {
     not (@standing(route, text).is_withdrawn() and @standing(route, text).is_active)
@@ -155,9 +162,25 @@ pub fn Board.active_on(self, route: Str) -> List<Text> {
 // The limit applies to the notices that are up too. `end_due` takes down those that are now
 // overdue.
 pub fn Board.set_stale_after(edit self, stale_after: Seconds?) {
+  claim @stale_after == stale_after
+  claim identical(@routes, old @routes) and identical(@texts, old @texts)
+
   var schedule = Schedule.new()
   for name, route in @routes {
+    invariant every other, known in @routes {
+      _rest.has(other) or every id: TextId { is_scheduled(schedule, other, known, id, stale_after) }
+    }
+
+    spec before = schedule
     for id, _ in route.active {
+      invariant every end: End {
+        if before.has(end) { schedule.has(end) }
+      }
+
+      invariant every other: TextId {
+        _rest.has(other) or is_scheduled(schedule, name, route, other, stale_after)
+      }
+
       at = route.end_of(id) else route.stale_at(id, stale_after) else continue
       schedule.add(End { at, route: name, id })
     }
@@ -169,6 +192,28 @@ pub fn Board.set_stale_after(edit self, stale_after: Seconds?) {
 
 // Takes down the notices whose ends have come or that have gone stale, and returns them.
 pub fn Board.end_due(edit self, now: Date) -> List<Ended> {
+  claim @stale_after == old @stale_after
+
+  // Nothing that's stale is left up.
+  claim every route: Text, text: Text {
+    notice = @standing(route, text)
+    if notice.is_active and notice.ends is none and @stale_after is some(seconds) {
+      (notice.date == undated or now < notice.date + seconds)
+        and notice.counts_from is some(start)
+        and now < start + seconds
+    }
+  }
+
+  // An agency's end stands whatever the limit is, and with no limit nothing else ends.
+  claim every route: Text, text: Text {
+    was = (old self).standing(route, text)
+    if was.ends is some(end) and end <= now {
+      not @standing(route, text).is_active
+    } else if was.ends is not none or @stale_after is none {
+      @standing(route, text) == was
+    }
+  }
+
   claim every route: Text, text: Text {
     @standing(route, text) == (old self).standing(route, text).at(now, @stale_after)
   }
@@ -198,6 +243,7 @@ pub fn Board.end_due(edit self, now: Date) -> List<Ended> {
 
 // Returns false if nothing more is due.
 fn Board.end_next(edit self, now: Date, edit ended: List<Ended>) -> Bool {
+  claim @stale_after == old @stale_after
   claim every route: Text, text: Text {
     was = (old self).standing(route, text)
     is_listed = ended.has(Ended { route, text })
@@ -246,7 +292,7 @@ pub fn Board.news_in(self, notices: [Notice]) -> List<Notice> {
 
 // Applies the notices of a poll that arrived at `now`, in order.
 pub fn Board.receive_all(edit self, feed: Str, notices: [Notice], now: Date) -> List<Receipt> {
-  claim result.size == notices.size
+  claim result.size == notices.size and @stale_after == old @stale_after
   claim (old self).becomes(self, feed, notices, now)
 
   // So a feed's repeats of these notices can be skipped.
@@ -301,6 +347,12 @@ fn Board.receive(
   // A notice is active unless it had been withdrawn or has ended. Its first feed keeps the credit.
   spec was = (old self).standing(notice.route, notice.text)
   claim @standing(notice.route, notice.text) == was.after_entry(feed, notice, now, @stale_after)
+  claim @stale_after == old @stale_after
+
+  // Only a later issue restarts the count.
+  claim if was.is_active and notice.issued <= was.date and notice.ends is none {
+    @standing(notice.route, notice.text) == was
+  }
 
   // A replacement withdraws its target as of its date, or its first arrival. One that goes back
   // withdraws nothing, and nor need one that's withdrawn itself, once the poll has run out of
@@ -366,6 +418,10 @@ fn Board.receive(
     identical(self, old self) and steps_left == old steps_left
   }
 
+  prove if was.is_active and notice.issued <= was.date and notice.ends is none {
+    was.after_entry(feed, notice, now, @stale_after) == was
+  }
+
   id = @id_for(notice.text)
   var receipt = @add(feed, notice, id, now)
   if notice.target is some(target) {
@@ -380,7 +436,7 @@ fn Board.receive(
 fn Board.id_for(edit self, text: Str) -> TextId {
   claim @texts.id_of(text) == result
   claim (old @texts).id_of(text) is none or identical(self, old self)
-  claim identical(@routes, old @routes)
+  claim identical(@routes, old @routes) and @stale_after == old @stale_after
   claim every other: Text {
     if (old @texts).id_of(other) is some(id) { @texts.id_of(other) == id }
   }
@@ -413,7 +469,7 @@ fn Board.add(edit self, feed: Str, notice: Notice, id: TextId, now: Date) -> Rec
     @has_link(route, target, text, issued) == (old self).has_link(route, target, text, issued)
   }
 
-  claim identical(@texts, old @texts)
+  claim identical(@texts, old @texts) and @stale_after == old @stale_after
   claim if (old @routes).get(notice.route) is some(before) {
     @routes.get(notice.route) is some(after)
       and identical(after.history.links, before.history.links)
@@ -493,6 +549,7 @@ fn Board.replace(
   claim (result is :refused)
     == (not @standing(notice.route, target).is_withdrawn()
       and (is_due or before.date <= notice.issued))
+  claim @stale_after == old @stale_after
   claim if is_repeat { identical(self, old self) and steps_left == old steps_left }
 
   edit route = @routes.get(notice.route) else panic("the notice has been added")

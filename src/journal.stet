@@ -79,6 +79,10 @@ data Recovered {
 // Opens the journal, rebuilds the board from it, and gives that this run's limit for stale notices.
 // It fails if another process has it open.
 pub fn open(folder: Path, stale_after: Seconds?) -> (JournalFile, Board) {
+  claim if succeeds {
+    result.1.stale_after == stale_after and result.0.stale_after == stale_after
+  }
+
   var recovered = Recovered {}
   var log = wal.open_blocking(folder, "notices", record => recovered.replay(record))
 
@@ -105,6 +109,10 @@ fn Recovered.replay(edit self, record: [u8]) -> Bool {
   claim result == (bytes.try_decode<Record>(record) is not none)
   claim if bytes.try_decode<Record>(record)?.event is some(:poll(feed, notices, arrived)) {
     (old @board).becomes(@board, feed, notices, arrived)
+  }
+
+  claim if bytes.try_decode<Record>(record)?.event is some(:stale_after(limit)) {
+    @board.stale_after == limit
   }
 
   Record { event } = bytes.try_decode<Record>(record) else return false
@@ -202,6 +210,10 @@ fn JournalFile.record_ends(edit self, now: Date, ended: [Ended]) fails error.Err
 fn JournalFile.save_ends(edit self) fails error.Error {
   claim if succeeds and old @ends_to_save is some(time) {
     wal.BlockingLog.append(record: encode(:ends(time))) returned _
+  }
+
+  claim if succeeds and old @saved_stale_after != @stale_after {
+    wal.BlockingLog.append(record: encode(:stale_after(@stale_after))) returned _
   }
 
   if @stale_after != @saved_stale_after {

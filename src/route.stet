@@ -11,6 +11,10 @@ pub type Route {
   pub readonly history: History = History.new(),
 }
   claim every id, _ in @active { @first_feeds.has(id) and not @history.is_withdrawn(id) }
+  claim every id, showing in @active {
+    @history.date_of(id) == undated or showing.counts_from == @history.date_of(id)
+  }
+
   claim every id: TextId { @first_feeds.has(id) or @history.date_of(id) == undated }
   claim every target: TextId, replacement: TextId, issued: Date {
     if @history.links.has(target, replacement, issued) {

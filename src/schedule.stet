@@ -18,6 +18,13 @@ pub fn Schedule.new() -> Schedule { Schedule {} }
 
 pub spec fn Schedule.has(self, end: End) -> Bool { @ends.items().has(end) }
 
+// Whether the notice comes up at that time or sooner.
+pub spec fn Schedule.has_by(self, latest: End) -> Bool {
+  any end: End {
+    @has(end) and end.route == latest.route and end.id == latest.id and end.at <= latest.at
+  }
+}
+
 pub fn Schedule.add(edit self, take end: End) {
   claim every other: End { @has(other) == (other == old end or (old self).has(other)) }
 

@@ -1,5 +1,17 @@
 part of board
 
+spec fn is_scheduled(
+  schedule: Schedule,
+  name: Text,
+  route: Route,
+  id: TextId,
+  stale_after: Seconds?,
+) -> Bool {
+  if (route.end_of(id) else route.stale_at(id, stale_after)) is some(at) {
+    schedule.has(End { at, route: name, id })
+  }
+}
+
 proof fn new_ids_change_nothing(before: Board, after: Board) {
   require identical(after.routes, before.routes)
   require every text: Text {
