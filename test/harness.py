@@ -77,6 +77,13 @@ def check_largest_poll(route, entries, expected):
     assert notices_on(route) == expected
 
 
+def set_seconds_until_stale(seconds):
+    with open("feeds.json") as config:
+        settings = json.load(config)
+    with open("feeds.json", "w") as config:
+        json.dump(settings | {"seconds_until_stale": seconds}, config)
+
+
 def start_feeds():
     server = http.server.ThreadingHTTPServer(("127.0.0.1", 0), Feeds)
     threading.Thread(target=server.serve_forever, daemon=True).start()
