@@ -15,7 +15,8 @@ Build it with `stet build`. Then, to try it on the two feeds in example/:
 That prints `{"notices":["Buses replace trains after 22:00.","The lift at Quay Street is open again."]}`.
 
 The config lists each feed's `name` and `url`, and may set `seconds_between_polls`, which is 30 by
-default. A feed is JSON, in which a replacement quotes the text of the notice that it withdraws:
+default, and `seconds_until_stale` (see below). A feed is JSON, in which a replacement quotes the
+text of the notice that it withdraws:
 
     {"notices": [{"route": "12", "text": "Lift open", "replaces": "Lift closed"}]}
 
@@ -59,15 +60,37 @@ readers see "Lift closed" again, and they see "Diverted" until 18:00:
 it can bring back a withdrawn or ended notice, or lift an end. If it does that at every poll, the
 journal grows at every poll too.
 
+## Stale notices
+Some agencies never give an end. With this in the config, their notices come down after a week:
+
+    "seconds_until_stale": 604800
+
+It's a whole number of at least 1, and any other value stops the start with status 2. Without it,
+nothing goes stale.
+
+- A notice with no end of its own ends that many seconds after its date. An undated one counts from
+  the second in which any feed first carried it, and one that was saved before notices had dates,
+  from the first start of a version that has them.
+- Repeats and other feeds' copies don't restart the count. A later issue counts from its own date.
+- An end that an agency gave stands, whether it's sooner or later. But it has to arrive before that
+  issue has gone stale (see NOTES.md).
+- A replacement has its own count. One that's stale when it arrives is never shown, but still
+  withdraws its target.
+- It's an end like any other: the notice is off the answers within a second, the log says `ended`,
+  and only a later issue shows its words again.
+- The setting is read at each start, and also applies to the notices that are already up. Those that
+  it makes overdue are in no answer. Raising or removing it keeps notices up for longer, but brings
+  back none that has ended, so a value that's too low can't be undone.
+
 ## What's proved
 - Normalizing trims both ends, turns each run of whitespace into one space, and changes no other
   character. Doing it twice is the same as doing it once.
 - A new notice's route and text are normalized, and a route's answer has each of its active texts
   exactly once.
-- An entry puts its notice up, unless it's a late copy of one that was withdrawn or has ended, or
-  its own end has passed. The notice's date and end follow the rules above. If it's up and is a
-  replacement that no feed had carried, the same call withdraws its target's issues as of its date.
-  No other notice appears or is withdrawn.
+- An entry puts its notice up, unless it's a late copy of one that was withdrawn or has ended, its
+  own end has passed, or it's stale. The notice's date, its end and its count toward going stale
+  follow the rules above. If it's up and is a replacement that no feed had carried, the same call
+  withdraws its target's issues as of its date. No other notice appears or is withdrawn.
 - Once a replacement has been received, it and its target are never both active, unless the target
   has a later date than it, or it was withdrawn and has been issued again. Readers see the
   replacement or a later version of it, unless that has ended.
@@ -77,8 +100,11 @@ journal grows at every poll too.
   never leave another up. That ordinary polls stay under the limits is only tested.
 - While the program runs, a withdrawn or ended notice never becomes active again, whatever the clock
   says. Only a later issue shows its words.
-- Each look at the clock takes down exactly the notices whose ends have come. That it looks in time
-  is only tested.
+- Each look at the clock takes down exactly the notices whose ends have come, and those with no end
+  of their own that are stale. That it looks in time is only tested.
+- While a notice is up, `seconds_until_stale` doesn't change an end that an agency gave it. Without
+  the setting, the clock takes down no other notice. A start applies the setting to every notice
+  that's up, and changing it changes nothing else about any notice.
 - The first feed to carry a notice keeps the credit for it until it's a new notice, and a feed's
   repeat changes nothing.
 - Whatever a poll changes is saved before readers can see it. Only polls and ends change their
@@ -99,12 +125,15 @@ or the words in the log.
   and that so do any entries whose dates all differ.
 - That a notice ends within a second, with the feeds down, the disk failing or the program stopped,
   that the log says so, and that it stays ended across a restart with the clock set back. NOTES.md
-  has the one exception.
-- That withdrawals from before notices had dates count as made at the first start.
+  has the exception, for an end that a failing disk never saved.
+- That notices go stale within a second, that the log says so, and that the first answer after a
+  start has none that's overdue. Also that a restart neither restarts a count nor, with another
+  setting, brings a stale notice back. The same exception applies.
+- That withdrawals and notices from before there were dates count from the first start.
 - That the log credits each notice to its first feed and lists the dropped copies, and that no
   credit is lost when the program is stopped or killed, or a feed's task is stopped at a limit.
 - That a poll's memory and time go by its size, even if many replacements lead to one long notice.
 - Reading the config, the feeds and their times, leaving out entries from the future, a poll's
   limits, carrying on past a slow or broken feed, the HTTP reply, and refusing a journal that's
   damaged or in use. One that has lost its end isn't refused (see NOTES.md).
-- The built program, with real sockets and 16 MiB feeds (test/run.py and test/dated.py).
+- The built program, with real sockets and 16 MiB feeds (the scripts in test/).
