@@ -199,6 +199,7 @@ proof fn still_leads_past_cutoffs(
 
   claim leads_past_cutoffs(ages, new_links)
 
+  // The new link leads past the new cutoff, and the old chains remain.
   links.link_leads(new_links, link, link.start(), current_in(ages, link.replacement))
   prove every id: TextId {
     if age_in(old_ages, id).cutoff is some(cutoff) {
