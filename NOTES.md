@@ -101,7 +101,7 @@ SPEC.md and the tickets don't settle these. Each has the answer that the program
   journal is in use or is damaged before its last record, or if there's no room to recover it after
   a crash. One that has lost its end looks like a crash during a write, so the program starts, and
   what was in the lost part is undone until a feed repeats it.
-- Nothing limits the notices, and none is ever forgotten. The largest poll takes up to 650 MB. Near
+- Nothing limits the notices, and none is ever forgotten. The largest poll takes up to 730 MB. Near
   the memory's limit, polls are stopped and tried again. One that goes far past it ends the program,
   which may then need more memory to start again.
 - Withdrawals from before notices had dates count as made at the first start of a version with
