@@ -83,37 +83,49 @@ nothing goes stale.
   back none that has ended, so a value that's too low can't be undone.
 
 ## What's proved
+Spacing:
 - Normalizing trims both ends, turns each run of whitespace into one space, and changes no other
   character. Doing it twice is the same as doing it once.
-- A new notice's route and text are normalized, and a route's answer has each of its active texts
+- A notice's route and text are normalized, and a route's answer has each of its active texts
   exactly once.
+
+Entries:
 - An entry puts its notice up, unless it's a late copy of one that was withdrawn or has ended, its
-  own end has passed, or it's stale. The notice's date, its end and its count toward going stale
-  follow the rules above. If it's up and is a replacement that no feed had carried, the same call
-  withdraws its target's issues as of its date. No other notice appears or is withdrawn.
-- Once a replacement has been received, it and its target are never both active, unless the target
-  has a later date than it, or it was withdrawn and has been issued again. Readers see the
-  replacement or a later version of it, unless that has ended.
-- A withdrawn notice can't withdraw a later version of itself, by any chain of replacements that
-  their dates allow. It does withdraw any other target, unless a poll's searches have reached their
-  limit for that kind of target (see NOTES.md). Searches for targets that are withdrawn already
-  never leave another up. That ordinary polls stay under the limits is only tested.
+  own end has passed, or it's stale. It sets the notice's date, its end and its count toward going
+  stale by the rules above. It changes no other notice but the one that it replaces.
+- A feed's repeat changes nothing. The first feed to carry a notice keeps the credit, until its
+  words come down and are issued again.
 - While the program runs, a withdrawn or ended notice never becomes active again, whatever the clock
   says. Only a later issue shows its words.
-- Each look at the clock takes down exactly the notices whose ends have come, and those with no end
-  of their own that are stale. That it looks in time is only tested.
-- While a notice is up, `seconds_until_stale` doesn't change an end that an agency gave it. Without
-  the setting, the clock takes down no other notice. A start applies the setting to every notice
-  that's up, and changing it changes nothing else about any notice.
-- The first feed to carry a notice keeps the credit for it until it's a new notice, and a feed's
-  repeat changes nothing.
-- Whatever a poll changes is saved before readers can see it. Only polls and ends change their
-  board.
-- Replaying a saved poll changes a board exactly as the poll did, given enough memory. That a
-  restart gets all of the saved polls back from the disk, in order, is only tested.
 
-These stop at the board and the journal's records. They don't cover reading a feed, writing a reply
-or the words in the log.
+Replacements:
+- A replacement goes up and withdraws its target in one step. The two are only active together if
+  the target was issued later than the entry that replaced it, or the replacement was withdrawn and
+  then issued again.
+- Readers then see the replacement or a later version of it, unless that has ended or gone stale.
+- A withdrawn notice can't withdraw a later version of itself. It does withdraw any other target,
+  unless the poll has reached its limit on the searches that tell the two apart (see NOTES.md).
+  Searches for targets that are withdrawn already have their own limit, so they never leave another
+  up. That ordinary polls stay under the limits is only tested.
+
+Ends:
+- Each look at the clock takes down exactly the notices whose ends have come, and those with no end
+  of their own that are stale. Without `seconds_until_stale`, none is stale. That the program looks
+  in time is only tested.
+- While a notice is up, that setting doesn't change an end that an agency gave it. But an end that
+  arrives after the issue has gone stale is too late.
+- A start applies the setting to every notice that's up, and changes no notice's date, end or count.
+
+Saving:
+- Whatever a poll changes is saved before readers can see it. Only polls and ends change what they
+  see.
+- Replaying a saved poll on the same notices, with the same setting, does exactly what the poll did,
+  given enough memory. That a restart replays all of the polls, ends and changes of the setting, in
+  order, is only tested.
+
+These proofs start from a poll's entries and a time, and stop at a route's list of texts and the
+journal's records. They don't cover fetching or reading a feed, reading the config or the clock,
+readers who ask during a poll, writing a reply, or the log.
 
 ## What's only tested
 - That concurrent readers' answers match some order of whole polls, by a simple model.
