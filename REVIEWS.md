@@ -63,3 +63,61 @@ answers 500, at the limit on a request's processor time, while 700,000 were answ
   copy of the program that reaches it through a link.
 
 Not tried: feeds over HTTPS, a power cut, setting the clock back, and running out of memory.
+
+## 2027-01-07, a second look, at 1601743
+One more bug was found, and it takes a stalled disk. The code is the same as above, so that bug is
+still open. Everything below was seen in the built program.
+
+### Bug: after one slow save, readers are shown notices that ended seconds ago
+- **Input:** no data, and one feed, polled every second, that lists "Diverted" on route 12, issued a
+  second ago and ending in 2 s. The disk takes 6 s over the journal's second sync, which succeeds. A
+  reader connects and asks 3 s after the end. To stall that sync, run the program under
+  `strace -f -e trace=fdatasync -e inject=fdatasync:delay_exit=6000000:when=2`.
+- **The right answer:** `{"notices":[]}`, however long the reader has to wait for it. README.md says
+  that a notice is off the answers within a second of its end, even with the disk failing. NOTES.md
+  lets a stalled disk hold readers up, but not give them an ended notice.
+- **What it did:** it answered `{"notices":["Diverted"]}`, 4 s after the end, in 8 runs of 8. The
+  next answer was right. Stalling the first sync instead gave the right answer.
+- It's the same for an undated notice with `seconds_until_stale` 2 and `when=3`, against the ticket's
+  must-hold 1. It also happened with no new poll, when the stall came just after another notice had
+  gone stale. Then all 12 readers who asked during it were shown the notice 5 s late.
+
+### For the owner to decide
+1. **Of two periods with the same words, the second can be lost.** One poll lists "No weekend
+   trains" twice with the same `issued`, ending yesterday and then ending in five days. It's never
+   shown, even once the feed drops the first, and nothing warns of it. In the other order it's shown.
+   NOTES.md says so, and it doesn't take `seconds_until_stale`.
+2. **A clock that's wrong for a moment does lasting harm.** It ran a day ahead for 2 s. A notice
+   with an hour left ended for good. An undated "Lift open" that arrived then was dated tomorrow, so
+   a newly issued "Lift closed" was refused, and readers still saw "Lift open". Likewise, with the
+   setting, a notice first carried while the clock was an hour behind went stale once it was right.
+3. **The log says `withdrew` when a replacement misquotes its target.** "Café stop closed" was quoted
+   with `e` and a combining accent. Both notices stayed up, as rule 1 asks, but the log reads as if
+   the old one came down.
+4. **A dated copy can take an undated notice down at once.** The setting is 600, and "Lift closed" is
+   up. A copy issued an hour ago ended it, a second after it was first carried.
+5. **One feed can stop the whole site if memory is short.** With `STET_MEMORY` at 128M or 160M, one
+   poll of 200,000 entries ended the program, which wouldn't start again with that limit. At 64M,
+   a feed that kept growing also left a small one with 34 polls in 100 s. README.md doesn't say how
+   much memory to give it.
+6. **Some feeds are never read, and NOTES.md doesn't say so.** One is an HTTPS feed that sends no
+   length and closes without TLS's `close_notify`, though its JSON is whole. Each poll logs a warning.
+   A `url` with a password, a `#` or an `é` stops the start, as not "an http or https URL".
+7. **If the log's file can't be written, its lines are lost for good.** With the log on /dev/full,
+   notices were shown, and the next start didn't log their `first carried` lines. NOTES.md's
+   exceptions to rule 7 are only a slow pipe and a power cut.
+
+### What else was tried, and was right
+- HTTPS feeds: TLS 1.2 and 1.3, a 15 MB poll, untrusted and misnamed certificates, 100 stalled
+  handshakes, 300 hanging feeds on a good one's host, and killing the TLS helper.
+- Feed addresses with queries, escapes and IPv6. Early hints, odd headers, gzip in two parts, 429,
+  and kept connections that the feed closes. Huge, fractional and misspelled settings.
+- The program's clock set back an hour, with a kill and a restart, and the program paused for 6 s.
+- Memory limits from 40M to 512M. While the program ran, ends came on time. No poll was half applied
+  or lost its credits.
+- 60 kills and stops during a start, and journals with torn, zeroed or garbage ends. A poll's record
+  is synced as soon as it's written.
+- A poll of 607,975 routes, which took 739 MB. 24,000 polls of 200 feeds, with no growth in memory
+  or the journal. Logging 100,000 notices under 64 busy readers, and texts that look like log fields.
+
+Not tried: a real power cut, a proxy, and feeds whose names are slow to resolve.
