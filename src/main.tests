@@ -10,10 +10,15 @@ import ./model { Carried, Line, Model, Poll, Wording }
 import ./old_journal
 
 // What each feed is serving, by its name. A feed first redirects to each of its `detours` in turn.
-shared type Agencies { documents: Map<Text, Text> = Map(), detours: Map<Text, List<Text>> = Map() }
+shared type Agencies {
+  documents: Map<Text, Text> = Map(),
+  detours: Map<Text, List<Text>> = Map(),
+  pages: Map<Text, FakeResponse> = Map(),  // at other paths, on every site
+}
 
 Agencies is Peers {
   fn respond(edit self, request: PeerRequest) -> FakeResponse {
+    if @pages.get(request.route[1..].join("/")) is some(page) { return page }
     if request.route is not ["GET", "notices.json"] or request.query.get("key") != "k" {
       return FakeResponse { status: 404 }
     }
@@ -136,6 +141,68 @@ test "up to three redirects are followed, on the feed's own site only" with scen
     Peers.detours["rail"] = List.filled(3, own)
     wait(one_poll)
     expect notices_on("12") == ["Lift closed"]
+  })
+}
+
+// Runs with just the feed rail, at that path.
+fn with_rail_at(path: Str, scene: fn()) {
+  rail = json.object().put("name", "rail").put("url", "{peer_address("rail")}/{path}").finish()
+  run_with("\{\"feeds\": [{rail}], \"seconds_between_polls\": 10}", scene)
+}
+
+fn redirect(path: Str, location: Str, status: Int = 301) {
+  Peers.pages[path] = FakeResponse { status, headers: [("location", location)] }
+}
+
+fn list_at(path: Str, entry: Str) {
+  Peers.pages[path] = FakeResponse { body: "\{\"notices\": [{entry}]}" }
+}
+
+test "a feed that moves to any path on its own site is still read" with scenarios {
+  (from, location, to) = each(
+    ("rail.json", "/rail-v2.json", "rail-v2.json"),
+    ("rail.json", "{peer_address("rail")}/rail-v2.json", "rail-v2.json"),
+    ("feeds/a.json", "b.json", "feeds/b.json"),
+    ("v1/rail.json", "../v2/rail.json?key=k#top", "v2/rail.json"),
+  )
+  redirect(from, location, status: each(301, 302, 303, 307, 308))
+  list_at(to, closed)
+  with_rail_at(from, () => {
+    wait(one_poll)
+    expect notices_on("12") == ["Lift closed"]
+    expect Checkpoint {}.was_logged(`first carried text="Lift closed" status=active feed="rail"`)
+    expect not Checkpoint {}.was_logged("a poll failed")
+  })
+}
+
+test "each poll begins at the configured address, and may move three times" with scenarios {
+  for (from, to) in [("rail.json", "/a"), ("a", "/b"), ("b", "/c")] { redirect(from, to) }
+  list_at("c", closed)
+  with_rail_at("rail.json", () => {
+    wait(one_poll)
+    expect notices_on("12") == ["Lift closed"]
+
+    list_at("rail.json", reopened)
+    wait(one_poll)
+    expect notices_on("12") == ["Lift open"]
+  })
+}
+
+test "a fourth redirect, or one to another site, fails each poll and isn't asked" with scenarios {
+  own = peer_address("rail")
+  last = each("/d", "{peer_address("elsewhere")}/d", "{own.replace("http:", "https:")}/d")
+  redirect("rail.json", if last == "/d" { "/a" } else { "/c" })
+  for (from, to) in [("a", "/b"), ("b", "/c"), ("c", last)] { redirect(from, to) }
+  list_at("d", closed)
+  with_rail_at("rail.json", () => {
+    wait(1s)
+    since = checkpoint()
+    wait(one_poll * 2)
+    expect notices_on("12").is_empty()
+    expect since.log_lines().count(line => line.starts_with(`warn: a poll failed feed="rail"`)) == 2
+    calls = since.outgoing_calls("")
+    expect calls.count(call => call.contains("GET /c ")) == 2
+    expect calls.all(call => call.peer == "rail" and not call.contains("GET /d "))
   })
 }
 
