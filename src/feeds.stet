@@ -6,6 +6,7 @@
 import cores
 import json { Json }
 import logging
+import tasks
 import web
 import ./dates { Date, undated }
 import ./notice { Notice }
@@ -23,7 +24,14 @@ data Entry is Json { route: Text, text: Text, replaces: Text? }
 data IssuedField is Json { issued: Text? }
 data EndsField is Json { ends: Text? }
 
-const request = web.Request { timeout: 10s, max_body: 16 << 20, decompress: true, max_redirects: 3 }
+const time_limit = 10s
+
+const request = web.Request {
+  timeout: time_limit,
+  max_body: 16 << 20,
+  decompress: true,
+  max_redirects: 3,
+}
 
 // A document's good entries, and a summary of what was wrong with it.
 data Contents {
@@ -44,8 +52,20 @@ fn Problems.warn(self, message: LogLine, feed: Str) {
   logging.warn(message, [("feed", "{feed}"), ("count", "{@count}"), ("first", first)])
 }
 
+// Redirects may go to any path with the feed's own scheme, host and port, and share its time limit.
+//
+// `web.send` would only follow one below the feed's path. A `Client` and `web.send_listed` refuse
+// some addresses that a feed may have, such as a path that begins with // or a host that ends in a
+// dot.
+fn Feed.download(self) -> List<u8> {
+  own_site = web.Route { scope: "/", redirect_origins: [@url.origin()] }
+  answer = tasks.limit_waits(time_limit, () => web.Http.send(@url, own_site, request))
+  sent: web.SendResult = if take answer is :ok(outcome) { outcome } else { :timed_out }
+  sent.require_success(request).body
+}
+
 pub fn Feed.fetch(self) -> List<Listing> {
-  body = web.send(@url, request).require_success(request).body
+  body = @download()
 
   // This runs on another thread, so that readers are answered meanwhile.
   contents = cores.compute(() => parse(body)) else fail NoAnswer {}

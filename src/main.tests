@@ -18,7 +18,7 @@ shared type Agencies {
 
 Agencies is Peers {
   fn respond(edit self, request: PeerRequest) -> FakeResponse {
-    if @pages.get(request.route[1..].join("/")) is some(page) { return page }
+    if @pages.get(request.route[1..].join("/").trim_prefix("/")) is some(page) { return page }
     if request.route is not ["GET", "notices.json"] or request.query.get("key") != "k" {
       return FakeResponse { status: 404 }
     }
@@ -164,8 +164,9 @@ test "a feed that moves to any path on its own site is still read" with scenario
     ("rail.json", "{peer_address("rail")}/rail-v2.json", "rail-v2.json"),
     ("feeds/a.json", "b.json", "feeds/b.json"),
     ("v1/rail.json", "../v2/rail.json?key=k#top", "v2/rail.json"),
+    ("/rail.json", "{peer_address("rail")}//rail-v2.json", "rail-v2.json"),
   )
-  redirect(from, location, status: each(301, 302, 303, 307, 308))
+  redirect(from.trim_prefix("/"), location, status: each(301, 302, 303, 307, 308))
   list_at(to, closed)
   with_rail_at(from, () => {
     wait(one_poll)
@@ -185,6 +186,17 @@ test "each poll begins at the configured address, and may move three times" with
     list_at("rail.json", reopened)
     wait(one_poll)
     expect notices_on("12") == ["Lift open"]
+  })
+}
+
+test "a feed's redirects count toward its 10 s" with scenarios {
+  delay_ms = each(4500, 5500)
+  redirect("rail.json", "/rail-v2.json")
+  list_at("rail-v2.json", closed)
+  for _, edit page in Peers.pages { page.delay_ms = delay_ms }
+  with_rail_at("rail.json", () => {
+    wait(one_poll * 3)
+    expect notices_on("12").is_empty() == (delay_ms * 2 > 10_000)
   })
 }
 
