@@ -7,6 +7,7 @@ import server/scenarios {
   send_sigterm, set_disk_fault, set_peer, set_peer_behavior, start, wait, write_file,
 }
 import ./model { Carried, Line, Model, Poll, Wording }
+import ./notice { Notice }
 import ./old_journal
 
 // What each feed is serving, by its name. A feed first redirects to each of its `detours` in turn.
@@ -1169,5 +1170,121 @@ test "notices go stale as the model says, across restarts that change the settin
       model.look_at_clock(began.seconds() + 8)
       expect notices_on("12") == model.active_on(:north)
     }
+  })
+}
+
+// The tests from here on are of copies of one issue that give different ends.
+const a_day = 24h
+const week_in_seconds = 604_800
+
+test "an end counts though another feed's copy was stale when it arrived" with scenarios {
+  stale_after(week_in_seconds, zero => {
+    since = checkpoint()
+    texts = ["Bridge closed", "Stop moved"]
+    issued = "{zero - a_day * 30}"
+    expect seen_after("bus", texts.map(text => listed(text, issued: issued))).is_empty()
+    expect seen_after("bus", [listed("Stop back", "Stop moved", "{zero - 1h}")]) == ["Stop back"]
+    with_ends = texts.map(text => listed(text, issued: issued, ends: "{zero + a_day * 30}"))
+    expect seen_after("rail", with_ends) == ["Bridge closed", "Stop back"]
+
+    serve("rail", [])
+    restart(each(Stop.all))
+    expect notices_on("12") == ["Bridge closed", "Stop back"]
+    expect route_log(since).filter(line => line.contains(`"Bridge closed"`)) == [
+      `info: first carried text="Bridge closed" status=ended feed="bus" route="12"`,
+      `info: dropped a copy text="Bridge closed" status=active first_feed="bus" feed="rail" route="12"`,
+    ]
+    expect ends_logged(since).is_empty()
+  })
+}
+
+test "of two periods in one poll, the later counts in either order" with scenarios {
+  stale_after(none, zero => {
+    since = checkpoint()
+    for (issued, first_end, second_end) in [
+      (zero - a_day * 10, zero - a_day, zero + a_day * 5),
+      (zero - 1h, zero - 1m, zero + a_day * 12),
+    ] {
+      var entries = [first_end, second_end].map(
+        end => listed("No weekend trains", issued: "{issued}", ends: "{end}")
+      )
+      if each(false, true) { entries.reverse() }
+      expect seen_after("rail", entries) == ["No weekend trains"]
+    }
+
+    serve("rail", [])
+    restart(:kill)
+    expect notices_on("12") == ["No weekend trains"] and ends_logged(since).is_empty()
+    expect route_log(since).count(line => line.contains("first carried")) == 1
+  })
+}
+
+test "an end is too late for an issue that has come off the answers" with scenarios {
+  stale_after(10, zero => {
+    tomorrow = "{zero + a_day}"
+    first = [listed("A", issued: "{zero}"), listed("B", issued: "{zero - 1h}", ends: tomorrow)]
+    expect seen_after("rail", first) == ["A", "B"]
+    expect seen_after("rail", [listed("B", issued: "{zero - 1m}", ends: "{zero - 1m}")]) == ["A"]
+    expect seen_at(zero + 12s).is_empty()
+
+    late = [
+      listed("A", issued: "{zero}", ends: tomorrow),
+      listed("B", issued: "{zero - 1m}", ends: tomorrow),
+    ]
+    expect seen_after("bus", late).is_empty()
+    stop_by(each(Stop.all))
+    start_with(none)
+    expect consistently(2s, () => notices_on("12").is_empty())
+  })
+}
+
+// Starts afresh on what the version before this rule saved.
+fn start_on_old(events: List<old_journal.Event>) {
+  kill()
+  main_host().run_function(() => old_journal.save_events("old", events))
+  start(["DATA=old"])
+}
+
+test "a notice that an old journal hides goes up once its end is listed again" with scenarios {
+  stale_after(week_in_seconds, zero => {
+    (issued, end) = (zero - a_day * 30, zero + a_day * 30)
+    (date, now) = (issued.seconds(), zero.seconds())
+    periods = [now - 1, end.seconds()].map(ends => Notice("12", "Works", issued: date, ends: ends))
+    stale = ["Bridge closed", "Stop moved"].map(text => Notice("12", text, issued: date))
+    start_on_old([
+      :stale_after(week_in_seconds),
+      :poll("bus", stale + periods, now),
+      :poll("bus", [Notice("12", "Stop back", "Stop moved", now - 3600)], now),
+      :logged("bus"),
+    ])
+    expect notices_on("12") == ["Stop back"]
+
+    since = checkpoint()
+    entries = ["Bridge closed", "Stop moved", "Works"].map(
+      text => listed(text, issued: "{issued}", ends: "{end}")
+    )
+    expect seen_after("rail", entries) == ["Bridge closed", "Stop back", "Works"]
+    expect not since.was_logged("first carried")
+
+    serve("rail", [])
+    kill()
+    start(["DATA=old"])
+    expect notices_on("12") == ["Bridge closed", "Stop back", "Works"]
+  })
+}
+
+test "a notice that came off the answers in an old journal stays off" with scenarios {
+  stale_after(none, zero => {
+    now = zero.seconds()
+    up = [Notice("12", "A", issued: now - 90, ends: now - 20), Notice("12", "B", issued: now - 99)]
+
+    // That version took B off at the first of these, and ignored the second.
+    periods = [now - 60, now + 999].map(ends => Notice("12", "B", issued: now - 90, ends: ends))
+    start_on_old([:poll("rail", up, now - 40), :poll("rail", periods, now - 30), :ends(now - 20)])
+    expect notices_on("12").is_empty()
+
+    late = ["A", "B"].map(text => listed(text, issued: "{zero - 90s}", ends: "{zero + a_day}"))
+    expect seen_after("bus", late).is_empty()
+    expect seen_after("bus", [listed("B", issued: "{zero}")]) == ["B"]
   })
 }
