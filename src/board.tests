@@ -185,12 +185,16 @@ test "the latest issue sets the end, or lifts it" {
   expect active_after("A A@2-1") == ""
 }
 
-test "between copies of one issue, the latest end that's given wins, unless it has ended" {
+test "between copies of one issue, the latest end that's given wins, unless it ended while up" {
   expect active_after("A@1-102 A@1-200 X") == "A X"
   expect active_after("A@1-200 A@1-102 X") == "A X"
   expect active_after("A@1-102 A@1 X") == "X"
   expect active_after("A@1 A@1-102 X") == "X"
+  expect active_after("A@1-50 A@1-200") == "A"
   expect active_after("A@1-101 A@1-200 A") == ""
+  expect active_after("A@1 A@2-50 A@2-200") == ""
+  expect active_after("A@1 A@2-50 A@3-50 A@3-200") == "A"
+  expect active_after("A@1-50 B<A@2 A@1-200") == "B"
 }
 
 test "a replacement's end is its own, and doesn't bring its target back" {
@@ -215,12 +219,12 @@ test "a later issue counts from its own date, whether that's sooner or later" {
   expect active_after("A@50-200 A@51", stale_after: 3) == ""
 }
 
-test "an agency's end stands, unless it only comes once that issue has gone stale" {
+test "an agency's end stands, unless it only comes once that issue has gone stale while up" {
   expect active_after("A@1-200 A@1 A A", stale_after: 2) == "A"
   expect active_after("A@100 A@100-200 A A", stale_after: 2) == "A"
   expect active_after("A@100-101 A@100", stale_after: 50) == ""
   expect active_after("A@100 A A@100-200", stale_after: 2) == ""
-  expect active_after("A@1 A@1-200", stale_after: 2) == ""
+  expect active_after("A@1 A@1-200", stale_after: 2) == "A"
 }
 
 test "a replacement has its own count, and withdraws its target even if it's stale" {
@@ -315,6 +319,35 @@ test "notices go stale as the model says, however the limit changes" (runs: [Run
     board.set_stale_after(stale_after)
     expected.seconds_until_stale = stale_after
     for arrival in arrivals { expect_same_outcome(edit board, edit expected, arrival) }
+  }
+}
+
+// Two texts and three dates, so that most entries are copies of another's issue.
+type Twin = a | b
+type Issued = Int where 0 <= it <= 2
+data Dated { text: Twin, replaces_other: Bool, issued: Issued, ends: Tick? }
+type DatedEntries = List<Dated> where it.size <= 4
+data DatedPoll { entries: DatedEntries, now: Tick }
+
+test "an issue's latest end counts as the model says, however its copies fall among the polls" (
+  stale_after: FewSeconds?,
+  polls: [DatedPoll; 5],
+) {
+  var board = Board.new(), expected = Model { seconds_until_stale: stale_after }
+  board.set_stale_after(stale_after)
+  for DatedPoll { entries, now } in polls {
+    expect board.end_due(now).map(ended => ended.text).sorted() == expected.look_at_clock(now)
+
+    var notices = List<Notice>(), carried = List<Carried>()
+    for Dated { text, replaces_other, issued, ends } in entries {
+      target: Text? = if not replaces_other { none } else if text is :a { "b" } else { "a" }
+      notices.push(Notice("north", text.name, target else "", issued, ends))
+      carried.push(Carried { line: :north, text: text.name, target, issued, ends, now })
+    }
+
+    _ = board.receive_all("rail", notices, now)
+    expected.apply_poll(carried)
+    expect board.active_on("north") == expected.active_on(:north)
   }
 }
 

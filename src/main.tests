@@ -804,10 +804,16 @@ test "what ends while the program is stopped is in no answer, and is logged" wit
 test "an ended notice stays down if the clock is set back" with scenarios {
   polling_every(1s, () => {
     entry = diverted("08:00", from_now(each(-5s, 3s)))
-    _ = seen_after("rail", [entry])
+    was_shown = seen_after("rail", [entry]) == ["Diverted"]
     wait(3s)
     move_clock(-1h)
-    expect seen_after("bus", [entry, diverted("08:00", from_now(24h))]).is_empty()
+    expect seen_after("bus", [entry]).is_empty()
+
+    // A later end only counts for an issue that readers never saw.
+    if was_shown {
+      expect seen_after("bus", [entry, diverted("08:00", from_now(24h))]).is_empty()
+    }
+
     restart(each(Stop.all))
     expect consistently(2s, () => notices_on("12").is_empty())
   })
@@ -903,7 +909,7 @@ test "dated notices do what the model says, across restarts and changes of the c
     var model = Model {}, now = 1_000_000
     for round in rounds {
       seen = seen_after(round.agency.name, round.entries.map(entry => entry.json()))
-      for entry in round.entries { model.apply(entry.carried(now)) }
+      model.apply_poll(round.entries.map(entry => entry.carried(now)))
       expect seen == model.active_on(:north)
 
       // The feed is emptied, so only the journal can bring its notices back.
@@ -1138,7 +1144,7 @@ test "notices go stale as the model says, across restarts that change the settin
     var model = Model { seconds_until_stale: first_limit?.seconds }
     for number, round in rounds {
       began = zero + 10s * number
-      var entries = List<Text>()
+      var entries = List<Text>(), carried = List<Carried>()
       _ = seen_at(began)
       for AgedEntry { wording, replaces, age, lifetime } in round.entries {
         issued = age.map(ago => began - 10s * ago)
@@ -1146,7 +1152,7 @@ test "notices go stale as the model says, across restarts that change the settin
         entries.push(
           listed(wording.text, replaces?.text, issued.map(t => "{t}"), ends.map(t => "{t}"))
         )
-        model.apply(Carried {
+        carried.push(Carried {
           line: :north,
           text: wording.text,
           target: replaces?.text,
@@ -1156,6 +1162,7 @@ test "notices go stale as the model says, across restarts that change the settin
         })
       }
 
+      model.apply_poll(carried)
       expect seen_after(round.agency.name, entries) == model.active_on(:north)
 
       // The feed is emptied, so only the journal can bring its notices back.

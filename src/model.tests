@@ -41,8 +41,9 @@ pub type Poll = List<Entry> where it.size <= 3
 pub data Model {
   carried: List<Carried> = [],
   replacements: List<Replacement> = [],
-  withdrawn: List<(Line, Text)> = [],   // each time that a notice has been withdrawn
-  ended: List<(Line, Text, Int)> = [],  // the issues that have ended, by their dates
+  withdrawn: List<(Line, Text)> = [],      // each time that a notice has been withdrawn
+  ended: List<(Line, Text, Int)> = [],     // the issues whose ends have passed, by their dates
+  came_off: List<(Line, Text, Int)> = [],  // and those under which a notice left the answers
   seconds_until_stale: Int? = none,
 }
 
@@ -92,6 +93,23 @@ fn Model.end_of(self, line: Line, text: Str) -> Int? {
 
 // Returns the notices that end now.
 pub fn Model.look_at_clock(edit self, now: Int) -> ignorable List<Text> {
+  shown = @shown()
+  texts = @end_issues(now)
+  @note_what_came_off(shown)
+  texts
+}
+
+fn Model.shown(self) -> List<(Line, Text)> {
+  Line.all.flat_map(line => @active_on(line).map(text => (line, text)))
+}
+
+fn Model.note_what_came_off(edit self, shown: [(Line, Text)]) {
+  for (line, text) in shown {
+    if not @is_up(line, text) { @came_off.push((line, text, @date_of(line, text))) }
+  }
+}
+
+fn Model.end_issues(edit self, now: Int) -> ignorable List<Text> {
   var texts = List<Text>()
   for Carried { line, text, .. } in copy @carried {
     if @is_up(line, text) and @end_of(line, text) is some(end) and end <= now {
@@ -119,15 +137,33 @@ fn Model.leads_to(self, notice: Carried, target: Text) -> Bool {
   reached.any(((text, _)) => text == target)
 }
 
-// Returns whether it's a new notice, and not a copy.
-pub fn Model.apply(edit self, notice: Carried) -> ignorable Bool {
+// Readers only see the notices before a poll and after it. Returns whether each entry is a new
+// notice, and not a copy.
+pub fn Model.apply_poll(edit self, notices: [Carried]) -> ignorable List<Bool> {
+  shown = @shown()
+  are_new = notices.map(notice => @apply_entry(notice))
+  @note_what_came_off(shown)
+  are_new
+}
+
+// A poll with one entry.
+pub fn Model.apply(edit self, notice: Carried) -> ignorable Bool { @apply_poll([notice])[0] }
+
+fn Model.apply_entry(edit self, notice: Carried) -> Bool {
   Carried { line, text, .. } = notice
   copies = @copies(line, text)
   was_up = @is_up(line, text)
   @carried.push(notice)
   is_new = copies.is_empty() or (not was_up and @is_up(line, text))
 
-  @look_at_clock(notice.now)
+  // The latest end among an issue's copies wins, unless it has come off the answers.
+  issue = (line, text, notice.date())
+  if notice.issued is not none and notice.ends is some(given) and not @came_off.has(issue) {
+    ends = copies.filter(other => other.issued == notice.issued).filter_map(other => other.ends)
+    if ends.all(end => end < given) { @ended.retain(other => other != issue) }
+  }
+
+  @end_issues(notice.now)
 
   is_repeat = copies.any(earlier => {
     earlier.target == notice.target and (notice.issued is none or notice.issued == earlier.issued)
@@ -147,9 +183,11 @@ fn Model.replace(edit self, notice: Carried, target: Text) {
 }
 
 pub fn Model.apply_all(edit self, entries: [Entry]) {
-  for entry in entries {
-    @apply(Carried { line: entry.line, text: entry.wording.text, target: entry.replaces?.text })
-  }
+  @apply_poll(entries.map(entry => Carried {
+    line: entry.line,
+    text: entry.wording.text,
+    target: entry.replaces?.text,
+  }))
 }
 
 pub fn Model.active_on(self, line: Line) -> List<Text> {
