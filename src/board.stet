@@ -37,7 +37,8 @@ pub type Board {
     }
   }
 
-  // A withdrawn or ended notice never becomes active again. Only a later issue shows its words.
+  // A notice that was withdrawn or came off the answers never becomes active again. Only a later
+  // issue shows its words.
   claim every route: Text, text: Text {
     not (@standing(route, text).is_withdrawn() and @standing(route, text).is_active)
   }
@@ -51,7 +52,7 @@ pub type Board {
 pub data Receipt {
   earlier_feed: Text?,  // the feed that first carried it, if it's a copy
   status: Status,
-  was_cut_short: Bool,  // The notice was up, and this copy gave it an end that has passed.
+  was_cut_short: Bool,  // Readers saw the notice, and this copy gave it an end that has passed.
   effect: Effect,
 }
 
@@ -74,6 +75,14 @@ pub fn Board.is_withdrawn(self, route: Str, text: Str) -> Bool {
   @routes.get(route) is some(known)
     and @texts.id_of(text) is some(id)
     and known.history.is_withdrawn(id)
+}
+
+fn Board.shows(self, notice: Notice) -> Bool {
+  claim result == @standing(notice.route, notice.text).is_active
+
+  @routes.get(notice.route) is some(known)
+    and @texts.id_of(notice.text) is some(id)
+    and known.active.has(id)
 }
 
 // Whether a feed has carried that replacement at that date. If it's undated, any date will do.
@@ -290,7 +299,8 @@ pub fn Board.news_in(self, notices: [Notice]) -> List<Notice> {
   notices.filter(notice => @is_news(notice))
 }
 
-// Applies the notices of a poll that arrived at `now`, in order.
+// Applies the notices of a poll that arrived at `now`, in order. Pass them through
+// `notice.share_latest_ends` first, or one copy could take off a notice that the next extends.
 pub fn Board.receive_all(edit self, feed: Str, notices: [Notice], now: Date) -> List<Receipt> {
   claim result.size == notices.size and @stale_after == old @stale_after
   claim (old self).becomes(self, feed, notices, now)
@@ -298,13 +308,36 @@ pub fn Board.receive_all(edit self, feed: Str, notices: [Notice], now: Date) -> 
   // So a feed's repeats of these notices can be skipped.
   claim every notice in notices { not @is_news(notice) }
 
+  were_shown = notices.map(notice => @shows(notice))
   var steps_left = steps_per_poll, receipts = List<Receipt>()
   for at, notice in notices {
     invariant progress_after(old self, feed, notices[..at], now) is some(done)
       and identical(done.board, self)
       and done.steps_left == steps_left
 
-    receipts.push(@receive(feed, notice, now, edit steps_left))
+    receipts.push(@receive(feed, notice, now, were_shown[at], edit steps_left))
+  }
+
+  receipts
+}
+
+// Applies a poll as the versions did that ignored a later end for an unshown issue.
+pub fn Board.receive_without_late_ends(
+  edit self,
+  feed: Str,
+  notices: [Notice],
+  now: Date,
+) -> List<Receipt> {
+  claim @stale_after == old @stale_after
+
+  were_shown = notices.map(notice => @shows(notice))
+  var steps_left = steps_per_poll, receipts = List<Receipt>()
+  for at, notice in notices {
+    is_late = @routes.get(notice.route) is some(known)
+      and @texts.id_of(notice.text) is some(id)
+      and known.has_unshown(id, notice.issued)
+    applied = if is_late { notice.without_end() } else { notice }
+    receipts.push(@receive(feed, applied, now, were_shown[at], edit steps_left))
   }
 
   receipts
@@ -320,12 +353,19 @@ data Progress { board: Board, steps_left: Steps }
 // It's none only if `receive` runs out of memory.
 spec fn progress_after(board: Board, feed: Str, notices: [Notice], now: Date) -> Progress? {
   notice = notices.last() else return Progress { board, steps_left: steps_per_poll }
-  advanced(try progress_after(board, feed, notices[..notices.size - 1], now), feed, notice, now)
+  earlier = try progress_after(board, feed, notices[..notices.size - 1], now)
+  advanced(earlier, feed, notice, now, board.standing(notice.route, notice.text).is_active)
 }
 
-fn advanced(progress: Progress, feed: Str, notice: Notice, now: Date) -> Progress? {
+fn advanced(
+  progress: Progress,
+  feed: Str,
+  notice: Notice,
+  now: Date,
+  was_shown: Bool,
+) -> Progress? {
   var next = copy progress
-  _ = next.board.receive(feed, notice, now, edit next.steps_left)
+  _ = next.board.receive(feed, notice, now, was_shown, edit next.steps_left)
   next
 }
 
@@ -337,16 +377,19 @@ pub proof fn news_is_enough(board: Board, later: Board, feed: Str, notices: [Not
   news_makes_the_same_progress(board, feed, notices, now)
 }
 
+// `was_shown` is whether the notice's words were up just before its poll.
 fn Board.receive(
   edit self,
   feed: Str,
   notice: Notice,
   now: Date,
+  was_shown: Bool,
   edit steps_left: Steps,
 ) -> Receipt {
   // A notice is active unless it had been withdrawn or has ended. Its first feed keeps the credit.
   spec was = (old self).standing(notice.route, notice.text)
-  claim @standing(notice.route, notice.text) == was.after_entry(feed, notice, now, @stale_after)
+  claim @standing(notice.route, notice.text)
+    == was.after_entry(feed, notice, now, @stale_after, was_shown)
   claim @stale_after == old @stale_after
 
   // Only a later issue restarts the count.
@@ -396,7 +439,7 @@ fn Board.receive(
   claim result.earlier_feed == if was.is_new(notice.issued) { none } else { was.first_feed }
   claim (result.status is :active) == @standing(notice.route, notice.text).is_active
   claim (result.status is :withdrawn) == @is_withdrawn(notice.route, notice.text)
-  claim result.was_cut_short == (was.is_active and result.status is :ended)
+  claim result.was_cut_short == (was_shown and was.is_active and result.status is :ended)
   claim (result.effect is :withdrew)
     == (notice.target is some(target)
       and @is_withdrawn(notice.route, target)
@@ -419,11 +462,11 @@ fn Board.receive(
   }
 
   prove if was.is_active and notice.issued <= was.date and notice.ends is none {
-    was.after_entry(feed, notice, now, @stale_after) == was
+    was.after_entry(feed, notice, now, @stale_after, was_shown) == was
   }
 
   id = @id_for(notice.text)
-  var receipt = @add(feed, notice, id, now)
+  var receipt = @add(feed, notice, id, now, was_shown)
   if notice.target is some(target) {
     target_id = @id_for(target)
     proof entries_keep_chains(old self, self, notice, target)
@@ -455,10 +498,18 @@ fn Board.id_for(edit self, text: Str) -> TextId {
 }
 
 // Applies all of an entry but its target.
-fn Board.add(edit self, feed: Str, notice: Notice, id: TextId, now: Date) -> Receipt {
+fn Board.add(
+  edit self,
+  feed: Str,
+  notice: Notice,
+  id: TextId,
+  now: Date,
+  was_shown: Bool,
+) -> Receipt {
   proved require @texts.id_of(notice.text) == id
   spec was = (old self).standing(notice.route, notice.text)
-  claim @standing(notice.route, notice.text) == was.after_entry(feed, notice, now, @stale_after)
+  claim @standing(notice.route, notice.text)
+    == was.after_entry(feed, notice, now, @stale_after, was_shown)
   claim every route: Text, text: Text {
     if route != notice.route or text != notice.text {
       @standing(route, text) == (old self).standing(route, text)
@@ -478,7 +529,7 @@ fn Board.add(edit self, feed: Str, notice: Notice, id: TextId, now: Date) -> Rec
   claim result.earlier_feed == if was.is_new(notice.issued) { none } else { was.first_feed }
   claim (result.status is :active) == @standing(notice.route, notice.text).is_active
   claim (result.status is :withdrawn) == @standing(notice.route, notice.text).is_withdrawn()
-  claim result.was_cut_short == (was.is_active and result.status is :ended)
+  claim result.was_cut_short == (was_shown and was.is_active and result.status is :ended)
   claim result.effect is :nothing
   claim if not was.is_changed_by(notice) { identical(self, old self) }
 
@@ -486,7 +537,7 @@ fn Board.add(edit self, feed: Str, notice: Notice, id: TextId, now: Date) -> Rec
   was_active = route.active.has(id)
   earlier_end = route.end_of(id)
   earlier_stale_at = route.stale_at(id, @stale_after)
-  earlier_feed = route.add(feed, id, notice, now, @stale_after)
+  earlier_feed = route.add(feed, id, notice, now, @stale_after, was_shown)
   if route.end_of(id) is some(at) and at != earlier_end {
     @schedule.add(End { at, route: notice.route, id })
   }
@@ -499,7 +550,8 @@ fn Board.add(edit self, feed: Str, notice: Notice, id: TextId, now: Date) -> Rec
   }
 
   status = route.status_of(id)
-  Receipt { earlier_feed, status, was_cut_short: was_active and status is :ended, effect: :nothing }
+  was_cut_short = was_shown and was_active and status is :ended
+  Receipt { earlier_feed, status, was_cut_short, effect: :nothing }
 }
 
 fn Board.replace(

@@ -1,6 +1,7 @@
 import random
 import tasks
 import ./model { Carried, Model }
+import ./notice { share_latest_ends }
 
 fn Board.receive_one(edit self, feed: Str, notice: Notice) -> Receipt {
   @receive_all(feed, [notice], now: 0)[0]
@@ -39,7 +40,7 @@ fn active_after(steps: Str, max_links: Size = 1000, stale_after: Seconds? = none
     (issued, ends) = (times else "").cut('-')
     notice = Notice("12", text, target else "", issued.to_int() else undated, ends?.to_int())
     _ = board.end_due(now)
-    _ = board.receive("rail", notice, now, edit steps_left)
+    _ = board.receive("rail", notice, now, board.shows(notice), edit steps_left)
     now += 1
   }
 
@@ -106,11 +107,20 @@ test "searches for withdrawn targets can't leave another target up, however many
   )
 
   var board = Board.new(), steps_left = steps_per_poll
-  for notice in chain { _ = board.receive("rail", notice, 0, edit steps_left) }
-  for notice in late { _ = board.receive("rail", notice, 1, edit steps_left) }
+  for notice in chain {
+    _ = board.receive("rail", notice, 0, was_shown: false, edit steps_left)
+  }
+
+  for notice in late {
+    _ = board.receive("rail", notice, 1, was_shown: false, edit steps_left)
+  }
+
   expect steps_left == Steps { ..steps_per_poll, to_withdraw_again: 0 }
 
-  for notice in doubtful { _ = board.receive("rail", notice, 1, edit steps_left) }
+  for notice in doubtful {
+    _ = board.receive("rail", notice, 1, was_shown: false, edit steps_left)
+  }
+
   expect board.active_on("12") == ["D"]
 }
 
@@ -345,7 +355,7 @@ test "an issue's latest end counts as the model says, however its copies fall am
       carried.push(Carried { line: :north, text: text.name, target, issued, ends, now })
     }
 
-    _ = board.receive_all("rail", notices, now)
+    _ = board.receive_all("rail", share_latest_ends(notices), now)
     expected.apply_poll(carried)
     expect board.active_on("north") == expected.active_on(:north)
   }

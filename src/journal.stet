@@ -39,7 +39,7 @@ pub data AppliedPoll { notices: List<Notice>, receipts: List<Receipt> }
 data Record { event: Event }
 
 type Event =
-  // A poll is one record, so a crash keeps all of it or none.
+  // A poll from before a later end could put up an issue that was never shown.
   | poll(feed: Text, notices: List<Notice>, arrived: Date)
   // The feed's earlier polls have been logged. A later poll says so too, as a feed logs each first.
   | logged(feed: Text)
@@ -51,6 +51,8 @@ type Event =
   | ends_logged
   // The limit that the records after this one were made under. Before the first, there's none.
   | stale_after(Seconds?)
+  // A poll is one record, so a crash keeps all of it or none.
+  | poll_with_late_ends(feed: Text, notices: List<Notice>, arrived: Date)
 
 Record is Bytes {
   is_saved = true
@@ -107,7 +109,8 @@ pub fn open(folder: Path, stale_after: Seconds?) -> (JournalFile, Board) {
 // Returns false if the record can't be read.
 fn Recovered.replay(edit self, record: [u8]) -> Bool {
   claim result == (bytes.try_decode<Record>(record) is not none)
-  claim if bytes.try_decode<Record>(record)?.event is some(:poll(feed, notices, arrived)) {
+  claim if bytes.try_decode<Record>(record)?.event
+      is some(:poll_with_late_ends(feed, notices, arrived)) {
     (old @board).becomes(@board, feed, notices, arrived)
   }
 
@@ -117,8 +120,12 @@ fn Recovered.replay(edit self, record: [u8]) -> Bool {
 
   Record { event } = bytes.try_decode<Record>(record) else return false
   match take event {
-    :poll(feed, notices, arrived) => {
+    :poll_with_late_ends(feed, notices, arrived) => {
       receipts = @board.receive_all(feed, notices, arrived)
+      @unlogged[feed] = Frozen.of(AppliedPoll { notices, receipts })
+    }
+    :poll(feed, notices, arrived) => {
+      receipts = @board.receive_without_late_ends(feed, notices, arrived)
       @unlogged[feed] = Frozen.of(AppliedPoll { notices, receipts })
     }
     :logged(feed) => _ = @unlogged.swap_remove(feed)
@@ -167,7 +174,7 @@ fn as_first_applied(so_far: Board, notice: Notice) -> Notice {
 fn encode(take event: Event) -> List<u8> { bytes.encode(Record { event }) }
 
 fn encode_poll(feed: Str, notices: [Notice], arrived: Date) -> List<u8> {
-  encode(:poll(feed, copy notices, arrived))
+  encode(:poll_with_late_ends(feed, copy notices, arrived))
 }
 
 // Returns once the notices are safely on the disk.

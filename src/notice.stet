@@ -61,6 +61,29 @@ pub fn Notice.new(
 
 pub fn Notice.without_target(self) -> Notice { Notice { ..self, target: none } }
 
+pub fn Notice.without_end(self) -> Notice { Notice { ..self, ends: none } }
+
+fn Notice.issue(self) -> (Str, Str, Date) { (@route, @text, @issued) }
+
+// Gives each of a poll's entries the latest end among the poll's copies of that issue, so that
+// their order doesn't matter.
+pub fn share_latest_ends(take notices: List<Notice>) -> List<Notice> {
+  ends = latest_ends(notices)
+  for at, edit notice in notices { notice.ends = ends[at] }
+  notices
+}
+
+fn latest_ends(notices: [Notice]) -> List<Date?> {
+  var latest = Map<(Str, Str, Date), Date>()
+  for notice in notices {
+    end = notice.ends else continue
+    edit known = latest.get_or_insert(notice.issue(), end)
+    known = max(known, end)
+  }
+
+  notices.map(notice => latest.get(notice.issue()))
+}
+
 expect Notice(" 12", "Lift\n  closed") == Notice("12", "Lift closed")
 expect Notice("12", "Lift closed") != Notice("12", "lift closed")
 expect Notice("\t", "Lift closed") fails :blank_route

@@ -5,6 +5,7 @@ import ./board { Receipt }
 import ./dates
 import ./feeds { Feed, Listing }
 import ./journal { Journal }
+import ./notice { share_latest_ends }
 import ./reconciler
 
 // Runs until its task is canceled. If it goes over a limit on memory or time, the server stops it
@@ -41,10 +42,12 @@ fn poll(feed: Feed, edit previous: Set<Listing>) {
     if not previous.has(listing) { fresh.push(listing) }
   }
 
+  notices = share_latest_ends(fresh.map(listing => listing.notice))
+
   // An end that has just passed comes before the poll. A large poll takes a while, and the readers
   // who waited for it mustn't see what ended meanwhile.
   reconciler.end_due(now)
-  receipts = reconciler.publish(feed.name, fresh.map(listing => listing.notice), now)
+  receipts = reconciler.publish(feed.name, notices, now)
   reconciler.end_due(dates.of(Clock.now()))
 
   // What has been published has to be logged, so a shutdown waits for this.

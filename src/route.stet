@@ -8,9 +8,16 @@ import ./texts { TextId, Texts }
 pub type Route {
   pub readonly first_feeds: Map<TextId, Text> = Map(),
   pub readonly active: Map<TextId, Showing> = Map(),
+  // The issues that have ended or are stale, but never came off the answers. A copy with a later
+  // end can still put one up.
+  unshown: Map<TextId, Showing> = Map(),
   pub readonly history: History = History.new(),
 }
   claim every id, _ in @active { @first_feeds.has(id) and not @history.is_withdrawn(id) }
+  claim every id, _ in @unshown {
+    @first_feeds.has(id) and not @history.is_withdrawn(id) and not @active.has(id)
+  }
+
   claim every id, showing in @active {
     @history.date_of(id) == undated or showing.counts_from == @history.date_of(id)
   }
@@ -62,12 +69,14 @@ pub spec fn Route.standing(self, id: TextId) -> Standing {
     date: @history.date_of(id),
     withdrawn_through: @history.withdrawn_through(id),
     is_active: @active.has(id),
-    ends: @end_of(id),
+    is_unshown: @unshown.has(id),
+    ends: @end_of(id) else @unshown.get(id)?.ends,
     counts_from: @active.get(id)?.counts_from,
   }
 }
 
-// Returns the feed that had already carried the notice, if it's a copy.
+// Returns the feed that had already carried the notice, if it's a copy. `was_shown` is whether its
+// words were up just before the entry's poll.
 pub fn Route.add(
   edit self,
   feed: Str,
@@ -75,9 +84,10 @@ pub fn Route.add(
   notice: Notice,
   now: Date,
   stale_after: Seconds?,
+  was_shown: Bool,
 ) -> Text? {
   spec was = (old self).standing(id)
-  claim @standing(id) == was.after_entry(feed, notice, now, stale_after)
+  claim @standing(id) == was.after_entry(feed, notice, now, stale_after, was_shown)
   claim every other: TextId {
     other == id or @standing(other) == (old self).standing(other)
   }
@@ -97,16 +107,26 @@ pub fn Route.add(
   if not is_withdrawn and (earlier_feed is none or is_later or @is_later_end(id, notice)) {
     counts_from = if notice.issued == undated { now } else { notice.issued }
     showing = Showing { ends: notice.ends, counts_from }
-    if showing.is_due(now, stale_after) { @active.swap_remove(id) } else { @active[id] = showing }
+    @unshown.swap_remove(id)
+    if showing.is_due(now, stale_after) {
+      @active.swap_remove(id)
+      if not was_shown { @unshown[id] = showing }
+    } else {
+      @active[id] = showing
+    }
   }
 
   earlier_feed
 }
 
-// Whether it's a copy of the issue that's up, and gives a later end than any other copy has.
+pub fn Route.has_unshown(self, id: TextId, issued: Date) -> Bool {
+  @unshown.has(id) and issued == @history.date_of(id)
+}
+
+// Whether it's a copy of an issue that's up or unshown, and gives a later end than any other has.
 pub fn Route.is_later_end(self, id: TextId, notice: Notice) -> Bool {
   given = notice.ends else return false
-  showing = @active.get(id) else return false
+  showing = @active.get(id) else @unshown.get(id) else return false
   notice.issued == @history.date_of(id) and not (showing.ends is some(end) and end >= given)
 }
 
@@ -167,6 +187,10 @@ pub fn Route.replace(
   claim if is_repeat { identical(self, old self) and steps_left == old steps_left }
 
   effect = @history.replace(target, replacement, issued, now, edit steps_left)
-  if effect is :withdrew { @active.swap_remove(target) }
+  if effect is :withdrew {
+    @active.swap_remove(target)
+    @unshown.swap_remove(target)
+  }
+
   effect
 }

@@ -8,7 +8,8 @@ pub data Standing {
   date: Date = undated,
   withdrawn_through: Date? = none,
   is_active: Bool = false,
-  ends: Date? = none,         // the agency's own, and only while it's active
+  is_unshown: Bool = false,   // It has ended or is stale, but never came off the answers.
+  ends: Date? = none,         // the agency's own, and only while it's active or unshown
   counts_from: Date? = none,  // when its count toward going stale began, only while it's active
 }
 
@@ -22,23 +23,26 @@ pub spec fn Standing.has_ended(self) -> Bool {
   @first_feed is not none and not @is_active and not @is_withdrawn()
 }
 
-// Neither a text's date nor its withdrawals ever go back, and an ended issue stays down.
+// It ended while it was up, or the poll that brought its latest issue took it off the answers.
+pub spec fn Standing.has_come_off(self) -> Bool { @has_ended() and not @is_unshown }
+
+// Neither a text's date nor its withdrawals ever go back, and an issue that came off stays off.
 pub spec fn Standing.can_follow(self, earlier: Standing) -> Bool {
   @date >= earlier.date
     and (if earlier.withdrawn_through is some(through) { @withdraws(through) })
-    and (if earlier.has_ended() and @date == earlier.date { @has_ended() or @is_withdrawn() })
+    and (if earlier.has_come_off() and @date == earlier.date { @has_come_off() or @is_withdrawn() })
 }
 
 pub spec fn Standing.is_due(self, now: Date, stale_after: Seconds?) -> Bool {
   if @ends is some(end) {
-    end <= now
+    @is_active and end <= now
   } else {
     @counts_from is some(start) and stale_after is some(seconds) and now - start >= seconds
   }
 }
 
 spec fn Standing.taken_down(self) -> Standing {
-  Standing { ..self, is_active: false, ends: none, counts_from: none }
+  Standing { ..self, is_active: false, is_unshown: false, ends: none, counts_from: none }
 }
 
 // Once the clock has been looked at.
@@ -62,26 +66,32 @@ pub spec fn Standing.takes_end_of(self, notice: Notice) -> Bool {
 }
 
 pub spec fn Standing.is_changed_by(self, notice: Notice) -> Bool {
-  @first_feed is none or notice.issued > @date or (@is_active and @takes_end_of(notice))
+  @first_feed is none
+    or notice.issued > @date
+    or ((@is_active or @is_unshown) and @takes_end_of(notice))
 }
 
-// Once a feed has carried an entry with these words.
+// Once a feed has carried an entry with these words, which `was_shown` just before its poll.
 pub spec fn Standing.after_entry(
   self,
   feed: Str,
   notice: Notice,
   now: Date,
   stale_after: Seconds?,
+  was_shown: Bool,
 ) -> Standing {
   date = max(@date, notice.issued)
-  is_active = (@is_active or @is_new(notice.issued)) and not @withdraws(date)
+  may_be_up = (@is_active or @is_unshown or @is_new(notice.issued)) and not @withdraws(date)
   first_feed: Text? = if @is_new(notice.issued) { feed } else { @first_feed }
-  next = Standing { ..self, first_feed, date, is_active }
-  if is_active and @takes_end_of(notice) {
-    counts_from = if date == undated { now } else { date }
-    Standing { ..next, ends: notice.ends, counts_from }.at(now, stale_after)
+  next = Standing { ..self, first_feed, date }
+  if not may_be_up or not @takes_end_of(notice) { return next }
+
+  counts_from = if date == undated { now } else { date }
+  up = Standing { ..next, is_active: true, is_unshown: false, ends: notice.ends, counts_from }
+  if up.is_due(now, stale_after) and not was_shown {
+    Standing { ..up.taken_down(), is_unshown: true, ends: notice.ends }
   } else {
-    next
+    up.at(now, stale_after)
   }
 }
 
