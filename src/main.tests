@@ -1295,3 +1295,23 @@ test "a notice that came off the answers in an old journal stays off" with scena
     expect seen_after("bus", [listed("B", issued: "{zero}")]) == ["B"]
   })
 }
+
+// The tests from here on are of a disk that's slow, and holds everything else up meanwhile.
+fn now_in_scene() -> Moment { Moment.from_ms(checkpoint().at) }
+
+test "readers who waited for a slow save aren't shown what ended meanwhile" with scenarios {
+  is_stale = each(false, true)
+  stale_after(if is_stale { 11 } else { none }, zero => {
+    first = listed("First", issued: "{zero}", ends: "{zero + 2s}")
+    second = listed("Diverted", issued: "{zero}", ends: "{zero + 11s}")
+    expect seen_after("rail", [first, if is_stale { listed("Diverted") } else { second }]).size == 2
+
+    // The first end takes two saves, and "Diverted" ends during the second. No poll comes first.
+    for feed in ["rail", "bus"] { set_peer(feed, :down) }
+    set_disk_fault(:slow(7s))
+    wait(zero + 15s - now_in_scene())
+    set_disk_fault(:ok)
+    answers = tasks.map_index(12, _ => anonymous().get("/routes/12/notices").body)
+    expect answers == List.filled(12, `{"notices":[]}`)
+  })
+}

@@ -4,12 +4,8 @@ import random
 import re
 import time
 
-from harness import (check_largest_poll, entry, notices_on, reconciler, serve, start_feeds,
+from harness import (check_largest_poll, entry, notices_on, reconciler, serve, stamp, start_feeds,
                      terminate, wait_until, was_logged)
-
-
-def stamp(seconds):
-    return time.strftime("%Y-%m-%dT%H:%M:%SZ", time.gmtime(seconds))
 
 
 def dated(listed, issued, ends=None):

@@ -36,6 +36,10 @@ def entry(route, text, replaces=""):
     return {"route": route, "text": text} | ({"replaces": replaces} if replaces else {})
 
 
+def stamp(seconds):
+    return time.strftime("%Y-%m-%dT%H:%M:%SZ", time.gmtime(seconds))
+
+
 def notices_on(route):
     with direct.open(f"{os.environ['URL']}/routes/{route}/notices", timeout=60) as reply:
         return json.load(reply)["notices"]
@@ -85,11 +89,14 @@ def set_seconds_until_stale(seconds):
 
 
 def start_feeds():
+    """Writes a config with the feeds rail and bus, and returns their site's address."""
     server = http.server.ThreadingHTTPServer(("127.0.0.1", 0), Feeds)
     threading.Thread(target=server.serve_forever, daemon=True).start()
+    site = f"http://127.0.0.1:{server.server_port}"
     feeds = []
     for name in ("rail", "bus"):
         serve(name, [])
-        feeds.append({"name": name, "url": f"http://127.0.0.1:{server.server_port}/{name}"})
+        feeds.append({"name": name, "url": f"{site}/{name}"})
     with open("feeds.json", "w") as config:
         json.dump({"feeds": feeds, "seconds_between_polls": 1}, config)
+    return site
