@@ -1315,3 +1315,55 @@ test "readers who waited for a slow save aren't shown what ended meanwhile" with
     expect answers == List.filled(12, `{"notices":[]}`)
   })
 }
+
+type Second = Int where 2 <= it <= 20
+type Ends = List<Second> where 1 <= it.size <= 4
+
+// The longest is more than the server gives a request by default.
+table Stall | length: Duration {
+  short     | 1500ms
+  long      | 7s
+  very_long | 40s
+}
+
+test "however slow the disk, an answer has what's running, and nothing that ended a second ago" (
+  ends: Ends,
+  stall: Stall,
+  slow_until: Second,
+  asked: [Second; 3],
+  has_feeds: Bool,
+) with scenarios {
+  stale_after(9, zero => {
+    var entries: List<Text> = [listed("Stale", issued: "{zero}")]
+    var times: List<(Text, Moment)> = [("Stale", zero + 9s)]
+    for number, end in ends {
+      entries.push(listed("{number}", issued: "{zero}", ends: "{zero + 1s * end}"))
+      times.push(("{number}", zero + 1s * end))
+    }
+
+    _ = seen_after("rail", entries)
+    if not has_feeds {
+      for feed in ["rail", "bus"] { set_peer(feed, :down, optional: true) }
+    }
+
+    set_disk_fault(:slow(stall.length), optional: true)
+    (_, answers) = tasks.all(
+      () => {
+        wait(zero + 1s * slow_until - now_in_scene())
+        set_disk_fault(:ok)
+      },
+      () => tasks.map(asked, second => {
+        wait(zero + 1s * second - now_in_scene())
+        (anonymous().with_timeout(1h).get("/routes/12/notices").body, now_in_scene())
+      }),
+    )
+
+    for (body, answered) in answers {
+      seen = json.decode<ActiveNotices>(body).notices
+      for (text, end) in times {
+        if end > answered { expect seen.has(text) }
+        if end + 1s < answered { expect not seen.has(text) }
+      }
+    }
+  })
+}
