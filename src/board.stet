@@ -168,6 +168,18 @@ pub fn Board.active_on(self, route: Str) -> List<Text> {
   texts
 }
 
+// What a reader may be told at that time. It's none if `end_due` has to come first.
+pub fn Board.answer(self, route: Str, now: Date) -> List<Text>? {
+  claim (result is none) == any text: Text { @standing(route, text).is_due(now, @stale_after) }
+  claim if result is some(texts) {
+    (every text: Text { texts.has(text) == @standing(route, text).is_active })
+      and every text in texts { texts.count_of(text) == 1 }
+  }
+
+  if @routes.get(route) is some(known) and known.has_due(now, @stale_after) { return none }
+  @active_on(route)
+}
+
 // The limit applies to the notices that are up too. `end_due` takes down those that are now
 // overdue.
 pub fn Board.set_stale_after(edit self, stale_after: Seconds?) {

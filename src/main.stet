@@ -17,6 +17,9 @@ claim never uses Notices.receive_all except [reconciler.publish, journal.open]
 claim never uses Notices.end_due except [reconciler.end_due, journal.open]
 claim never uses Journal.append except [reconciler.publish]
 
+// A reader waits for as long as a slow disk takes.
+const server_config = http.Config { time_limit: forever }
+
 data ActiveNotices is Json { notices: List<Text> }
 
 fn show_notices(_: Anyone, route: http.WithSlashes) -> ActiveNotices {
@@ -35,7 +38,7 @@ fn main() {
     for feed in unlogged_feeds { polling.log_recovered(feed) }
     endings.log_recovered()
     endings.catch_up()
-    http.serve(host, port, http.Config {}, auth.no_sign_in, http.json_errors, router => {
+    http.serve(host, port, server_config, auth.no_sign_in, http.json_errors, router => {
       router.background(endings.follow)
       for feed in feeds { router.background(() => polling.follow(feed, pause)) }
       router.read("GET /routes/:route*/notices", show_notices)

@@ -18,7 +18,7 @@ LockedBoard is Notices {
 
   fn end_due(edit self, now: Date) -> List<Ended> { @board.end_due(now) }
 
-  fn active_on(self, route: Str) -> List<Text> { @board.active_on(route) }
+  fn answer(self, route: Str, now: Date) -> List<Text>? { @board.answer(route, now) }
 }
 
 type NoJournal {}

@@ -1,12 +1,16 @@
 // The board that the pollers and the readers share.
+import error
 import logging
+import tasks
 import ./board { Board, Receipt }
 import ./dates { Date }
 import ./journal { Journal }
 import ./notice { Notice }
 import ./spacing
 
-pub shared port Notices = Board { news_in, receive_all, end_due, active_on }
+pub shared port Notices = Board { news_in, receive_all, end_due, answer }
+
+const ends_were_applied = tasks.Notify.new()
 
 // Applies one poll's notices as a single step. A reader therefore can't see a replacement without
 // its target's withdrawal, or a notice that the same poll goes on to replace.
@@ -52,10 +56,22 @@ pub fn end_due(now: Date) {
   }) catch e {
     logging.warn("an end couldn't be saved yet", [("problem", "{e}")])
   }
+
+  ends_were_applied.wake_all()
 }
 
+// A slow save can leave notices up past their ends. The reader then waits for `end_due`, which runs
+// each second. Just leaving them out would show an end that a restart could take back.
 pub fn active_on(route: Str) -> List<Text> {
-  claim last Notices.active_on(spacing.normalize(route)) returned texts and texts == result
+  claim if succeeds {
+    last Clock.now() returned time
+      and last Notices.answer(spacing.normalize(route), dates.of(time)) returned answer
+      and answer == result
+  }
 
-  Notices.active_on(spacing.normalize(route))
+  name = spacing.normalize(route)
+  loop {
+    if Notices.answer(name, dates.of(Clock.now())) is some(texts) { return texts }
+    if ends_were_applied.wait() is not :woke { fail error.other("the request was canceled") }
+  }
 }

@@ -41,7 +41,7 @@ fn perform(step: Step) -> List<Text> {
 
       []
     }
-    :ask(line) => active_on(line.name)
+    :ask(line) => active_on(line.name) catch _ { panic("nothing ends, so no reader waits") }
   }
 }
 

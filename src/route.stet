@@ -130,6 +130,12 @@ pub fn Route.is_later_end(self, id: TextId, notice: Notice) -> Bool {
   notice.issued == @history.date_of(id) and not (showing.ends is some(end) and end >= given)
 }
 
+pub fn Route.has_due(self, now: Date, stale_after: Seconds?) -> Bool {
+  claim result == any id: TextId { @standing(id).is_due(now, stale_after) }
+
+  @active.any((_, showing) => showing.is_due(now, stale_after))
+}
+
 pub fn Route.end_if_due(edit self, id: TextId, now: Date, stale_after: Seconds?) -> Bool {
   claim result == (old self).standing(id).is_due(now, stale_after)
   claim @standing(id) == (old self).standing(id).at(now, stale_after)
