@@ -288,6 +288,25 @@ test "the log says once who first carried a notice, and which copies were droppe
   })
 }
 
+test "the log says when a replacement quotes words that no feed has carried" with scenarios {
+  with_reconciler(() => {
+    _ = logged_after("rail", [listed("Lift closed."), listed("Stop moved")])
+    _ = logged_after("bus", [`{"route": "40", "text": "Lift closed"}`])
+    lines = logged_after("rail", [
+      listed("Lift open.", "Lift closed"),
+      listed("Stop back", "Stop  moved"),
+    ])
+    expect lines.filter(line => line.contains("withdrew")) == [
+      `info: withdrew text="Lift closed" replacement="Lift open." status=unseen feed="rail" route="12"`,
+      `info: withdrew text="Stop moved" replacement="Stop back" feed="rail" route="12"`,
+    ]
+    expect notices_on("12") == ["Lift closed.", "Lift open.", "Stop back"]
+
+    _ = logged_after("bus", [closed])
+    expect notices_on("12") == ["Lift closed.", "Lift open.", "Stop back"]
+  })
+}
+
 type Stop = kill | power_loss | sigterm
 
 fn stop_by(stop: Stop) {
