@@ -71,6 +71,10 @@ fn was_logged(event: Str, agency: Agency, line: Line) -> Bool {
   Log.lines.any(logged => logged.starts_with("info: {event}") and logged.contains(source))
 }
 
+fn was_carried(model: Model, line: Line, text: Str) -> Bool {
+  model.carried.any(notice => notice.line == line and notice.text == text)
+}
+
 test "wherever tasks are stopped, the log has each notice's first feed and each withdrawal" (
   runs: Runs,
 ) {
@@ -85,14 +89,16 @@ test "wherever tasks are stopped, the log has each notice's first feed and each 
       if Notices.receive_all.calls.size == polls { continue }
       for entry in run.entries {
         text = entry.wording.text
-        if not model.carried.any(notice => notice.line == entry.line and notice.text == text) {
+        if not was_carried(model, entry.line, text) {
           events.push(("first carried text=\"{text}\"", run.agency, entry.line))
         }
 
         withdrawals = model.withdrawn.size
         model.apply_all([entry])
         for (line, target) in model.withdrawn[withdrawals..] {
-          events.push(("withdrew text=\"{target}\" replacement=\"{text}\"", run.agency, line))
+          status = if was_carried(model, line, target) { "" } else { " status=unseen" }
+          event = "withdrew text=\"{target}\" replacement=\"{text}\"{status} feed="
+          events.push((event, run.agency, line))
         }
       }
     }
