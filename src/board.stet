@@ -54,6 +54,7 @@ pub data Receipt {
   status: Status,
   was_cut_short: Bool,  // Readers saw the notice, and this copy gave it an end that has passed.
   effect: Effect,
+  is_target_unseen: Bool = false,  // No feed has carried the words that it replaces, on its route.
 }
 
 // A notice that was up until its end came.
@@ -463,6 +464,9 @@ fn Board.receive(
         or (notice.issued == undated
           and not (old self).has_link(notice.route, target, notice.text, undated))))
 
+  claim result.is_target_unseen
+    == (notice.target is some(target) and @standing(notice.route, target).first_feed is none)
+
   claim not @is_news(notice)
   claim every other: Notice {
     if @is_news(other) { (old self).is_news(other) }
@@ -483,6 +487,7 @@ fn Board.receive(
     target_id = @id_for(target)
     proof entries_keep_chains(old self, self, notice, target)
     receipt.effect = @replace(notice, id, target, target_id, now, edit steps_left)
+    receipt.is_target_unseen = @routes.get(notice.route)?.first_feeds.get(target_id) is none
   }
 
   receipt
@@ -542,7 +547,7 @@ fn Board.add(
   claim (result.status is :active) == @standing(notice.route, notice.text).is_active
   claim (result.status is :withdrawn) == @standing(notice.route, notice.text).is_withdrawn()
   claim result.was_cut_short == (was_shown and was.is_active and result.status is :ended)
-  claim result.effect is :nothing
+  claim result.effect is :nothing and not result.is_target_unseen
   claim if not was.is_changed_by(notice) { identical(self, old self) }
 
   edit route = @routes.get_or_insert(notice.route, Route.new())

@@ -106,6 +106,8 @@ fn log_receipt(feed: Str, listing: Listing, receipt: Receipt) {
       pair: [(LogLine, LogLine)] = [("text", "{target}"), ("replacement", "{notice.text}")]
       match receipt.effect {
         :nothing => {}
+        :withdrew if receipt.is_target_unseen =>
+          logging.info("withdrew", pair + [("status", "unseen")])
         :withdrew => logging.info("withdrew", pair)
         :refused => logging.warn("refused to go back to a withdrawn notice", pair)
       }

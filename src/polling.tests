@@ -55,7 +55,7 @@ test "a poll is still logged if its task is stopped just after publishing it" {
     run_task("rail", [`{"route": "12", "text": "Delays"}`])
     expect Log.lines.filter(line => line.contains("feed=")) == [
       `info: first carried text="Lift open" status=active feed="rail" route="12" recovered=true`,
-      `info: withdrew text="Lift closed" replacement="Lift open" feed="rail" route="12" recovered=true`,
+      `info: withdrew text="Lift closed" replacement="Lift open" status=unseen feed="rail" route="12" recovered=true`,
       `info: first carried text="Delays" status=active feed="rail" route="12"`,
     ]
   }
