@@ -2,6 +2,7 @@
 //
 // Polls every feed at once, and tells readers over HTTP which notices are active for a route.
 import json { Json }
+import runtime
 import settings
 import server/auth
 import server/http { Anyone }
@@ -32,6 +33,8 @@ fn main() {
   port = settings.port("PORT") else 8080
   folder: Path = settings.path("DATA") else "data"
 
+  // The server would turn these on, but a start logs before that.
+  runtime.enable_log_timestamps()
   (file, board) = journal.open(folder, stale_after)
   unlogged_feeds = file.unlogged_feeds()
   with Journal = take file, Notices = take board {
