@@ -18,8 +18,8 @@ claim never uses Notices.receive_all except [reconciler.publish, journal.open]
 claim never uses Notices.end_due except [reconciler.end_due, journal.open]
 claim never uses Journal.append except [reconciler.publish]
 
-// A reader waits for as long as a slow disk takes.
-const server_config = http.Config { time_limit: forever }
+// A reader waits for as long as a slow disk takes. This is the most that the server allows.
+const server_config = http.Config { time_limit: 24h }
 
 data ActiveNotices is Json { notices: List<Text> }
 
