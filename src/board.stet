@@ -4,7 +4,7 @@ part proofs/board
 import ./dates { Date, Seconds, undated }
 import ./history { Effect, Steps }
 import ./links { Version }
-import ./notice { Notice }
+import ./notice { Notice, agree_on_ends }
 import ./route { Route, Status }
 import ./schedule { End, Schedule }
 import ./standing { Standing }
@@ -177,7 +177,16 @@ pub fn Board.answer(self, route: Str, now: Date) -> List<Text>? {
       and every text in texts { texts.count_of(text) == 1 }
   }
 
-  if @routes.get(route) is some(known) and known.has_due(now, @stale_after) { return none }
+  if @routes.get(route) is some(known) and known.has_due(now, @stale_after) {
+    prove every id: TextId {
+      if known.standing(id).is_active {
+        @texts.has(id) and @standing(route, @texts.text_of(id)) == known.standing(id)
+      }
+    }
+
+    return none
+  }
+
   @active_on(route)
 }
 
@@ -318,6 +327,17 @@ pub fn Board.receive_all(edit self, feed: Str, notices: [Notice], now: Date) -> 
   claim result.size == notices.size and @stale_after == old @stale_after
   claim (old self).becomes(self, feed, notices, now)
 
+  claim if agree_on_ends(notices) {
+    every notice in notices {
+      was = (old self).standing(notice.route, notice.text)
+      @standing(notice.route, notice.text).counts_end_of(notice, was, now)
+    }
+  }
+
+  claim every route: Text, text: Text {
+    @standing(route, text).matches_answers((old self).standing(route, text))
+  }
+
   // So a feed's repeats of these notices can be skipped.
   claim every notice in notices { not @is_news(notice) }
 
@@ -327,8 +347,11 @@ pub fn Board.receive_all(edit self, feed: Str, notices: [Notice], now: Date) -> 
     invariant progress_after(old self, feed, notices[..at], now) is some(done)
       and identical(done.board, self)
       and done.steps_left == steps_left
+    invariant (old self).counts_ends_so_far(self, notices, at, now)
 
+    spec before = self
     receipts.push(@receive(feed, notice, now, were_shown[at], edit steps_left))
+    proof ends_still_count(old self, before, self, feed, notices, at, now)
   }
 
   receipts
@@ -480,6 +503,8 @@ fn Board.receive(
   prove if was.is_active and notice.issued <= was.date and notice.ends is none {
     was.after_entry(feed, notice, now, @stale_after, was_shown) == was
   }
+
+  proof entries_make_no_news(was, feed, notice, now, @stale_after, was_shown)
 
   id = @id_for(notice.text)
   var receipt = @add(feed, notice, id, now, was_shown)

@@ -65,17 +65,56 @@ pub fn Notice.without_end(self) -> Notice { Notice { ..self, ends: none } }
 
 fn Notice.issue(self) -> (Str, Str, Date) { (@route, @text, @issued) }
 
+pub spec fn Notice.is_copy_of(self, other: Notice) -> Bool {
+  @route == other.route and @text == other.text and @issued == other.issued
+}
+
+pub spec fn agree_on_ends(notices: [Notice]) -> Bool {
+  every a in notices {
+    every b in notices {
+      if a.is_copy_of(b) { a.ends == b.ends }
+    }
+  }
+}
+
 // Gives each of a poll's entries the latest end among the poll's copies of that issue, so that
 // their order doesn't matter.
 pub fn share_latest_ends(take notices: List<Notice>) -> List<Notice> {
+  spec given = old notices
+  claim agree_on_ends(result) and result.size == given.size
+  claim every at in 0..result.size {
+    result[at] == Notice { ..given[at], ends: result[at].ends }
+      and is_latest_end(result[at].ends, given[at], given)
+  }
+
   ends = latest_ends(notices)
   for at, edit notice in notices { notice.ends = ends[at] }
   notices
 }
 
+spec fn is_latest_end(end: Date?, notice: Notice, notices: [Notice]) -> Bool {
+  (end is none or any other in notices { other.is_copy_of(notice) and other.ends == end })
+    and every other in notices {
+      if other.is_copy_of(notice) and other.ends is some(given) {
+        end is some(latest) and latest >= given
+      }
+    }
+}
+
 fn latest_ends(notices: [Notice]) -> List<Date?> {
+  claim result.size == notices.size
+  claim every at in 0..notices.size { is_latest_end(result[at], notices[at], notices) }
+
   var latest = Map<(Str, Str, Date), Date>()
-  for notice in notices {
+  for at, notice in notices {
+    invariant every issue, end in latest {
+      any other in notices { other.issue() == issue and other.ends == end }
+    }
+
+    invariant every other in notices[..at] {
+      if other.ends is some(given) { latest.get(other.issue()) is some(end) and end >= given }
+    }
+
     end = notice.ends else continue
     edit known = latest.get_or_insert(notice.issue(), end)
     known = max(known, end)

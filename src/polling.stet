@@ -5,7 +5,7 @@ import ./board { Receipt }
 import ./dates
 import ./feeds { Feed, Listing }
 import ./journal { Journal }
-import ./notice { share_latest_ends }
+import ./notice { agree_on_ends, share_latest_ends }
 import ./reconciler
 
 // Runs until its task is canceled. If it goes over a limit on memory or time, the server stops it
@@ -31,6 +31,8 @@ fn poll(feed: Feed, edit previous: Set<Listing>) {
   claim before mark_logged(_) {
     last reconciler.publish(_, published, _) returned _ and log_receipt.calls.size == published.size
   }
+
+  claim before reconciler.publish(_, published, _) { agree_on_ends(published) }
 
   var listings = feed.fetch()
   now = dates.of(Clock.now())

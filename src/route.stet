@@ -92,6 +92,10 @@ pub fn Route.add(
     other == id or @standing(other) == (old self).standing(other)
   }
 
+  claim every other: TextId {
+    other == id or @active.get(other) == (old @active).get(other)
+  }
+
   claim identical(@history.links, old @history.links)
   claim result == if was.is_new(notice.issued) { none } else { was.first_feed }
   claim if not was.is_changed_by(notice) { identical(self, old self) }

@@ -108,3 +108,28 @@ pub spec fn Standing.is_open_to(self, through: Date) -> Bool {
 pub spec fn Standing.after_withdrawal(self, through: Date) -> Standing {
   Standing { ..@taken_down(), withdrawn_through: through }
 }
+
+// Over a poll, a notice comes off only if readers saw it, and always if they no longer do.
+pub spec fn Standing.matches_answers(self, before_poll: Standing) -> Bool {
+  if before_poll.is_active {
+    not @is_unshown
+  } else {
+    not @has_come_off() or before_poll.came_off_under(@date)
+  }
+}
+
+pub spec fn Standing.came_off_under(self, issued: Date) -> Bool {
+  @has_come_off() and @date == issued
+}
+
+// After a poll, an end that it gave the latest issue keeps that up, or puts it up, unless it has
+// passed or is too late.
+pub spec fn Standing.counts_end_of(self, notice: Notice, before_poll: Standing, now: Date) -> Bool {
+  is_too_late = @is_withdrawn() or before_poll.came_off_under(notice.issued)
+  if notice.ends is some(given) and given > now and notice.issued == @date and not is_too_late {
+    // It's only unshown if this end had passed, and the clock has been set back since.
+    @ends is some(end)
+      and end >= given
+      and (@is_active or (before_poll.is_unshown and before_poll.ends == end))
+  }
+}

@@ -78,3 +78,104 @@ proof fn news_makes_the_same_progress(board: Board, feed: Str, notices: [Notice]
     news_makes_the_same_progress(board, feed, notices[..notices.size - 1], now)
   }
 }
+
+proof fn entries_make_no_news(
+  was: Standing,
+  feed: Str,
+  notice: Notice,
+  now: Date,
+  stale_after: Seconds?,
+  was_shown: Bool,
+) {
+  require is_sound(was)
+
+  spec after = was.after_entry(feed, notice, now, stale_after, was_shown)
+  claim not after.is_changed_by(notice)
+  claim every other: Notice {
+    if after.is_changed_by(other) { was.is_changed_by(other) }
+  }
+}
+
+// What a route's claims say of each of its texts.
+spec fn is_sound(text: Standing) -> Bool {
+  (text.first_feed is not none or text.date == undated)
+    and if text.is_active or text.is_unshown {
+      text.first_feed is not none and not text.is_withdrawn() and text.is_active != text.is_unshown
+    } else {
+      text.ends is none
+    }
+}
+
+// Whether the entry's end would count, if it came next in the poll.
+spec fn is_open_to_end(text: Standing, notice: Notice, before_poll: Standing, now: Date) -> Bool {
+  if notice.ends is some(given) and given > now and notice.issued == text.date {
+    (if text.has_come_off() { before_poll.came_off_under(text.date) })
+      and if text.is_unshown and text.ends is some(end) and end > now {
+        before_poll.is_unshown and before_poll.ends == end
+      }
+  }
+}
+
+spec fn is_counting(
+  text: Standing,
+  notice: Notice,
+  before_poll: Standing,
+  now: Date,
+  is_done: Bool,
+) -> Bool {
+  is_open_to_end(text, notice, before_poll, now)
+    and if is_done {
+      text.date >= notice.issued and text.counts_end_of(notice, before_poll, now)
+    }
+}
+
+spec fn Board.counts_ends_so_far(
+  self,
+  later: Board,
+  notices: [Notice],
+  done: Int,
+  now: Date,
+) -> Bool {
+  (every route: Text, text: Text {
+    later.standing(route, text).matches_answers(@standing(route, text))
+  })
+    and if agree_on_ends(notices) {
+      every at, notice in notices {
+        was = @standing(notice.route, notice.text)
+        is_counting(later.standing(notice.route, notice.text), notice, was, now, at < done)
+      }
+    }
+}
+
+proof fn ends_still_count(
+  start: Board,
+  before: Board,
+  after: Board,
+  feed: Str,
+  notices: [Notice],
+  at: Int,
+  now: Date,
+) {
+  require 0 <= at < notices.size and start.counts_ends_so_far(before, notices, at, now)
+
+  spec entry = notices[at]
+  spec was_shown = start.standing(entry.route, entry.text).is_active
+
+  require every route: Text, text: Text {
+    was = before.standing(route, text)
+    if route == entry.route and text == entry.text {
+      after.standing(route, text)
+        == was.after_entry(feed, entry, now, before.stale_after, was_shown)
+    } else {
+      after.standing(route, text) == was or is_withdrawal(was, after.standing(route, text))
+    }
+  }
+
+  claim start.counts_ends_so_far(after, notices, at + 1, now)
+
+  prove every route: Text, text: Text { is_sound(before.standing(route, text)) }
+}
+
+spec fn is_withdrawal(before: Standing, after: Standing) -> Bool {
+  after.is_withdrawn() and after.date == before.date and not after.is_unshown
+}
