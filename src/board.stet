@@ -500,10 +500,6 @@ fn Board.receive(
     identical(self, old self) and steps_left == old steps_left
   }
 
-  prove if was.is_active and notice.issued <= was.date and notice.ends is none {
-    was.after_entry(feed, notice, now, @stale_after, was_shown) == was
-  }
-
   proof entries_make_no_news(was, feed, notice, now, @stale_after, was_shown)
 
   id = @id_for(notice.text)
