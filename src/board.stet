@@ -365,10 +365,17 @@ pub fn Board.receive_without_late_ends(
   now: Date,
 ) -> List<Receipt> {
   claim @stale_after == old @stale_after
+  claim every route: Text, text: Text {
+    @standing(route, text).matches_answers((old self).standing(route, text))
+  }
 
   were_shown = notices.map(notice => @shows(notice))
   var steps_left = steps_per_poll, receipts = List<Receipt>()
   for at, notice in notices {
+    invariant every route: Text, text: Text {
+      @standing(route, text).matches_answers((old self).standing(route, text))
+    }
+
     is_late = @routes.get(notice.route) is some(known)
       and @texts.id_of(notice.text) is some(id)
       and known.has_unshown(id, notice.issued)
