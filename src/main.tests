@@ -1373,15 +1373,18 @@ test "however slow the disk, an answer has what's running, and nothing that ende
       },
       () => tasks.map(asked, second => {
         wait(zero + 1s * second - now_in_scene())
-        (anonymous().with_timeout(1h).get("/routes/12/notices").body, now_in_scene())
+        began = now_in_scene()
+        (began, anonymous().with_timeout(1h).get("/routes/12/notices").body, now_in_scene())
       }),
     )
 
-    for (body, answered) in answers {
+    // A stall stops the scene too, so it only knows that an answer was sent between these times.
+    // test/slow_disk.py checks the time at which it's sent.
+    for (began, body, answered) in answers {
       seen = json.decode<ActiveNotices>(body).notices
       for (text, end) in times {
         if end > answered { expect seen.has(text) }
-        if end + 1s < answered { expect not seen.has(text) }
+        if end + 1s < began { expect not seen.has(text) }
       }
     }
   })
