@@ -18,13 +18,16 @@ claim never uses Notices.receive_all except [reconciler.publish, journal.open]
 claim never uses Notices.end_due except [reconciler.end_due, journal.open]
 claim never uses Journal.append except [reconciler.publish]
 
-// A reader waits for as long as a slow disk takes. This is the most that the server allows.
-const server_config = http.Config { time_limit: 24h }
-
 data ActiveNotices is Json { notices: List<Text> }
 
-fn show_notices(_: Anyone, route: http.WithSlashes) -> ActiveNotices {
-  ActiveNotices { notices: reconciler.active_on(route.text) }
+// This sends the answer itself. One that it returned after a wait would only be sent once other
+// tasks had had their turns, and a slow save among those would leave it out of date.
+fn show_notices(_: Anyone, edit stream: http.Stream, route: http.WithSlashes) {
+  body = json.encode(ActiveNotices { notices: reconciler.active_on(route.text) })
+  if stream.start_response(http.json(200, ""), body.size)
+      and stream.write_shared(Frozen.of(body.into_bytes())) {
+    _ = stream.write([])  // This flushes it.
+  }
 }
 
 fn main() {
@@ -41,10 +44,10 @@ fn main() {
     for feed in unlogged_feeds { polling.log_recovered(feed) }
     endings.log_recovered()
     endings.catch_up()
-    http.serve(host, port, server_config, auth.no_sign_in, http.json_errors, router => {
+    http.serve(host, port, http.Config {}, auth.no_sign_in, http.json_errors, router => {
       router.background(endings.follow)
       for feed in feeds { router.background(() => polling.follow(feed, pause)) }
-      router.read("GET /routes/:route*/notices", show_notices)
+      router.stream("GET /routes/:route*/notices", show_notices)
     })
   }
 }
