@@ -29,6 +29,18 @@ def check_largest_dated_polls():
     check_largest_poll("k", turns, ["abc"[229_999 % 3]])
 
 
+def check_largest_late_ends():
+    """Every notice has ended when it arrives, and then gets two later ends in one poll."""
+    texts = [f"{n:06}" for n in range(91_000)]
+    now = int(time.time())
+    serve("bus", [dated(entry("n", text), 0, now - 60) for text in texts])
+    wait_until(lambda: was_logged(f'text="{texts[-1]}" status=ended feed="bus" route="n"'))
+    ends = (now - 30, now + 3600)
+    copies = [dated(entry("n", text), 0, end) for end in ends for text in texts]
+    check_largest_poll("n", copies, texts)
+    serve("bus", [])
+
+
 def check_largest_end():
     """A whole poll ends at once, and one more notice does while that's being logged."""
     texts = [f"{n:06}" for n in range(182_000)]
@@ -48,10 +60,12 @@ def main():
     start_feeds()
     with reconciler() as process:
         check_largest_end()
+        check_largest_late_ends()
         check_largest_dated_polls()
         terminate(process)
     with reconciler():
         assert notices_on("l") == [] and notices_on("k") == ["b"]
+        assert len(notices_on("n")) == 91_000
 
 
 main()
