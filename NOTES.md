@@ -3,14 +3,9 @@
 ## Open questions
 SPEC.md and the tickets don't settle these. Each has the answer that the program goes by.
 
-- **What if a notice has gone stale, and then a copy of the same issue gives a later end?** It stays
-  down, even if it was stale when it arrived: rule 4 outranks rule 11. So if an issue is already
-  stale when two feeds bring it, and only one gives its end, it's shown only if that one is first.
-  The other choice is to let such a copy bring an ended notice back.
-- **What if a notice would have gone stale while the program was stopped, and the next start raises
-  or removes `seconds_until_stale`?** Only the new setting counts, so it's still up. A start can't
-  tell that from a notice whose end a failing disk never saved, so that one comes back too (see the
-  limit on failing disks below). The other choice is to apply the old setting one last time.
+- **Is a target unseen if its poll only lists it after its replacement?** Yes, since a poll's
+  entries are taken in order. The `withdrew` line has `status=unseen`, and the target's `first
+  carried` line follows, with `status=withdrawn`. The other choice is to look ahead in the poll.
 
 ## Rules that must always hold
 1. I never see one notice twice because feeds spaced it differently, and notices that differ in
@@ -19,9 +14,9 @@ SPEC.md and the tickets don't settle these. Each has the answer that the program
    changes nothing else. Tidying it again changes nothing.
 3. When a notice is replaced, I see the old issue or its successor: never both, and neither only
    after an end.
-4. A withdrawn or ended notice never comes back, whatever late copy arrives, even after a restart,
-   or if the clock is set back or `seconds_until_stale` changes. Only a later issue shows its words
-   again.
+4. A notice that was withdrawn or has come off the answers never comes back, whatever late copy
+   arrives, even after a restart or an upgrade, or if the clock is set back or `seconds_until_stale`
+   changes. Only a later issue shows its words again.
 5. A notice stays up until it ends, or a replacement on its own route withdraws it.
 6. A slow or broken feed doesn't hold up the other feeds, the readers, or a notice's end.
 7. The log tells me which feed first carried each notice, and which copies were dropped.
@@ -31,8 +26,11 @@ SPEC.md and the tickets don't settle these. Each has the answer that the program
 10. With `seconds_until_stale`, I never see a notice that has no end of its own more than a second
     after it has gone stale.
 11. That setting never changes an end that an agency gave.
-12. A site that never uses that setting gets the answers and the log that it got before there was
-    one.
+12. A site that never uses that setting gets the answers and the log that it would get if there were
+    no such setting.
+13. An end that an agency gave counts whichever copy arrives first, unless the notice has already
+    come off the answers or been withdrawn.
+14. However slow the disk, no answer has a notice that ended more than a second earlier.
 
 ## Other rules
 - A notice is its route and its text, so the same text on two routes is two notices. A replacement
@@ -42,9 +40,18 @@ SPEC.md and the tickets don't settle these. Each has the answer that the program
 - A dated copy of an undated notice is a later issue. So the count goes by its date, even one from
   before the notice was first carried, and the notice may be stale at once.
 - If one copy gives an end, and another issued at the same time gives none, the end stands,
-  whichever came first, unless the notice has gone stale by then. Only a later issue lifts it.
-- A poll's entries are taken in order. So if it has two copies issued at the same time, and the
-  first one's end has passed, the notice has already ended, and the second is too late.
+  whichever came first, unless the notice has come off the answers by then. Only a later issue lifts
+  it.
+- A poll's entries are taken in order, but its copies of one issue all have the latest end among
+  them. A notice that goes up and comes down within one poll was never in the answers.
+- A notice that's running when its poll arrives is in the answers from then on, even if it ends
+  before a slow save or a restart lets any reader see it. So a later end for that issue is too late.
+- A copy whose later end puts a notice up is logged as a dropped copy, with `status=active`.
+- A notice that an older version's journal hides stays down until a feed lists its later end again.
+- A start goes by the new `seconds_until_stale` alone. So a notice that would have gone stale while
+  the program was stopped is still up, if that start raises or removes the setting.
+- Once an undated notice has gone stale, its words aren't shown again until a feed gives them a
+  date. An `ends` with no `issued` doesn't keep it from going stale.
 - Whitespace is Unicode's, so a no-break space counts, and a zero-width space doesn't. A route's
   name is normalized like a text, and case matters in both.
 - An answer is sorted by text. An unknown route has no notices, and so has every route until the
@@ -76,9 +83,15 @@ SPEC.md and the tickets don't settle these. Each has the answer that the program
   9999, or whose field is given twice, is unreadable. Each poll that has unreadable times logs one
   warning. A null isn't warned of, and an entry that's left out until its time isn't logged.
 - A poll fails if it takes over 10 s, has over 16 MiB, isn't a JSON object with a list of `notices`,
-  or can't be saved. It's logged, changes nothing, and is tried again after the usual pause. Up to
-  three redirects are followed, on the feed's own site only. One byte that isn't UTF-8, or one line
-  break that isn't escaped, fails the whole poll.
+  or can't be saved. It's logged, changes nothing, and is tried again after the usual pause. One
+  byte that isn't UTF-8, or one line break that isn't escaped, fails the whole poll. Its redirects
+  count toward the 10 s.
+- Some feeds are never read. A `url` with a password, a `#` or a letter such as `é` stops the start.
+  Each poll fails if the `url` has `.` or `..` between slashes, or if an HTTPS feed sends no length
+  and closes without TLS's `close_notify`, even though its JSON is whole.
+- The clock is trusted, so one that's wrong for a moment can do lasting harm. While it's ahead,
+  notices end for good, and an undated replacement is dated in the future, which blocks its target's
+  real issues until then. An undated notice that's first carried while it's behind goes stale early.
 - If a crash or a failing disk leaves a poll in the journal that was never shown, a restart applies
   it.
 - A notice whose end comes while the disk is full or failing comes off the answers anyway, and that
@@ -96,12 +109,21 @@ SPEC.md and the tickets don't settle these. Each has the answer that the program
 - If the log is a pipe whose reader can't keep up, rule 7 gives way. Up to 1 MB of lines wait in
   memory, where a kill loses them. More are dropped, and one line says how many.
 - The log isn't synced to the disk, so a power cut can lose its last lines for good.
-- Readers wait while a poll's changes are saved and applied, so a stalled disk stalls them too.
+- If the log's file can't be written, rule 7 gives way too. The program carries on, those lines are
+  lost, and no later start logs them.
+- If the log is a socket, as under journald, no line has the time, which is left to whatever reads
+  it.
+- Readers wait while a poll's changes are saved and applied, and until the ends that are due on
+  their route have been. So a stalled disk stalls them too.
+- Rule 14 goes by when an answer begins to be sent. If it's too large for the connection to take at
+  once, a slow save can hold up the rest of it.
+- A route with about a million active notices answers 500. One that's named `.` or `..`, or has one
+  of those between slashes, answers 400.
 - The journal is never trimmed, since withdrawals are for good. The program won't start if the
   journal is in use or is damaged before its last record, or if there's no room to recover it after
   a crash. One that has lost its end looks like a crash during a write, so the program starts, and
   what was in the lost part is undone until a feed repeats it.
-- Nothing limits the notices, and none is ever forgotten. The largest poll takes up to 730 MB. Near
+- Nothing limits the notices, and none is ever forgotten. The largest poll takes up to 840 MB. Near
   the memory's limit, polls are stopped and tried again. One that goes far past it ends the program,
   which may then need more memory to start again.
 - Withdrawals from before notices had dates count as made at the first start of a version with
@@ -109,5 +131,4 @@ SPEC.md and the tickets don't settle these. Each has the answer that the program
   time, so it fails on a full disk.
 - A journal from the first version, which could withdraw a second replacement by going back, keeps
   those withdrawals.
-- No version from before dates can start on a journal that this one has written to. Nor can one from
-  before `seconds_until_stale`, once that has been used.
+- No earlier version can start on a journal in which this one has saved a poll.
