@@ -2,7 +2,7 @@
 
 Polls several agencies' feeds of service-disruption notices at once, keeps one copy of notices that
 differ only in spacing, applies replacements and ends, and tells readers over HTTP which notices are
-active for a route. NOTES.md has its rules and limits, and the questions that are still open.
+active for a route. NOTES.md has its finer rules and its limits.
 
 ## Running it
 Build it with `stet build`. Then, to try it on the two feeds in example/:
@@ -19,6 +19,14 @@ default, and `seconds_until_stale` (see below). A feed is JSON, in which a repla
 text of the notice that it withdraws:
 
     {"notices": [{"route": "12", "text": "Lift open", "replaces": "Lift closed"}]}
+
+Any feed may replace any notice on the same route, and may quote it in any spacing. A notice stays
+up when its feeds stop listing it.
+
+An answer is sorted by text. An unknown route has no notices, and so has every route until the very
+first poll ends. Anyone who can reach the port may ask.
+
+Nothing limits the notices, and none is ever forgotten. The largest poll takes up to 840 MB.
 
 Each poll begins at the feed's `url`, and follows up to three redirects, to any path with the same
 scheme, host and port. A fourth fails the poll, and so does one to anywhere else, which isn't asked.
