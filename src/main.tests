@@ -10,27 +10,24 @@ import ./model { Carried, Line, Model, Poll, Wording }
 import ./notice { Notice }
 import ./old_journal
 
-// What each feed is serving, by its name. A feed first redirects to each of its `detours` in turn.
-shared type Agencies {
-  documents: Map<Text, Text> = Map(),
-  detours: Map<Text, List<Text>> = Map(),
-  pages: Map<Text, FakeResponse> = Map(),  // at other paths, on every site
-}
+// Each feed has a site of its own name, and is at this path unless a test says otherwise.
+const feed_path = "notices.json?key=k"
+
+// What each site answers at each path, with its query. A feed lists nothing until it's served.
+shared type Agencies { pages: Map<(Text, Text), FakeResponse> = Map() }
 
 Agencies is Peers {
   fn respond(edit self, request: PeerRequest) -> FakeResponse {
-    if @pages.get(request.route[1..].join("/").trim_prefix("/")) is some(page) { return page }
-    if request.route is not ["GET", "notices.json"] or request.query.get("key") != "k" {
-      return FakeResponse { status: 404 }
-    }
+    if request.route[0] != "GET" { return FakeResponse { status: 404 } }
 
-    hop = request.query.get("hop")?.to_int() else 0
-    if @detours.get(request.peer)?.get(hop) is some(site) {
-      location = "{site}/notices.json?key=k&hop={hop + 1}"
-      return FakeResponse { status: 302, headers: [("location", location)] }
+    query = request.query.map((name, value) => "{name}={value}").join("&")
+    path = "{request.route[1..].join("/")}?{query}".trim_suffix("?")
+    if @pages.get((request.peer, path)) is some(page) { return page }
+    if path == feed_path {
+      FakeResponse { body: document([]) }
+    } else {
+      FakeResponse { status: 404 }
     }
-
-    FakeResponse { body: @documents.get(request.peer) else `{"notices":[]}` }
   }
 }
 
@@ -48,17 +45,25 @@ fn run_with(config: Str, scene: fn()) {
 
 fn config_file(pause: Duration, stale_after: Int? = none) -> Text {
   feeds = ["rail", "bus"].map(
-    name => json.object()
-      .put("name", name)
-      .put("url", "{peer_address(name)}/notices.json?key=k")
-      .finish()
+    name => json.object().put("name", name).put("url", "{peer_address(name)}/{feed_path}").finish()
   )
   stale = stale_after.map(seconds => ", \"seconds_until_stale\": {seconds}") else ""
   "\{\"feeds\": [{feeds.join(",")}], \"seconds_between_polls\": {pause.seconds()}{stale}}"
 }
 
-fn serve(feed: Str, entries: [Str]) {
-  Peers.documents[feed] = "\{\"notices\": [{entries.join(",")}]}"
+fn document(entries: [Text]) -> Text { "\{\"notices\": [{entries.join(",")}]}" }
+
+fn serve(site: Str, entries: [Text], path: Str = feed_path) {
+  respond_with(site, FakeResponse { body: document(entries) }, path)
+}
+
+// Has rail's site redirect from that path.
+fn redirect(path: Str, location: Str, status: Int = 301) {
+  respond_with("rail", FakeResponse { status, headers: [("location", location)] }, path)
+}
+
+fn respond_with(site: Str, page: FakeResponse, path: Str = feed_path) {
+  Peers.pages[(site, path)] = page
 }
 
 fn notices_on(route: Str) -> List<Text> {
@@ -114,7 +119,7 @@ test "a feed that hangs or fails holds up nobody, and is read once it recovers" 
 
 test "a feed has 10 s to answer, even if it keeps sending" with scenarios {
   with_reconciler(() => {
-    body = "\{\"notices\": [{closed}]}"
+    body = document([closed])
     set_peer_behavior("rail", Behavior { body, send_duration: 12s })
     wait(one_poll * 3)
     expect notices_on("12").is_empty()
@@ -125,21 +130,24 @@ test "a feed has 10 s to answer, even if it keeps sending" with scenarios {
   })
 }
 
+// Rail's feed redirects to each of these sites in turn, and the last one lists the entry.
+fn redirect_through(sites: [Text], entry: Str) {
+  var path: Text = feed_path
+  for hop, site in sites {
+    next = "{feed_path}&hop={hop + 1}"
+    redirect(path, "{peer_address(site)}/{next}", status: 302)
+    serve(site, [entry], next)
+    path = next
+  }
+}
+
 test "up to three redirects are followed, on the feed's own site only" with scenarios {
   with_reconciler(() => {
-    own = peer_address("rail")
-    serve("rail", [closed])
-    serve("elsewhere", [closed])
-    Peers.detours["rail"] = if each(true, false) {
-      List.filled(4, own)
-    } else {
-      [peer_address("elsewhere")]
-    }
-
+    redirect_through(if each(true, false) { List.filled(4, "rail") } else { ["elsewhere"] }, closed)
     wait(one_poll)
     expect notices_on("12").is_empty()
 
-    Peers.detours["rail"] = List.filled(3, own)
+    redirect_through(List.filled(3, "rail"), closed)
     wait(one_poll)
     expect notices_on("12") == ["Lift closed"]
   })
@@ -151,24 +159,16 @@ fn with_rail_at(path: Str, scene: fn()) {
   run_with("\{\"feeds\": [{rail}], \"seconds_between_polls\": 10}", scene)
 }
 
-fn redirect(path: Str, location: Str, status: Int = 301) {
-  Peers.pages[path] = FakeResponse { status, headers: [("location", location)] }
-}
-
-fn list_at(path: Str, entry: Str) {
-  Peers.pages[path] = FakeResponse { body: "\{\"notices\": [{entry}]}" }
-}
-
 test "a feed that moves to any path on its own site is still read" with scenarios {
   (from, location, to) = each(
     ("rail.json", "/rail-v2.json", "rail-v2.json"),
     ("rail.json", "{peer_address("rail")}/rail-v2.json", "rail-v2.json"),
     ("feeds/a.json", "b.json", "feeds/b.json"),
-    ("v1/rail.json", "../v2/rail.json?key=k#top", "v2/rail.json"),
-    ("/rail.json", "{peer_address("rail")}//rail-v2.json", "rail-v2.json"),
+    ("v1/rail.json", "../v2/rail.json?key=k#top", "v2/rail.json?key=k"),
+    ("/rail.json", "{peer_address("rail")}//rail-v2.json", "/rail-v2.json"),
   )
-  redirect(from.trim_prefix("/"), location, status: each(301, 302, 303, 307, 308))
-  list_at(to, closed)
+  redirect(from, location, status: each(301, 302, 303, 307, 308))
+  serve("rail", [closed], to)
   with_rail_at(from, () => {
     wait(one_poll)
     expect notices_on("12") == ["Lift closed"]
@@ -179,12 +179,12 @@ test "a feed that moves to any path on its own site is still read" with scenario
 
 test "each poll begins at the configured address, and may move three times" with scenarios {
   for (from, to) in [("rail.json", "/a"), ("a", "/b"), ("b", "/c")] { redirect(from, to) }
-  list_at("c", closed)
+  serve("rail", [closed], "c")
   with_rail_at("rail.json", () => {
     wait(one_poll)
     expect notices_on("12") == ["Lift closed"]
 
-    list_at("rail.json", reopened)
+    serve("rail", [reopened], "rail.json")
     wait(one_poll)
     expect notices_on("12") == ["Lift open"]
   })
@@ -193,7 +193,7 @@ test "each poll begins at the configured address, and may move three times" with
 test "a feed's redirects count toward its 10 s" with scenarios {
   delay_ms = each(4500, 5500)
   redirect("rail.json", "/rail-v2.json")
-  list_at("rail-v2.json", closed)
+  serve("rail", [closed], "rail-v2.json")
   for _, edit page in Peers.pages { page.delay_ms = delay_ms }
   with_rail_at("rail.json", () => {
     wait(one_poll * 3)
@@ -206,7 +206,7 @@ test "a fourth redirect, or one to another site, fails each poll and isn't asked
   last = each("/d", "{peer_address("elsewhere")}/d", "{own.replace("http:", "https:")}/d")
   redirect("rail.json", if last == "/d" { "/a" } else { "/c" })
   for (from, to) in [("a", "/b"), ("b", "/c"), ("c", last)] { redirect(from, to) }
-  list_at("d", closed)
+  for site in ["rail", "elsewhere"] { serve(site, [closed], "d") }
   with_rail_at("rail.json", () => {
     wait(1s)
     since = checkpoint()
@@ -228,7 +228,7 @@ test "a bad entry is skipped, and a bad document changes nothing" with scenarios
       "7",
       closed,
     ])
-    Peers.documents["bus"] = "\{\"notices\": [{reopened}"
+    respond_with("bus", FakeResponse { body: document([reopened]).trim_suffix("]}") })
     wait(one_poll)
     expect notices_on("12") == ["Lift closed"]
     expect since.was_logged(
@@ -259,7 +259,7 @@ test "readers who ask during a replacement see the old notice, and then the new 
 }
 
 // Has a feed serve these entries, and returns what's logged in the next few polls.
-fn logged_after(feed: Str, entries: [Str]) -> List<Text> {
+fn logged_after(feed: Str, entries: [Text]) -> List<Text> {
   since = checkpoint()
   serve(feed, entries)
   wait(one_poll * 3)
@@ -336,20 +336,18 @@ test "a withdrawal outlasts a restart, though no feed has its replacement any mo
   })
 }
 
-// Each step is a text, or "B<A" for B replacing A, on route 12.
-fn serve_steps(feed: Str, steps: Str) {
-  entries = steps.words().map(step => {
+// Each step is a text, or "B<A" for B replacing A.
+fn entries_of(steps: Str) -> List<Text> {
+  steps.words().map(step => {
     (text, target) = step.cut('<')
-    json.object().put("route", "12").put("text", text).put("replaces", target else "").finish()
+    listed(text, replaces: target else "")
   })
-
-  Peers.documents[feed] = "\{\"notices\": [{entries.join(",")}]}"
 }
 
 test "a restart replays the polls, and each poll's notices, in their order" with scenarios {
   with_reconciler(() => {
     for steps in each("A B<A A<B", "A B<A, A<B").split(',') {
-      serve_steps("rail", steps)
+      serve("rail", entries_of(steps))
       wait(one_poll)
     }
 
@@ -362,14 +360,14 @@ test "a restart replays the polls, and each poll's notices, in their order" with
 test "a restart remembers a link that withdrew nothing" with scenarios {
   with_reconciler(() => {
     for steps in ["A B<A C", "C<A"] {
-      serve_steps("rail", steps)
+      serve("rail", entries_of(steps))
       wait(one_poll)
     }
 
     serve("rail", [])
     restart(each(Stop.all))
 
-    serve_steps("bus", "A<C")
+    serve("bus", entries_of("A<C"))
     wait(one_poll)
     expect notices_on("12") == ["B", "C"]
     serve("bus", [])
@@ -380,8 +378,8 @@ test "a restart remembers a link that withdrew nothing" with scenarios {
 
 test "whichever of two racing feeds wins, it has still won after a restart" with scenarios {
   with_reconciler(() => {
-    serve_steps("rail", "B<A")
-    serve_steps("bus", "A<B")
+    serve("rail", entries_of("B<A"))
+    serve("bus", entries_of("A<B"))
     simulate(only: [], () => wait(one_poll))
     seen = notices_on("12")
     expect seen == ["A"] or seen == ["B"]
@@ -401,8 +399,7 @@ test "readers see what the model says, before and after any restarts" (rounds: R
   with_reconciler(() => {
     var model = Model {}
     for round in rounds {
-      entries = round.entries.map(entry => entry.json())
-      serve(round.agency.name, entries.map(entry => entry[..]))
+      serve(round.agency.name, round.entries.map(entry => entry.json()))
       wait(one_poll)
       model.apply_all(round.entries)
       for line in Line.all { expect notices_on(line.name) == model.active_on(line) }
@@ -422,7 +419,7 @@ test "the log credits each notice once, to its first feed, across any restarts" 
     var first_feeds = Map<(Line, Wording), Agency>(), listed = 0
     for round in rounds {
       entries = round.entries.map(entry => entry.json())
-      serve(round.agency.name, entries.map(entry => entry[..]))
+      serve(round.agency.name, entries)
       wait(one_poll)
       for entry in round.entries {
         _ = first_feeds.get_or_insert((entry.line, entry.wording), round.agency)
@@ -619,7 +616,7 @@ fn listed(text: Str, replaces: Text? = none, issued: Text? = none, ends: Text? =
 
 // Has a feed serve these entries, and returns what readers see once it's been polled.
 fn seen_after(feed: Str, entries: [Text]) -> List<Text> {
-  serve(feed, entries.map(entry => entry[..]))
+  serve(feed, entries)
   wait(next_poll)
   notices_on("12")
 }
