@@ -23,7 +23,7 @@ test "a record that isn't a poll is refused" {
 
 test "old polls are applied as of the first start, at every start"
     with Fs, Disk, FileInfo, FileControl = FakeDisk.new() {
-  old_journal.save_replacement("data")
+  old_journal.save("data", old_journal.undated_replacement())
   var expected = Board.new()
   _ = expected.receive_all(
     "rail",

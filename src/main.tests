@@ -2,7 +2,7 @@
 import json
 import tasks
 import server/scenarios {
-  Behavior, Checkpoint, FakeResponse, PeerRequest, Peers, anonymous, checkpoint, consistently,
+  Behavior, Checkpoint, FakeResponse, PeerRequest, Peers, anonymous, checkpoint, consistently, day,
   count_writes_containing, kill, main_host, move_clock, peer_address, power_loss, run_command,
   send_sigterm, set_disk_fault, set_peer, set_peer_behavior, start, wait, write_file,
 }
@@ -33,22 +33,40 @@ Agencies is Peers {
 
 with Peers = Agencies {}
 
-const one_poll = 11s
+// Waits that are long enough for each feed to be polled, with a pause of 1 s and of 10 s.
+const quick_poll = 1200ms
+const slow_poll = 11s
 
-fn with_reconciler(scene: fn()) { polling_every(10s, scene) }
-
-fn polling_every(pause: Duration, scene: fn()) { run_with(config_file(pause), scene) }
-
-fn run_with(config: Str, scene: fn()) {
-  scenarios.run(main, settings: ["feeds.json"], files: [("feeds.json", config)], scene)
+// The config that a scene starts with. Each feed has a name and a path.
+data Setup {
+  pause: Duration = 1s,
+  stale_after: Int? = none,
+  feeds: List<(Text, Text)> = [("rail", feed_path), ("bus", feed_path)],
 }
 
-fn config_file(pause: Duration, stale_after: Int? = none) -> Text {
-  feeds = ["rail", "bus"].map(
-    name => json.object().put("name", name).put("url", "{peer_address(name)}/{feed_path}").finish()
-  )
-  stale = stale_after.map(seconds => ", \"seconds_until_stale\": {seconds}") else ""
-  "\{\"feeds\": [{feeds.join(",")}], \"seconds_between_polls\": {pause.seconds()}{stale}}"
+fn Setup.json(self) -> Text {
+  feeds = @feeds.map(((name, path)) => {
+    json.object().put("name", name).put("url", "{peer_address(name)}/{path}").finish()
+  })
+
+  stale = @stale_after.map(seconds => ", \"seconds_until_stale\": {seconds}") else ""
+  "\{\"feeds\": [{feeds.join(",")}], \"seconds_between_polls\": {@pause.seconds()}{stale}}"
+}
+
+// Starts the program with no data, and plays the scene.
+fn play(setup: Setup = Setup {}, scene: fn()) {
+  scenarios.run(main, settings: ["feeds.json"], files: [("feeds.json", setup.json())], scene)
+}
+
+fn now_in_scene() -> Moment { Moment.from_ms(checkpoint().at) }
+
+fn wait_until(time: Moment) { wait(time - now_in_scene()) }
+
+// Dates are whole seconds, so this gives a test an exact time to measure from.
+fn wait_for_whole_second() -> ignorable Moment {
+  second = now_in_scene().round_down(1s) + 1s
+  wait_until(second)
+  second
 }
 
 fn document(entries: [Text]) -> Text { "\{\"notices\": [{entries.join(",")}]}" }
@@ -76,56 +94,56 @@ const reopened = `{"route": "12", "text": "Lift open", "replaces": "Lift  closed
 const delays = `{"route": "N 1/2", "text": "Delays", "replaces": null, "agency": "Buses Ltd"}`
 
 test "a route that no feed has mentioned has no notices" with scenarios {
-  with_reconciler(() => {
+  play(Setup { pause: 10s }, () => {
     reply = anonymous().get("/routes/12/notices")
     expect reply.status() == 200 and reply.body == `{"notices":[]}`
   })
 }
 
 test "two feeds' copies are one notice, which a replacement withdraws for good" with scenarios {
-  with_reconciler(() => {
+  play(Setup { pause: 10s }, () => {
     serve("rail", [closed])
     serve("bus", [closed_respaced, delays])
-    wait(one_poll)
+    wait(slow_poll)
     expect notices_on("12") == ["Lift closed"]
     expect notices_on("N%20%201%2F2") == ["Delays"]
 
     serve("rail", [reopened])
-    wait(one_poll)
+    wait(slow_poll)
     expect notices_on("12") == ["Lift open"]
 
     serve("rail", [closed])
     serve("bus", [])
-    wait(one_poll)
+    wait(slow_poll)
     expect notices_on("12") == ["Lift open"] and notices_on("N%201%2F2") == ["Delays"]
   })
 }
 
 test "a feed that hangs or fails holds up nobody, and is read once it recovers" with scenarios {
-  with_reconciler(() => {
+  play(Setup { pause: 10s }, () => {
     serve("rail", [reopened])
     set_peer("rail", each(:stall, :down, :status(500)))
-    wait(one_poll)
+    wait(slow_poll)
 
     serve("bus", [closed])
-    wait(one_poll)
+    wait(slow_poll)
     expect notices_on("12") == ["Lift closed"]
 
     set_peer("rail", :ok)
-    wait(one_poll * 2)
+    wait(slow_poll * 2)
     expect notices_on("12") == ["Lift open"]
   })
 }
 
 test "a feed has 10 s to answer, even if it keeps sending" with scenarios {
-  with_reconciler(() => {
+  play(Setup { pause: 10s }, () => {
     body = document([closed])
     set_peer_behavior("rail", Behavior { body, send_duration: 12s })
-    wait(one_poll * 3)
+    wait(slow_poll * 3)
     expect notices_on("12").is_empty()
 
     set_peer_behavior("rail", Behavior { body, send_duration: 9s })
-    wait(one_poll * 3)
+    wait(slow_poll * 3)
     expect notices_on("12") == ["Lift closed"]
   })
 }
@@ -142,22 +160,18 @@ fn redirect_through(sites: [Text], entry: Str) {
 }
 
 test "up to three redirects are followed, on the feed's own site only" with scenarios {
-  with_reconciler(() => {
+  play(Setup { pause: 10s }, () => {
     redirect_through(if each(true, false) { List.filled(4, "rail") } else { ["elsewhere"] }, closed)
-    wait(one_poll)
+    wait(slow_poll)
     expect notices_on("12").is_empty()
 
     redirect_through(List.filled(3, "rail"), closed)
-    wait(one_poll)
+    wait(slow_poll)
     expect notices_on("12") == ["Lift closed"]
   })
 }
 
-// Runs with just the feed rail, at that path.
-fn with_rail_at(path: Str, scene: fn()) {
-  rail = json.object().put("name", "rail").put("url", "{peer_address("rail")}/{path}").finish()
-  run_with("\{\"feeds\": [{rail}], \"seconds_between_polls\": 10}", scene)
-}
+fn only_rail_at(path: Str) -> Setup { Setup { pause: 10s, feeds: [("rail", path)] } }
 
 test "a feed that moves to any path on its own site is still read" with scenarios {
   (from, location, to) = each(
@@ -169,8 +183,8 @@ test "a feed that moves to any path on its own site is still read" with scenario
   )
   redirect(from, location, status: each(301, 302, 303, 307, 308))
   serve("rail", [closed], to)
-  with_rail_at(from, () => {
-    wait(one_poll)
+  play(only_rail_at(from), () => {
+    wait(slow_poll)
     expect notices_on("12") == ["Lift closed"]
     expect Checkpoint {}.was_logged(`first carried text="Lift closed" status=active feed="rail"`)
     expect not Checkpoint {}.was_logged("a poll failed")
@@ -180,12 +194,12 @@ test "a feed that moves to any path on its own site is still read" with scenario
 test "each poll begins at the configured address, and may move three times" with scenarios {
   for (from, to) in [("rail.json", "/a"), ("a", "/b"), ("b", "/c")] { redirect(from, to) }
   serve("rail", [closed], "c")
-  with_rail_at("rail.json", () => {
-    wait(one_poll)
+  play(only_rail_at("rail.json"), () => {
+    wait(slow_poll)
     expect notices_on("12") == ["Lift closed"]
 
     serve("rail", [reopened], "rail.json")
-    wait(one_poll)
+    wait(slow_poll)
     expect notices_on("12") == ["Lift open"]
   })
 }
@@ -195,8 +209,8 @@ test "a feed's redirects count toward its 10 s" with scenarios {
   redirect("rail.json", "/rail-v2.json")
   serve("rail", [closed], "rail-v2.json")
   for _, edit page in Peers.pages { page.delay_ms = delay_ms }
-  with_rail_at("rail.json", () => {
-    wait(one_poll * 3)
+  play(only_rail_at("rail.json"), () => {
+    wait(slow_poll * 3)
     expect notices_on("12").is_empty() == (delay_ms * 2 > 10_000)
   })
 }
@@ -207,10 +221,10 @@ test "a fourth redirect, or one to another site, fails each poll and isn't asked
   redirect("rail.json", if last == "/d" { "/a" } else { "/c" })
   for (from, to) in [("a", "/b"), ("b", "/c"), ("c", last)] { redirect(from, to) }
   for site in ["rail", "elsewhere"] { serve(site, [closed], "d") }
-  with_rail_at("rail.json", () => {
+  play(only_rail_at("rail.json"), () => {
     wait(1s)
     since = checkpoint()
-    wait(one_poll * 2)
+    wait(slow_poll * 2)
     expect notices_on("12").is_empty()
     expect since.log_lines().count(line => line.starts_with(`warn: a poll failed feed="rail"`)) == 2
     calls = since.outgoing_calls("")
@@ -220,7 +234,7 @@ test "a fourth redirect, or one to another site, fails each poll and isn't asked
 }
 
 test "a bad entry is skipped, and a bad document changes nothing" with scenarios {
-  with_reconciler(() => {
+  play(Setup { pause: 10s }, () => {
     since = checkpoint()
     serve("rail", [
       `{"route": "12"}`,
@@ -229,7 +243,7 @@ test "a bad entry is skipped, and a bad document changes nothing" with scenarios
       closed,
     ])
     respond_with("bus", FakeResponse { body: document([reopened]).trim_suffix("]}") })
-    wait(one_poll)
+    wait(slow_poll)
     expect notices_on("12") == ["Lift closed"]
     expect since.was_logged(
       `skipped bad entries feed="rail" count=3 first=notices[0]: "text": is needed`
@@ -240,9 +254,9 @@ test "a bad entry is skipped, and a bad document changes nothing" with scenarios
 
 test "readers who ask during a replacement see the old notice, and then the new one"
     with scenarios {
-  with_reconciler(() => {
+  play(Setup { pause: 10s }, () => {
     serve("rail", [closed])
-    wait(one_poll)
+    wait(slow_poll)
     serve("rail", [reopened])
     serve("bus", [closed_respaced, reopened, closed])
     histories = simulate(only: [], () => tasks.map_index(3, reader => List.filled_by(6, _ => {
@@ -262,12 +276,12 @@ test "readers who ask during a replacement see the old notice, and then the new 
 fn logged_after(feed: Str, entries: [Text]) -> List<Text> {
   since = checkpoint()
   serve(feed, entries)
-  wait(one_poll * 3)
+  wait(slow_poll * 3)
   since.log_lines()
 }
 
 test "the log says once who first carried a notice, and which copies were dropped" with scenarios {
-  with_reconciler(() => {
+  play(Setup { pause: 10s }, () => {
     // The first save also logs that the journal was created.
     _ = logged_after("rail", [delays])
 
@@ -289,7 +303,7 @@ test "the log says once who first carried a notice, and which copies were droppe
 }
 
 test "the log says when a replacement quotes words that no feed has carried" with scenarios {
-  with_reconciler(() => {
+  play(Setup { pause: 10s }, () => {
     _ = logged_after("rail", [listed("Lift closed."), listed("Stop moved")])
     _ = logged_after("bus", [`{"route": "40", "text": "Lift closed"}`])
     lines = logged_after("rail", [
@@ -323,9 +337,9 @@ fn restart(stop: Stop) {
 }
 
 test "a withdrawal outlasts a restart, though no feed has its replacement any more" with scenarios {
-  with_reconciler(() => {
+  play(Setup { pause: 10s }, () => {
     serve("rail", [closed, reopened])
-    wait(one_poll)
+    wait(slow_poll)
     serve("rail", [])
     restart(each(Stop.all))
     expect notices_on("12") == ["Lift open"]
@@ -345,10 +359,10 @@ fn entries_of(steps: Str) -> List<Text> {
 }
 
 test "a restart replays the polls, and each poll's notices, in their order" with scenarios {
-  with_reconciler(() => {
+  play(Setup { pause: 10s }, () => {
     for steps in each("A B<A A<B", "A B<A, A<B").split(',') {
       serve("rail", entries_of(steps))
-      wait(one_poll)
+      wait(slow_poll)
     }
 
     serve("rail", [])
@@ -358,17 +372,17 @@ test "a restart replays the polls, and each poll's notices, in their order" with
 }
 
 test "a restart remembers a link that withdrew nothing" with scenarios {
-  with_reconciler(() => {
+  play(Setup { pause: 10s }, () => {
     for steps in ["A B<A C", "C<A"] {
       serve("rail", entries_of(steps))
-      wait(one_poll)
+      wait(slow_poll)
     }
 
     serve("rail", [])
     restart(each(Stop.all))
 
     serve("bus", entries_of("A<C"))
-    wait(one_poll)
+    wait(slow_poll)
     expect notices_on("12") == ["B", "C"]
     serve("bus", [])
     restart(:kill)
@@ -377,10 +391,10 @@ test "a restart remembers a link that withdrew nothing" with scenarios {
 }
 
 test "whichever of two racing feeds wins, it has still won after a restart" with scenarios {
-  with_reconciler(() => {
+  play(Setup { pause: 10s }, () => {
     serve("rail", entries_of("B<A"))
     serve("bus", entries_of("A<B"))
-    simulate(only: [], () => wait(one_poll))
+    simulate(only: [], () => wait(slow_poll))
     seen = notices_on("12")
     expect seen == ["A"] or seen == ["B"]
 
@@ -396,11 +410,11 @@ type Rounds = List<Round> where it.size <= 5
 
 test "readers see what the model says, before and after any restarts" (rounds: Rounds)
     with scenarios {
-  with_reconciler(() => {
+  play(Setup { pause: 10s }, () => {
     var model = Model {}
     for round in rounds {
       serve(round.agency.name, round.entries.map(entry => entry.json()))
-      wait(one_poll)
+      wait(slow_poll)
       model.apply_all(round.entries)
       for line in Line.all { expect notices_on(line.name) == model.active_on(line) }
 
@@ -414,13 +428,13 @@ test "readers see what the model says, before and after any restarts" (rounds: R
 
 test "the log credits each notice once, to its first feed, across any restarts" (rounds: Rounds)
     with scenarios {
-  with_reconciler(() => {
+  play(Setup { pause: 10s }, () => {
     since = checkpoint()
     var first_feeds = Map<(Line, Wording), Agency>(), listed = 0
     for round in rounds {
       entries = round.entries.map(entry => entry.json())
       serve(round.agency.name, entries)
-      wait(one_poll)
+      wait(slow_poll)
       for entry in round.entries {
         _ = first_feeds.get_or_insert((entry.line, entry.wording), round.agency)
       }
@@ -429,7 +443,7 @@ test "the log credits each notice once, to its first feed, across any restarts" 
 
       // An empty poll comes between the rounds, so that no entry is a repeat of the last poll's.
       serve(round.agency.name, [])
-      wait(one_poll)
+      wait(slow_poll)
       if round.stop is some(stop) { restart(stop) }
     }
 
@@ -447,38 +461,38 @@ test "the log credits each notice once, to its first feed, across any restarts" 
 }
 
 test "copies that change nothing aren't saved" with scenarios {
-  with_reconciler(() => {
+  play(Setup { pause: 10s }, () => {
     serve("rail", [closed, reopened])
-    wait(one_poll)
+    wait(slow_poll)
     writes = count_writes_containing("Lift")
     serve("bus", [closed_respaced, reopened])
-    wait(one_poll)
+    wait(slow_poll)
     expect writes > 0 and count_writes_containing("Lift") == writes
   })
 }
 
 test "a replacement that can't be saved isn't shown, and is tried again" with scenarios {
-  with_reconciler(() => {
+  play(Setup { pause: 10s }, () => {
     serve("rail", [closed])
-    wait(one_poll)
+    wait(slow_poll)
     set_disk_fault(each(:full, :error))
     serve("rail", [reopened])
-    wait(one_poll)
+    wait(slow_poll)
     expect notices_on("12") == ["Lift closed"]
 
     set_disk_fault(:ok)
-    wait(one_poll)
+    wait(slow_poll)
     expect notices_on("12") == ["Lift open"]
   })
 }
 
 test "whatever fails, a reader sees one of the two notices, and the old one never returns"
     with scenarios {
-  with_reconciler(() => {
+  play(Setup { pause: 10s }, () => {
     serve("rail", [closed])
-    wait(one_poll)
+    wait(slow_poll)
     serve("bus", [reopened])
-    simulate(() => wait(one_poll))
+    simulate(() => wait(slow_poll))
 
     // The replacement leaves its feed, and the other feed goes on sending the old notice.
     serve("bus", [])
@@ -486,26 +500,26 @@ test "whatever fails, a reader sees one of the two notices, and the old one neve
     expect seen == ["Lift closed"] or seen == ["Lift open"]
     power_loss()
     start([])
-    wait(one_poll)
+    wait(slow_poll)
     if seen == ["Lift open"] { expect notices_on("12") == seen }
 
     serve("bus", [reopened])
-    wait(one_poll)
+    wait(slow_poll)
     expect notices_on("12") == ["Lift open"]
   })
 }
 
 test "whatever fails, the log credits each notice to its first feed" with scenarios {
-  with_reconciler(() => {
+  play(Setup { pause: 10s }, () => {
     since = checkpoint()
     serve("rail", [closed, reopened])
-    simulate(() => wait(one_poll))
+    simulate(() => wait(slow_poll))
     serve("rail", [])
     restart(:kill)
     first_feed = if notices_on("12").is_empty() { "bus" } else { "rail" }
 
     serve("bus", [closed, reopened])
-    wait(one_poll)
+    wait(slow_poll)
     for event in [
       `first carried text="Lift closed"`,
       `first carried text="Lift open"`,
@@ -526,7 +540,7 @@ fn logged_at_restart(stop: Stop) -> List<Text> {
 }
 
 test "a poll that's known to have been logged isn't logged again at a restart" with scenarios {
-  with_reconciler(() => {
+  play(Setup { pause: 10s }, () => {
     _ = logged_after("rail", [closed, reopened])
     serve("rail", [])
     expect logged_at_restart(each(Stop.all)).is_empty()
@@ -534,7 +548,7 @@ test "a poll that's known to have been logged isn't logged again at a restart" w
 }
 
 test "a poll that isn't known to have been logged is logged at the next start only" with scenarios {
-  with_reconciler(() => {
+  play(Setup { pause: 10s }, () => {
     _ = logged_after("rail", [closed])
 
     // The poll is saved, but not the record that says it was logged.
@@ -563,7 +577,7 @@ fn expect_refused(config: Str, message: Str) {
 }
 
 test "a second copy can't start on a journal that's in use" with scenarios {
-  with_reconciler(() => {
+  play(Setup { pause: 10s }, () => {
     _ = logged_after("rail", [closed])
     result = run_command("PORT=8091 feeds.json")
     expect result.exit_code != 0 and result.stderr.contains("another process is using the journal")
@@ -572,7 +586,7 @@ test "a second copy can't start on a journal that's in use" with scenarios {
 }
 
 test "it won't start on a damaged journal, which may have lost a withdrawal" with scenarios {
-  with_reconciler(() => {
+  play(Setup { pause: 10s }, () => {
     _ = logged_after("rail", [closed])
     _ = logged_after("rail", [reopened])
     send_sigterm()
@@ -597,12 +611,10 @@ test "a bad config is refused with the reason" with scenarios {
 }
 
 // The tests from here on are of dated notices on route 12, and poll every second.
-const next_poll = 1200ms
-
 // A time on a day that's in the past.
 fn at(time_of_day: Str) -> Text { "2026-03-01T{time_of_day}:00Z" }
 
-fn from_now(offset: Duration) -> Text { "{Moment.from_ms(checkpoint().at) + offset}" }
+fn from_now(offset: Duration) -> Text { "{now_in_scene() + offset}" }
 
 fn listed(text: Str, replaces: Text? = none, issued: Text? = none, ends: Text? = none) -> Text {
   json.object()
@@ -617,12 +629,12 @@ fn listed(text: Str, replaces: Text? = none, issued: Text? = none, ends: Text? =
 // Has a feed serve these entries, and returns what readers see once it's been polled.
 fn seen_after(feed: Str, entries: [Text]) -> List<Text> {
   serve(feed, entries)
-  wait(next_poll)
+  wait(quick_poll)
   notices_on("12")
 }
 
 test "an odd time is ignored, and an entry from the future waits for its time" with scenarios {
-  polling_every(1s, () => {
+  play(() => {
     since = checkpoint()
     expect seen_after("rail", [
       listed("A", issued: "yesterday"),
@@ -640,7 +652,7 @@ test "an odd time is ignored, and an entry from the future waits for its time" w
 }
 
 test "an entry counts whatever its times are, and only a null isn't warned of" with scenarios {
-  polling_every(1s, () => {
+  play(() => {
     since = checkpoint()
     field = each("issued", "ends")
     value = each("null", "true", `""`, `{"at": []}`, "1e999", `1, "issued": 2, "ends": 3`)
@@ -664,7 +676,7 @@ fn lift_entries() -> List<Text> {
 }
 
 test "the lift fails again" with scenarios {
-  polling_every(1s, () => {
+  play(() => {
     entries = lift_entries()
     expect seen_after("rail", entries[..1]) == ["Lift closed"]
     expect seen_after("rail", entries[1..2]) == ["Lift open"]
@@ -682,7 +694,7 @@ test "the lift fails again" with scenarios {
 }
 
 test "dated entries leave the same notice in any order, in one poll or in four" with scenarios {
-  polling_every(1s, () => {
+  play(() => {
     var entries = lift_entries() + [listed("Lift closed until Friday", "Lift closed", at("11:00"))]
     var order = List<Text>()
     while not entries.is_empty() { order.push(entries.remove(each(0..entries.size))) }
@@ -692,7 +704,7 @@ test "dated entries leave the same notice in any order, in one poll or in four" 
 }
 
 test "going back at an equal time is refused" with scenarios {
-  polling_every(1s, () => {
+  play(() => {
     _ = seen_after("rail", [listed("Lift closed", issued: at("08:00"))])
     expect seen_after("rail", [listed("Lift open", "Lift closed", "2026-03-01T09:00:00+01:00")])
       == ["Lift open"]
@@ -717,24 +729,22 @@ fn expect_only_a_later_closure_to_show(restarts: Bool) {
 }
 
 test "an undated replacement withdraws what was issued before it arrived" with scenarios {
-  polling_every(1s, () => {
+  play(() => {
     _ = seen_after("rail", [listed("Lift open", "Lift closed")])
     expect_only_a_later_closure_to_show(restarts: each(false, true))
   })
 }
 
 test "a withdrawal from before notices had dates counts as made at the first start" with scenarios {
-  polling_every(1s, () => {
-    kill()
-    main_host().run_function(() => old_journal.save_replacement("old"))
-    start(["DATA=old"])
+  play(() => {
+    start_on_old(old_journal.undated_replacement())
     serve("rail", [reopened])
     expect_only_a_later_closure_to_show(restarts: each(false, true))
   })
 }
 
 test "a replacement that has ended is never shown, but withdraws its target" with scenarios {
-  polling_every(1s, () => {
+  play(() => {
     other = "Step-free route by Mill Lane"
     _ = seen_after("rail", [listed("Lift closed"), listed(other)])
     since = checkpoint()
@@ -752,21 +762,19 @@ fn diverted(issued: Str, ends: Text? = none) -> Text {
   listed("Diverted", issued: at(issued), ends: ends)
 }
 
-const diversion_ended = `info: ended text="Diverted" route="12"`
-
 fn ends_logged(since: Checkpoint) -> List<Text> {
   since.log_lines().filter(line => line.starts_with("info: ended"))
 }
 
 test "a notice ends though the feeds are down, and only a later issue is shown" with scenarios {
-  polling_every(1s, () => {
+  play(() => {
     since = checkpoint()
     expect seen_after("rail", [diverted("08:00", from_now(5s))]) == ["Diverted"]
     failure: scenarios.PeerResponse = each(:down, :stall)
     for feed in ["rail", "bus"] { set_peer(feed, failure) }
-    wait(6s - next_poll)
+    wait(6s - quick_poll)
     expect anonymous().get("/routes/12/notices").body == `{"notices":[]}`
-    expect ends_logged(since) == [diversion_ended]
+    expect ends_logged(since) == [ended("Diverted")]
 
     set_peer("bus", :ok)
     wait(10s)
@@ -775,12 +783,12 @@ test "a notice ends though the feeds are down, and only a later issue is shown" 
     expect consistently(2s, () => notices_on("12").is_empty())
     expect seen_after("bus", [diverted("08:30")]) == ["Diverted"]
     expect since.was_logged(`first carried text="Diverted" status=active feed="bus"`)
-    expect ends_logged(since) == [diversion_ended]
+    expect ends_logged(since) == [ended("Diverted")]
   })
 }
 
 test "a notice is extended, and then canceled, by issuing it again" with scenarios {
-  polling_every(1s, () => {
+  play(() => {
     since = checkpoint()
     first = diverted("08:00", from_now(5s))
     _ = seen_after("rail", [first])
@@ -796,10 +804,10 @@ test "a notice is extended, and then canceled, by issuing it again" with scenari
 
 test "a notice is up until its end, and off just after, however seldom feeds are polled"
     with scenarios {
-  with_reconciler(() => {
-    end = Moment.from_ms(checkpoint().at).round_down(1s) + 15s
+  play(Setup { pause: 10s }, () => {
+    end = now_in_scene().round_down(1s) + 15s
     serve("rail", [diverted("08:00", "{end + 900ms}")])
-    wait(end - Moment.from_ms(checkpoint().at) - 100ms)
+    wait_until(end - 100ms)
     expect notices_on("12") == ["Diverted"]
     wait(200ms)
     expect notices_on("12").is_empty()
@@ -807,18 +815,18 @@ test "a notice is up until its end, and off just after, however seldom feeds are
 }
 
 test "what ends while the program is stopped is in no answer, and is logged" with scenarios {
-  polling_every(1s, () => {
+  play(() => {
     since = checkpoint()
     _ = seen_after("rail", [diverted("08:00", from_now(5s))])
     kill()
     wait(5s)
     start([])
-    expect notices_on("12").is_empty() and ends_logged(since) == [diversion_ended]
+    expect notices_on("12").is_empty() and ends_logged(since) == [ended("Diverted")]
   })
 }
 
 test "an ended notice stays down if the clock is set back" with scenarios {
-  polling_every(1s, () => {
+  play(() => {
     entry = diverted("08:00", from_now(each(-5s, 3s)))
     was_shown = seen_after("rail", [entry]) == ["Diverted"]
     wait(3s)
@@ -836,27 +844,27 @@ test "an ended notice stays down if the clock is set back" with scenarios {
 }
 
 test "a failing disk doesn't keep a notice up, and its end is saved later" with scenarios {
-  polling_every(1s, () => {
+  play(() => {
     since = checkpoint()
     _ = seen_after("rail", [diverted("08:00", from_now(3s))])
     set_disk_fault(each(:full, :error))
     wait(5s)
-    expect notices_on("12").is_empty() and ends_logged(since) == [diversion_ended]
+    expect notices_on("12").is_empty() and ends_logged(since) == [ended("Diverted")]
     expect since.log_lines().count(line => line.contains("an end couldn't be saved yet")) == 1
 
     move_clock(-1h)
     set_disk_fault(:ok)
-    wait(next_poll)
+    wait(quick_poll)
     serve("rail", [])
     restart(:power_loss)
     expect notices_on("12").is_empty()
-    expect ends_logged(since) == [diversion_ended, "{diversion_ended} recovered=true"]
+    expect ends_logged(since) == [ended("Diverted"), "{ended("Diverted")} recovered=true"]
     expect logged_at_restart(:kill).is_empty()
   })
 }
 
 test "whatever fails, a notice ends for good, and the log says so" with scenarios {
-  polling_every(1s, () => {
+  play(() => {
     since = checkpoint()
     _ = seen_after("rail", [diverted("08:00", from_now(3s))])
     simulate(() => wait(3s))
@@ -870,7 +878,7 @@ test "whatever fails, a notice ends for good, and the log says so" with scenario
 }
 
 test "whether an extension or the end comes first, readers and a restart agree" with scenarios {
-  polling_every(1s, () => {
+  play(() => {
     since = checkpoint()
     end = from_now(3s)
     _ = seen_after("rail", [diverted("08:00", end)])
@@ -882,7 +890,7 @@ test "whether an extension or the end comes first, readers and a restart agree" 
     })))
 
     seen = notices_on("12")
-    expect seen.is_empty() == (ends_logged(since) == [diversion_ended])
+    expect seen.is_empty() == (ends_logged(since) == [ended("Diverted")])
     for history in histories {
       var changes = [["Diverted"]] + history + [seen]
       changes.dedup()
@@ -921,7 +929,7 @@ fn DatedEntry.carried(self, now: Int) -> Carried {
 test "dated notices do what the model says, across restarts and changes of the clock" (
   rounds: DatedRounds,
 ) with scenarios {
-  polling_every(1s, () => {
+  play(() => {
     var model = Model {}, now = 1_000_000
     for round in rounds {
       seen = seen_after(round.agency.name, round.entries.map(entry => entry.json()))
@@ -944,30 +952,22 @@ test "dated notices do what the model says, across restarts and changes of the c
   })
 }
 
-// The tests from here on are of `seconds_until_stale`. A scene is given a whole second to count
-// from.
-fn stale_after(seconds: Int?, scene: fn(Moment)) {
-  run_with(config_file(1s, seconds), () => {
-    zero = Moment.from_ms(checkpoint().at).round_down(1s) + 1s
-    _ = seen_at(zero)
-    scene(zero)
-  })
-}
-
+// The tests from here on are of `seconds_until_stale`.
 fn seen_at(time: Moment) -> List<Text> {
-  wait(time - Moment.from_ms(checkpoint().at))
+  wait_until(time)
   notices_on("12")
 }
 
 fn start_with(stale_after: Int?) {
-  write_file("feeds.json", config_file(1s, stale_after))
+  write_file("feeds.json", Setup { stale_after }.json())
   start([])
 }
 
 fn ended(text: Str) -> Text { "info: ended text=\"{text}\" route=\"12\"" }
 
 test "an undated notice goes stale, though feeds repeat and copy it" with scenarios {
-  stale_after(10, zero => {
+  play(Setup { stale_after: 10 }, () => {
+    zero = wait_for_whole_second()
     since = checkpoint()
     serve("rail", [listed("Signal failure")])
     _ = seen_at(zero + 5s)
@@ -980,7 +980,8 @@ test "an undated notice goes stale, though feeds repeat and copy it" with scenar
 }
 
 test "a dated notice goes stale by its date, and isn't shown if it already has" with scenarios {
-  stale_after(10, zero => {
+  play(Setup { stale_after: 10 }, () => {
+    zero = wait_for_whole_second()
     serve("rail", [listed("A", issued: "{zero - 4s}"), listed("B", issued: "{zero - 1h}")])
     expect consistently(2500ms, () => not notices_on("12").has("B"))
     expect seen_at(zero + 3s) == ["A"]
@@ -991,7 +992,8 @@ test "a dated notice goes stale by its date, and isn't shown if it already has" 
 }
 
 test "an agency's own end stands, whether it's sooner or later" with scenarios {
-  stale_after(10, zero => {
+  play(Setup { stale_after: 10 }, () => {
+    zero = wait_for_whole_second()
     serve("rail", [
       listed("A", issued: "{zero - 1h}", ends: "{zero + 24h}"),
       listed("B", issued: "{zero}", ends: "{zero + 4s}"),
@@ -1004,7 +1006,8 @@ test "an agency's own end stands, whether it's sooner or later" with scenarios {
 }
 
 test "a notice that's issued again goes stale by its new date" with scenarios {
-  stale_after(10, zero => {
+  play(Setup { stale_after: 10 }, () => {
+    zero = wait_for_whole_second()
     since = checkpoint()
     serve("rail", [listed("Diverted", issued: "{zero}")])
     _ = seen_at(zero + 6s)
@@ -1016,7 +1019,8 @@ test "a notice that's issued again goes stale by its new date" with scenarios {
 }
 
 test "a replacement has its own count, and a stale one still withdraws its target" with scenarios {
-  stale_after(10, zero => {
+  play(Setup { stale_after: 10 }, () => {
+    zero = wait_for_whole_second()
     since = checkpoint()
     targets = [listed("Lift closed"), listed("Stop moved")]
     _ = seen_after("rail", targets)
@@ -1034,7 +1038,8 @@ test "a replacement has its own count, and a stale one still withdraws its targe
 }
 
 test "turning the setting on applies it to the notices that are up" with scenarios {
-  stale_after(none, zero => {
+  play(() => {
+    zero = wait_for_whole_second()
     since = checkpoint()
     serve("rail", [listed("Old")])
     _ = seen_at(zero + 12s)
@@ -1059,7 +1064,8 @@ test "a bad seconds_until_stale stops the start" with scenarios {
 }
 
 test "raising or removing the setting extends what's up, and brings nothing back" with scenarios {
-  stale_after(10, zero => {
+  play(Setup { stale_after: 10 }, () => {
+    zero = wait_for_whole_second()
     since = checkpoint()
     entries = [listed("Ended"), listed("Never shown", issued: "{zero - 10s}")]
     _ = seen_after("rail", entries)
@@ -1080,7 +1086,8 @@ test "raising or removing the setting extends what's up, and brings nothing back
 }
 
 test "a restart doesn't restart the count" with scenarios {
-  stale_after(10, zero => {
+  play(Setup { stale_after: 10 }, () => {
+    zero = wait_for_whole_second()
     _ = seen_after("rail", [listed("A")])
     _ = seen_at(zero + 5s)
     restart(each(Stop.all))
@@ -1091,16 +1098,13 @@ test "a restart doesn't restart the count" with scenarios {
 
 test "a notice from before dates counts from the first start, whenever the setting comes"
     with scenarios {
-  stale_after(each(10, none), zero => {
-    kill()
-    main_host().run_function(() => old_journal.save_replacement("old"))
-    wait(zero + 1h - Moment.from_ms(checkpoint().at))
-    start(["DATA=old"])
+  play(Setup { stale_after: each(10, none) }, () => {
+    zero = wait_for_whole_second()
+    start_on_old(old_journal.undated_replacement(), start_at: zero + 1h)
     expect seen_at(zero + 1h + 5s) == ["Lift open"]
 
     kill()
-    write_file("feeds.json", config_file(1s, 10))
-    start(["DATA=old"])
+    start_with(10)
     expect seen_at(zero + 1h + 9900ms) == ["Lift open"]
     expect seen_at(zero + 1h + 10100ms).is_empty()
   })
@@ -1108,7 +1112,8 @@ test "a notice from before dates counts from the first start, whenever the setti
 
 test "the setting applies though the disk is full, and what it ended is saved later"
     with scenarios {
-  stale_after(none, zero => {
+  play(() => {
+    zero = wait_for_whole_second()
     _ = seen_after("rail", [listed("Old")])
     _ = seen_at(zero + 12s)
     send_sigterm()
@@ -1117,7 +1122,7 @@ test "the setting applies though the disk is full, and what it ended is saved la
     expect notices_on("12").is_empty()
 
     set_disk_fault(:ok)
-    wait(next_poll)
+    wait(quick_poll)
     power_loss()
     start_with(none)
     expect consistently(2s, () => notices_on("12").is_empty())
@@ -1126,7 +1131,8 @@ test "the setting applies though the disk is full, and what it ended is saved la
 
 test "whatever fails, a stale notice stays down without the setting, and the log says so"
     with scenarios {
-  stale_after(3, _ => {
+  play(Setup { stale_after: 3 }, () => {
+    wait_for_whole_second()
     since = checkpoint()
     _ = seen_after("rail", [listed("A")])
     simulate(() => wait(3s))
@@ -1156,7 +1162,8 @@ test "notices go stale as the model says, across restarts that change the settin
   first_limit: Limit?,
   rounds: [StaleRound; 4],
 ) with scenarios {
-  stale_after(first_limit?.seconds, zero => {
+  play(Setup { stale_after: first_limit?.seconds }, () => {
+    zero = wait_for_whole_second()
     var model = Model { seconds_until_stale: first_limit?.seconds }
     for number, round in rounds {
       began = zero + 10s * number
@@ -1197,17 +1204,17 @@ test "notices go stale as the model says, across restarts that change the settin
 }
 
 // The tests from here on are of copies of one issue that give different ends.
-const a_day = 24h
 const week_in_seconds = 604_800
 
 test "an end counts though another feed's copy was stale when it arrived" with scenarios {
-  stale_after(week_in_seconds, zero => {
+  play(Setup { stale_after: week_in_seconds }, () => {
+    zero = wait_for_whole_second()
     since = checkpoint()
     texts = ["Bridge closed", "Stop moved"]
-    issued = "{zero - a_day * 30}"
+    issued = "{zero - day * 30}"
     expect seen_after("bus", texts.map(text => listed(text, issued: issued))).is_empty()
     expect seen_after("bus", [listed("Stop back", "Stop moved", "{zero - 1h}")]) == ["Stop back"]
-    with_ends = texts.map(text => listed(text, issued: issued, ends: "{zero + a_day * 30}"))
+    with_ends = texts.map(text => listed(text, issued: issued, ends: "{zero + day * 30}"))
     expect seen_after("rail", with_ends) == ["Bridge closed", "Stop back"]
 
     serve("rail", [])
@@ -1222,11 +1229,12 @@ test "an end counts though another feed's copy was stale when it arrived" with s
 }
 
 test "of two periods in one poll, the later counts in either order" with scenarios {
-  stale_after(none, zero => {
+  play(() => {
+    zero = wait_for_whole_second()
     since = checkpoint()
     for (issued, first_end, second_end) in [
-      (zero - a_day * 10, zero - a_day, zero + a_day * 5),
-      (zero - 1h, zero - 1m, zero + a_day * 12),
+      (zero - day * 10, zero - day, zero + day * 5),
+      (zero - 1h, zero - 1m, zero + day * 12),
     ] {
       var entries = [first_end, second_end].map(
         end => listed("No weekend trains", issued: "{issued}", ends: "{end}")
@@ -1243,8 +1251,9 @@ test "of two periods in one poll, the later counts in either order" with scenari
 }
 
 test "an end is too late for an issue that has come off the answers" with scenarios {
-  stale_after(10, zero => {
-    tomorrow = "{zero + a_day}"
+  play(Setup { stale_after: 10 }, () => {
+    zero = wait_for_whole_second()
+    tomorrow = "{zero + day}"
     first = [listed("A", issued: "{zero}"), listed("B", issued: "{zero - 1h}", ends: tomorrow)]
     expect seen_after("rail", first) == ["A", "B"]
     expect seen_after("rail", [listed("B", issued: "{zero - 1m}", ends: "{zero - 1m}")]) == ["A"]
@@ -1261,25 +1270,27 @@ test "an end is too late for an issue that has come off the answers" with scenar
   })
 }
 
-// Starts afresh on what the version before this rule saved.
-fn start_on_old(events: List<old_journal.Event>) {
+// Starts afresh on a journal that an earlier version saved. The scene's later starts use it too.
+fn start_on_old(records: old_journal.Records, start_at: Moment? = none) {
   kill()
-  main_host().run_function(() => old_journal.save_events("old", events))
+  main_host().run_function(() => old_journal.save("old", records))
+  if start_at is some(time) { wait_until(time) }
   start(["DATA=old"])
 }
 
 test "a notice that an old journal hides goes up once its end is listed again" with scenarios {
-  stale_after(week_in_seconds, zero => {
-    (issued, end) = (zero - a_day * 30, zero + a_day * 30)
+  play(Setup { stale_after: week_in_seconds }, () => {
+    zero = wait_for_whole_second()
+    (issued, end) = (zero - day * 30, zero + day * 30)
     (date, now) = (issued.seconds(), zero.seconds())
     periods = [now - 1, end.seconds()].map(ends => Notice("12", "Works", issued: date, ends: ends))
     stale = ["Bridge closed", "Stop moved"].map(text => Notice("12", text, issued: date))
-    start_on_old([
+    start_on_old(old_journal.records_of([
       :stale_after(week_in_seconds),
       :poll("bus", stale + periods, now),
       :poll("bus", [Notice("12", "Stop back", "Stop moved", now - 3600)], now),
       :logged("bus"),
-    ])
+    ]))
     expect notices_on("12") == ["Stop back"]
 
     since = checkpoint()
@@ -1290,34 +1301,37 @@ test "a notice that an old journal hides goes up once its end is listed again" w
     expect not since.was_logged("first carried")
 
     serve("rail", [])
-    kill()
-    start(["DATA=old"])
+    restart(:kill)
     expect notices_on("12") == ["Bridge closed", "Stop back", "Works"]
   })
 }
 
 test "a notice that came off the answers in an old journal stays off" with scenarios {
-  stale_after(none, zero => {
+  play(() => {
+    zero = wait_for_whole_second()
     now = zero.seconds()
     up = [Notice("12", "A", issued: now - 90, ends: now - 20), Notice("12", "B", issued: now - 99)]
 
     // That version took B off at the first of these, and ignored the second.
     periods = [now - 60, now + 999].map(ends => Notice("12", "B", issued: now - 90, ends: ends))
-    start_on_old([:poll("rail", up, now - 40), :poll("rail", periods, now - 30), :ends(now - 20)])
+    start_on_old(old_journal.records_of([
+      :poll("rail", up, now - 40),
+      :poll("rail", periods, now - 30),
+      :ends(now - 20),
+    ]))
     expect notices_on("12").is_empty()
 
-    late = ["A", "B"].map(text => listed(text, issued: "{zero - 90s}", ends: "{zero + a_day}"))
+    late = ["A", "B"].map(text => listed(text, issued: "{zero - 90s}", ends: "{zero + day}"))
     expect seen_after("bus", late).is_empty()
     expect seen_after("bus", [listed("B", issued: "{zero}")]) == ["B"]
   })
 }
 
 // The tests from here on are of a disk that's slow, and holds everything else up meanwhile.
-fn now_in_scene() -> Moment { Moment.from_ms(checkpoint().at) }
-
 test "readers who waited for a slow save aren't shown what ended meanwhile" with scenarios {
   is_stale = each(false, true)
-  stale_after(if is_stale { 11 } else { none }, zero => {
+  play(Setup { stale_after: if is_stale { 11 } else { none } }, () => {
+    zero = wait_for_whole_second()
     first = listed("First", issued: "{zero}", ends: "{zero + 2s}")
     second = listed("Diverted", issued: "{zero}", ends: "{zero + 11s}")
     expect seen_after("rail", [first, if is_stale { listed("Diverted") } else { second }]).size == 2
@@ -1325,7 +1339,7 @@ test "readers who waited for a slow save aren't shown what ended meanwhile" with
     // The first end takes two saves, and "Diverted" ends during the second. No poll comes first.
     for feed in ["rail", "bus"] { set_peer(feed, :down) }
     set_disk_fault(:slow(7s))
-    wait(zero + 15s - now_in_scene())
+    wait_until(zero + 15s)
     set_disk_fault(:ok)
     answers = tasks.map_index(12, _ => anonymous().get("/routes/12/notices").body)
     expect answers == List.filled(12, `{"notices":[]}`)
@@ -1349,7 +1363,8 @@ test "however slow the disk, an answer has what's running, and nothing that ende
   asked: [Second; 3],
   has_feeds: Bool,
 ) with scenarios {
-  stale_after(9, zero => {
+  play(Setup { stale_after: 9 }, () => {
+    zero = wait_for_whole_second()
     var entries: List<Text> = [listed("Stale", issued: "{zero}")]
     var times: List<(Text, Moment)> = [("Stale", zero + 9s)]
     for number, end in ends {
@@ -1365,11 +1380,11 @@ test "however slow the disk, an answer has what's running, and nothing that ende
     set_disk_fault(:slow(stall.length), optional: true)
     (_, answers) = tasks.all(
       () => {
-        wait(zero + 1s * slow_until - now_in_scene())
+        wait_until(zero + 1s * slow_until)
         set_disk_fault(:ok)
       },
       () => tasks.map(asked, second => {
-        wait(zero + 1s * second - now_in_scene())
+        wait_until(zero + 1s * second)
         began = now_in_scene()
         (began, anonymous().with_timeout(1h).get("/routes/12/notices").body, now_in_scene())
       }),

@@ -3,16 +3,22 @@ import bytes { Bytes }
 import server/wal
 import ./notice { Notice }
 
+pub type Records = List<List<u8>>
+
+pub fn save(folder: Path, records: Records) {
+  var log = wal.open_blocking(folder, "notices", _ => true)
+  for record in records { log.append(record) }
+}
+
 data SavedPoll { feed: Text, notices: List<UndatedNotice>, keeps_every_link: Bool = true }
 data UndatedNotice { route: Text, text: Text, target: Text? }
 
 SavedPoll is Bytes
 
-// Saves a poll in which "Lift open" replaces "Lift closed", as the version before dates did.
-pub fn save_replacement(folder: Path) {
+// A poll in which "Lift open" replaces "Lift closed", as the version before dates saved it.
+pub fn undated_replacement() -> Records {
   notices = [UndatedNotice { route: "12", text: "Lift open", target: "Lift closed" }]
-  var log = wal.open_blocking(folder, "notices", _ => true)
-  log.append(bytes.encode(SavedPoll { feed: "rail", notices }))
+  [bytes.encode(SavedPoll { feed: "rail", notices })]
 }
 
 // The records of the version in which an issue stayed down once one copy had ended or was stale.
@@ -30,7 +36,6 @@ Record is Bytes {
   fn upgrade(take _old: SavedPoll) -> Record { Record { event: :ends(0) } }  // None is read.
 }
 
-pub fn save_events(folder: Path, events: [Event]) {
-  var log = wal.open_blocking(folder, "notices", _ => true)
-  for event in events { log.append(bytes.encode(Record { event })) }
+pub fn records_of(events: [Event]) -> Records {
+  events.map(event => bytes.encode(Record { event }))
 }
