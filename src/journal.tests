@@ -37,3 +37,23 @@ test "old polls are applied as of the first start, at every start"
     _ = tasks.sleep(1h)
   }
 }
+
+test "each record is written as earlier versions wrote it" {
+  notices = [Notice("12", "B", "A", issued: 1, ends: 2)]
+  written = [
+    encode_poll("rail", notices, 3),
+    encode(:logged("rail")),
+    encode(:first_start(4)),
+    encode(:ends(5)),
+    encode(:ends_logged),
+    encode(:stale_after(6)),
+  ]
+  expect written == old_journal.records_of([
+    :poll_with_late_ends("rail", notices, 3),
+    :logged("rail"),
+    :first_start(4),
+    :ends(5),
+    :ends_logged,
+    :stale_after(6),
+  ])
+}

@@ -21,13 +21,17 @@ pub fn undated_replacement() -> Records {
   [bytes.encode(SavedPoll { feed: "rail", notices })]
 }
 
-// The records of the version in which an issue stayed down once one copy had ended or was stale.
+// The records since notices have had dates, by the names that they have on the disk.
 data Record { event: Event }
 
 pub type Event =
+  // From the versions in which an issue stayed down once one copy had ended or was stale.
   | poll(feed: Text, notices: List<Notice>, arrived: Int)
+  | poll_with_late_ends(feed: Text, notices: List<Notice>, arrived: Int)
   | logged(feed: Text)
+  | first_start(Int)
   | ends(Int)
+  | ends_logged
   | stale_after(Int?)
 
 Record is Bytes {

@@ -1,8 +1,8 @@
 // What readers are told.
 import tasks
-import server/scenarios { Peers, anonymous, wait }
+import server/scenarios { Peers, anonymous, wait, write_bytes }
 import ./helpers/agencies { Agencies, closed, closed_respaced, delays, reopened, serve }
-import ./helpers/scene { Setup, notices_on, play, slow_poll }
+import ./helpers/scene { Setup, notices_on, play, seen_after, slow_poll }
 
 with Peers = Agencies {}
 
@@ -49,5 +49,24 @@ test "readers who ask during a replacement see the old notice, and then the new 
       changes.dedup()
       expect changes == [["Lift closed"], ["Lift open"]]
     }
+  })
+}
+
+test "HEAD gets the headers of GET, on one connection, and other requests are refused"
+    with scenarios {
+  play(() => {
+    _ = seen_after("rail", [closed])
+    for (method, body) in [("HEAD", ""), ("GET", `{"notices":["Lift closed"]}`)] {
+      request = "{method} /routes/12/notices HTTP/1.1\r\nhost: 127.0.0.1\r\n\r\n"
+      sent = write_bytes("reader", request, 1s)
+      expect not sent.is_closed()
+      (head, rest) = sent.bytes().utf8_lossy().cut_text("\r\n\r\n")
+      expect head.starts_with("HTTP/1.1 200 ") and rest == body
+      expect head.lines().has("content-type: application/json")
+      expect head.lines().has("content-length: 27")
+    }
+
+    expect anonymous().post("/routes/12/notices", "").status() == 405
+    expect anonymous().get("/routes/12").status() == 404
   })
 }

@@ -72,3 +72,15 @@ test "an undated replacement withdraws what was issued before it arrived" with s
     expect_only_a_later_closure_to_show(restarts: each(false, true))
   })
 }
+
+test "a time may have a space for its T, and an offset with no colon" with scenarios {
+  play(() => {
+    since = checkpoint()
+    expect seen_after("rail", [
+      listed("B", "A", "2026-03-01 09:00:00+0100"),
+      listed("A", issued: "2026-03-01T08:00:00Z"),
+    ]) == ["B"]
+    expect seen_after("rail", [listed("A", issued: "2026-03-01T08:00:01Z")]) == ["A", "B"]
+    expect not since.log_lines().any(line => line.starts_with("warn"))
+  })
+}

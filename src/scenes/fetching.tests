@@ -1,4 +1,5 @@
 // Fetching and reading feeds, including slow, broken and moved ones.
+import gzip
 import server/scenarios {
   Behavior, Checkpoint, FakeResponse, Peers, checkpoint, consistently, peer_address, set_peer,
   set_peer_behavior, wait,
@@ -7,7 +8,7 @@ import ./helpers/agencies {
   Agencies, at, closed, document, feed_path, from_now, listed, redirect, reopened, respond_with,
   serve,
 }
-import ./helpers/scene { Setup, notices_on, play, seen_after, slow_poll }
+import ./helpers/scene { Setup, notices_on, play, quick_poll, route_log, seen_after, slow_poll }
 
 with Peers = Agencies {}
 
@@ -170,5 +171,18 @@ test "an entry counts whatever its times are, and only a null isn't warned of" w
     entry = "\{\"route\": \"12\", \"text\": \"A\", \"{field}\": {value}}"
     expect seen_after("rail", [entry]) == ["A"]
     expect since.was_logged("ignored unreadable times") == (value != "null")
+  })
+}
+
+test "a gzipped feed is read, and only the log cuts a long notice short" with scenarios {
+  play(() => {
+    since = checkpoint()
+    text = "x".repeat(1500)
+    binary_body = gzip.compress(document([listed(text)]))
+    respond_with("rail", FakeResponse { headers: [("content-encoding", "gzip")], binary_body })
+    wait(quick_poll)
+    expect notices_on("12") == [text]
+    expect route_log(since)
+      == ["info: first carried text=\"{text[..1000]}...\" status=active feed=\"rail\" route=\"12\""]
   })
 }

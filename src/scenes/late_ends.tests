@@ -1,6 +1,6 @@
 // Copies of one issue that give different ends.
 import server/scenarios { Peers, checkpoint, consistently, day }
-import ./helpers/agencies { Agencies, listed, serve }
+import ./helpers/agencies { Agencies, from_now, listed, serve }
 import ./helpers/scene {
   Setup, Stop, ends_logged, notices_on, play, restart, route_log, seen_after, seen_at, start_with,
   stop_by, wait_for_whole_second, week_in_seconds,
@@ -69,5 +69,22 @@ test "an end is too late for an issue that has come off the answers" with scenar
     stop_by(each(Stop.all))
     start_with(none)
     expect consistently(2s, () => notices_on("12").is_empty())
+  })
+}
+
+test "an issue that goes up and down in one poll hasn't come off the answers" with scenarios {
+  play(() => {
+    since = checkpoint()
+    issued = from_now(-1h)
+    expect seen_after("rail", [
+      listed("Diverted", issued: from_now(-2h)),
+      listed("Diverted", issued: issued, ends: from_now(-1m)),
+    ]).is_empty()
+    expect seen_after("bus", [listed("Diverted", issued: issued, ends: from_now(day))])
+      == ["Diverted"]
+    expect ends_logged(since).is_empty()
+    expect route_log(since).filter(line => line.contains(` feed="bus"`)) == [
+      `info: dropped a copy text="Diverted" status=active first_feed="rail" feed="bus" route="12"`,
+    ]
   })
 }

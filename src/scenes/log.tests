@@ -2,7 +2,8 @@
 import server/scenarios { Peers, checkpoint, kill, set_disk_fault, start, wait }
 import ./helpers/agencies { Agencies, closed, closed_respaced, delays, listed, reopened, serve }
 import ./helpers/scene {
-  Setup, Stop, logged_after, logged_at_restart, notices_on, play, restart, slow_poll,
+  Setup, Stop, logged_after, logged_at_restart, route_log, seen_after, notices_on, play, restart,
+  slow_poll,
 }
 
 with Peers = Agencies {}
@@ -99,5 +100,17 @@ test "a poll that isn't known to have been logged is logged at the next start on
       `info: withdrew text="Lift closed" replacement="Lift open" feed="bus" route="12" recovered=true`,
     ]
     expect logged_at_restart(:kill).is_empty()
+  })
+}
+
+test "a target that its poll lists after its replacement is logged as unseen" with scenarios {
+  play(() => {
+    since = checkpoint()
+    expect seen_after("rail", [listed("Lift open", "Lift closed"), closed]) == ["Lift open"]
+    expect route_log(since) == [
+      `info: first carried text="Lift open" status=active feed="rail" route="12"`,
+      `info: withdrew text="Lift closed" replacement="Lift open" status=unseen feed="rail" route="12"`,
+      `info: first carried text="Lift closed" status=withdrawn feed="rail" route="12"`,
+    ]
   })
 }

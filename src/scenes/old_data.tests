@@ -89,3 +89,25 @@ test "a notice that came off the answers in an old journal stays off" with scena
     expect seen_after("bus", [listed("B", issued: "{zero}")]) == ["B"]
   })
 }
+
+test "a journal in today's format keeps its withdrawals, and what a later end can put up"
+    with scenarios {
+  play(Setup { stale_after: week_in_seconds }, () => {
+    zero = wait_for_whole_second()
+    issued = zero - day * 30
+    notices = [
+      Notice("12", "Lift closed"),
+      Notice("12", "Lift open", "Lift closed"),
+      Notice("12", "Bridge closed", issued: issued.seconds()),
+    ]
+    start_on_old(old_journal.records_of([
+      :stale_after(week_in_seconds),
+      :poll_with_late_ends("rail", notices, zero.seconds()),
+      :logged("rail"),
+    ]))
+    expect notices_on("12") == ["Lift open"]
+
+    bridge = listed("Bridge closed", issued: "{issued}", ends: "{zero + day}")
+    expect seen_after("bus", [listed("Lift closed"), bridge]) == ["Bridge closed", "Lift open"]
+  })
+}

@@ -2,7 +2,7 @@
 import server/scenarios {
   Peers, anonymous, checkpoint, consistently, power_loss, send_sigterm, set_disk_fault, wait,
 }
-import ./helpers/agencies { Agencies, listed, serve }
+import ./helpers/agencies { Agencies, from_now, listed, serve }
 import ./helpers/scene {
   Setup, Stop, ended, ends_logged, notices_on, play, quick_poll, restart, route_log, seen_after,
   seen_at, start_with, stop_by, wait_for_whole_second,
@@ -164,5 +164,17 @@ test "whatever fails, a stale notice stays down without the setting, and the log
     start_with(none)
     expect consistently(2s, () => notices_on("12").is_empty())
     expect not ends_logged(since).is_empty()
+  })
+}
+
+test "an old dated copy takes an undated notice off the answers for good" with scenarios {
+  play(Setup { stale_after: 600 }, () => {
+    since = checkpoint()
+    issued = from_now(-1h)
+    expect seen_after("rail", [listed("Lift closed")]) == ["Lift closed"]
+    expect seen_after("bus", [listed("Lift closed", issued: issued)]).is_empty()
+    expect seen_after("rail", [listed("Lift closed", issued: issued, ends: from_now(24h))])
+      .is_empty()
+    expect ends_logged(since) == [`info: ended text="Lift closed" feed="bus" route="12"`]
   })
 }
