@@ -1,0 +1,244 @@
+// Receiving one of a poll's entries.
+part of board
+
+// What receiving a notice did.
+pub data Receipt {
+  earlier_feed: Text?,  // the feed that first carried it, if it's a copy
+  status: Status,
+  was_cut_short: Bool,  // Readers saw the notice, and this copy gave it an end that has passed.
+  effect: Effect,
+  is_target_unseen: Bool = false,  // No feed has carried the words that it replaces, on its route.
+}
+
+// `was_shown` is whether the notice's words were up just before its poll.
+fn Board.receive(
+  edit self,
+  feed: Str,
+  notice: Notice,
+  now: Date,
+  was_shown: Bool,
+  edit steps_left: Steps,
+) -> Receipt {
+  // A notice is active unless it had been withdrawn or has ended. Its first feed keeps the credit.
+  spec was = (old self).standing(notice.route, notice.text)
+  claim @standing(notice.route, notice.text)
+    == was.after_entry(feed, notice, now, @stale_after, was_shown)
+  claim @stale_after == old @stale_after
+
+  // Only a later issue restarts the count.
+  claim if was.is_active and notice.issued <= was.date and notice.ends is none {
+    @standing(notice.route, notice.text) == was
+  }
+
+  // A replacement withdraws its target as of its date, or its first arrival. One that goes back
+  // withdraws nothing, and nor need one that's withdrawn itself, once the poll has run out of
+  // steps for that kind of target.
+  claim if notice.target is some(target) and target != notice.text {
+    before = (old self).standing(notice.route, target)
+    after = @standing(notice.route, target)
+    through = before.reach_of(notice.issued, now)
+    is_due = not (old self).has_link(notice.route, target, notice.text, notice.issued)
+      and before.is_open_to(through)
+    goes_back = (old self).goes_back(notice, target)
+    is_in_doubt =
+      steps_left.have_run_out(before.is_withdrawn()) and @is_withdrawn(notice.route, notice.text)
+    (after == before.after_withdrawal(through) and is_due and not goes_back)
+      or (after == before and (not is_due or goes_back or is_in_doubt))
+  }
+
+  // Only a target that's still to be withdrawn uses up the steps that could leave another up.
+  claim steps_left.to_withdraw == old steps_left.to_withdraw
+    or (notice.target is some(target)
+      and (target == notice.text or not (old self).is_withdrawn(notice.route, target)))
+
+  // The links are exactly the replacements that have been received.
+  claim every route: Text, target: Text, text: Text, issued: Date {
+    @has_link(route, target, text, issued)
+      == ((old self).has_link(route, target, text, issued)
+        or (route == notice.route
+          and text == notice.text
+          and target == notice.target
+          and (issued == notice.issued or issued == undated)))
+  }
+
+  // Nothing else appears, is withdrawn or changes its credit.
+  claim every route: Text, text: Text {
+    if route != notice.route or (text != notice.text and text != notice.target) {
+      @standing(route, text) == (old self).standing(route, text)
+    }
+  }
+
+  // The receipt, which is what gets logged, tells the truth.
+  claim result.earlier_feed == if was.is_new(notice.issued) { none } else { was.first_feed }
+  claim (result.status is :active) == @standing(notice.route, notice.text).is_active
+  claim (result.status is :withdrawn) == @is_withdrawn(notice.route, notice.text)
+  claim result.was_cut_short == (was_shown and was.is_active and result.status is :ended)
+  claim (result.effect is :withdrew)
+    == (notice.target is some(target)
+      and @is_withdrawn(notice.route, target)
+      and not (old self).is_withdrawn(notice.route, target))
+  claim (result.effect is :refused)
+    == (notice.target is some(target)
+      and not @is_withdrawn(notice.route, target)
+      and (@standing(notice.route, target).date <= notice.issued
+        or (notice.issued == undated
+          and not (old self).has_link(notice.route, target, notice.text, undated))))
+
+  claim result.is_target_unseen
+    == (notice.target is some(target) and @standing(notice.route, target).first_feed is none)
+
+  claim not @is_news(notice)
+  claim every other: Notice {
+    if @is_news(other) { (old self).is_news(other) }
+  }
+
+  // So the journal can leave out whatever isn't news.
+  claim if not (old self).is_news(notice) {
+    identical(self, old self) and steps_left == old steps_left
+  }
+
+  proof entries_make_no_news(was, feed, notice, now, @stale_after, was_shown)
+
+  id = @id_for(notice.text)
+  var receipt = @add(feed, notice, id, now, was_shown)
+  if notice.target is some(target) {
+    target_id = @id_for(target)
+    proof entries_keep_chains(old self, self, notice, target)
+    receipt.effect = @replace(notice, id, target, target_id, now, edit steps_left)
+    receipt.is_target_unseen = @routes.get(notice.route)?.first_feeds.get(target_id) is none
+  }
+
+  receipt
+}
+
+fn Board.id_for(edit self, text: Str) -> TextId {
+  claim @texts.id_of(text) == result
+  claim (old @texts).id_of(text) is none or identical(self, old self)
+  claim identical(@routes, old @routes) and @stale_after == old @stale_after
+  claim every other: Text {
+    if (old @texts).id_of(other) is some(id) { @texts.id_of(other) == id }
+  }
+
+  claim every route: Text, other: Text {
+    @standing(route, other) == (old self).standing(route, other)
+  }
+
+  claim every route: Text, target: Text, other: Text, issued: Date {
+    @has_link(route, target, other, issued) == (old self).has_link(route, target, other, issued)
+  }
+
+  id = @texts.add(text)
+  proof new_ids_change_nothing(old self, self)
+  id
+}
+
+// Applies all of an entry but its target.
+fn Board.add(
+  edit self,
+  feed: Str,
+  notice: Notice,
+  id: TextId,
+  now: Date,
+  was_shown: Bool,
+) -> Receipt {
+  proved require @texts.id_of(notice.text) == id
+  spec was = (old self).standing(notice.route, notice.text)
+  claim @standing(notice.route, notice.text)
+    == was.after_entry(feed, notice, now, @stale_after, was_shown)
+  claim every route: Text, text: Text {
+    if route != notice.route or text != notice.text {
+      @standing(route, text) == (old self).standing(route, text)
+    }
+  }
+
+  claim every route: Text, target: Text, text: Text, issued: Date {
+    @has_link(route, target, text, issued) == (old self).has_link(route, target, text, issued)
+  }
+
+  claim identical(@texts, old @texts) and @stale_after == old @stale_after
+  claim if (old @routes).get(notice.route) is some(before) {
+    @routes.get(notice.route) is some(after)
+      and identical(after.history.links, before.history.links)
+  }
+
+  claim result.earlier_feed == if was.is_new(notice.issued) { none } else { was.first_feed }
+  claim (result.status is :active) == @standing(notice.route, notice.text).is_active
+  claim (result.status is :withdrawn) == @standing(notice.route, notice.text).is_withdrawn()
+  claim result.was_cut_short == (was_shown and was.is_active and result.status is :ended)
+  claim result.effect is :nothing and not result.is_target_unseen
+  claim if not was.is_changed_by(notice) { identical(self, old self) }
+
+  edit route = @routes.get_or_insert(notice.route, Route.new())
+  was_active = route.active.has(id)
+  earlier_end = route.end_of(id)
+  earlier_stale_at = route.stale_at(id, @stale_after)
+  earlier_feed = route.add(feed, id, notice, now, @stale_after, was_shown)
+  if route.end_of(id) is some(at) and at != earlier_end {
+    @schedule.add(End { at, route: notice.route, id })
+  }
+
+  // A later time waits until the earlier one comes up. Otherwise a feed that issues its notices
+  // again at every poll would fill the schedule.
+  if route.stale_at(id, @stale_after) is some(at)
+      and not (earlier_stale_at is some(earlier) and earlier <= at) {
+    @schedule.add(End { at, route: notice.route, id })
+  }
+
+  status = route.status_of(id)
+  was_cut_short = was_shown and was_active and status is :ended
+  Receipt { earlier_feed, status, was_cut_short, effect: :nothing }
+}
+
+fn Board.replace(
+  edit self,
+  notice: Notice,
+  id: TextId,
+  target: Str,
+  target_id: TextId,
+  now: Date,
+  edit steps_left: Steps,
+) -> Effect {
+  proved require @texts.id_of(notice.text) == id and @texts.id_of(target) == target_id
+  proved require @standing(notice.route, notice.text).first_feed is not none
+  proved require @standing(notice.route, notice.text).date >= notice.issued
+  spec before = (old self).standing(notice.route, target)
+  spec through = before.reach_of(notice.issued, now)
+  spec is_repeat = (old self).has_link(notice.route, target, notice.text, notice.issued)
+  spec is_due = not is_repeat and before.is_open_to(through)
+  spec goes_back = (old self).goes_back(notice, target)
+
+  claim (@standing(notice.route, target) == before.after_withdrawal(through)
+      and is_due
+      and not goes_back)
+    or (@standing(notice.route, target) == before
+      and (not is_due
+        or goes_back
+        or (steps_left.have_run_out(before.is_withdrawn())
+          and (old self).standing(notice.route, notice.text).is_withdrawn())))
+  claim if before.is_withdrawn() { steps_left.to_withdraw == old steps_left.to_withdraw }
+  claim every route: Text, text: Text {
+    if route != notice.route or text != target {
+      @standing(route, text) == (old self).standing(route, text)
+    }
+  }
+
+  claim every route: Text, a: Text, b: Text, issued: Date {
+    @has_link(route, a, b, issued)
+      == ((old self).has_link(route, a, b, issued)
+        or (route == notice.route
+          and a == target
+          and b == notice.text
+          and (issued == notice.issued or issued == undated)))
+  }
+
+  claim (result is :withdrew)
+    == (@standing(notice.route, target).is_withdrawn() and not before.is_withdrawn())
+  claim (result is :refused)
+    == (not @standing(notice.route, target).is_withdrawn()
+      and (is_due or before.date <= notice.issued))
+  claim @stale_after == old @stale_after
+  claim if is_repeat { identical(self, old self) and steps_left == old steps_left }
+
+  edit route = @routes.get(notice.route) else panic("the notice has been added")
+  route.replace(target_id, id, notice.issued, now, edit steps_left)
+}

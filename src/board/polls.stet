@@ -1,0 +1,98 @@
+// Receiving a whole poll.
+part of board
+
+// Careful: saved polls are replayed under these limits, so others could give another board.
+const steps_per_poll = Steps { to_withdraw: 1_000_000, to_withdraw_again: 1_000_000 }
+
+// Whether receiving the notice could change anything.
+fn Board.is_news(self, notice: Notice) -> Bool {
+  claim result
+    == (@standing(notice.route, notice.text).is_changed_by(notice)
+      or (notice.target is some(target)
+        and not @has_link(notice.route, target, notice.text, notice.issued)))
+
+  known = @routes.get(notice.route) else return true
+  id = @texts.id_of(notice.text) else return true
+  not known.first_feeds.has(id)
+    or notice.issued > known.history.date_of(id)
+    or known.is_later_end(id, notice)
+    or (notice.target is some(target)
+      and not @has_link(notice.route, target, notice.text, notice.issued))
+}
+
+pub fn Board.news_in(self, notices: [Notice]) -> List<Notice> {
+  notices.filter(notice => @is_news(notice))
+}
+
+// Applies the notices of a poll that arrived at `now`, in order. Pass them through
+// `notice.share_latest_ends` first, or one copy could take off a notice that the next extends.
+pub fn Board.receive_all(edit self, feed: Str, notices: [Notice], now: Date) -> List<Receipt> {
+  claim result.size == notices.size and @stale_after == old @stale_after
+  claim (old self).becomes(self, feed, notices, now)
+
+  claim if agree_on_ends(notices) {
+    every notice in notices {
+      was = (old self).standing(notice.route, notice.text)
+      @standing(notice.route, notice.text).counts_end_of(notice, was, now)
+    }
+  }
+
+  claim every route: Text, text: Text {
+    @standing(route, text).matches_answers((old self).standing(route, text))
+  }
+
+  // So a feed's repeats of these notices can be skipped.
+  claim every notice in notices { not @is_news(notice) }
+
+  were_shown = notices.map(notice => @shows(notice))
+  var steps_left = steps_per_poll, receipts = List<Receipt>()
+  for at, notice in notices {
+    invariant progress_after(old self, feed, notices[..at], now) is some(done)
+      and identical(done.board, self)
+      and done.steps_left == steps_left
+    invariant (old self).counts_ends_so_far(self, notices, at, now)
+
+    spec before = self
+    receipts.push(@receive(feed, notice, now, were_shown[at], edit steps_left))
+    proof ends_still_count(old self, before, self, feed, notices, at, now)
+  }
+
+  receipts
+}
+
+// Applies a poll as the versions did that ignored a later end for an unshown issue.
+pub fn Board.receive_without_late_ends(
+  edit self,
+  feed: Str,
+  notices: [Notice],
+  now: Date,
+) -> List<Receipt> {
+  claim @stale_after == old @stale_after
+  claim every route: Text, text: Text {
+    @standing(route, text).matches_answers((old self).standing(route, text))
+  }
+
+  were_shown = notices.map(notice => @shows(notice))
+  var steps_left = steps_per_poll, receipts = List<Receipt>()
+  for at, notice in notices {
+    invariant every route: Text, text: Text {
+      @standing(route, text).matches_answers((old self).standing(route, text))
+    }
+
+    is_late = @routes.get(notice.route) is some(known)
+      and @texts.id_of(notice.text) is some(id)
+      and known.has_unshown(id, notice.issued)
+    applied = if is_late { notice.without_end() } else { notice }
+    receipts.push(@receive(feed, applied, now, were_shown[at], edit steps_left))
+  }
+
+  receipts
+}
+
+fn Board.shows(self, notice: Notice) -> Bool {
+  claim result == @standing(notice.route, notice.text).is_active
+
+  @routes.get(notice.route) is some(known)
+    and @texts.id_of(notice.text) is some(id)
+    and known.active.has(id)
+}
