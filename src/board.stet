@@ -9,7 +9,7 @@ import ./links { Version }
 import ./notice { Notice, agree_on_ends }
 import ./route { Route, Status }
 import ./schedule { End, Schedule }
-import ./standing { Standing }
+import ./standing { Attempt, Standing }
 import ./texts { TextId, Texts }
 
 pub type Board {

@@ -2,7 +2,7 @@
 import ./dates { Date, Seconds, undated }
 import ./history { Effect, History, Steps }
 import ./notice { Notice }
-import ./standing { Standing }
+import ./standing { Attempt, Standing }
 import ./texts { TextId, Texts }
 
 pub type Route {
@@ -168,19 +168,17 @@ pub fn Route.replace(
   edit steps_left: Steps,
 ) -> Effect {
   proved require @first_feeds.has(replacement) and issued <= @history.date_of(replacement)
-  spec before = (old self).standing(target)
-  spec through = before.reach_of(issued, now)
-  spec is_repeat = (old @history).links.has(target, replacement, issued)
-  spec is_due = not is_repeat and before.is_open_to(through)
-  spec goes_back = (old @history).goes_back(target, replacement, issued)
+  spec attempt = Attempt {
+    target: (old self).standing(target),
+    issued,
+    now,
+    is_repeat: (old @history).links.has(target, replacement, issued),
+    goes_back: (old @history).goes_back(target, replacement, issued),
+  }
 
-  claim (@standing(target) == before.after_withdrawal(through) and is_due and not goes_back)
-    or (@standing(target) == before
-      and (not is_due
-        or goes_back
-        or (steps_left.have_run_out(before.is_withdrawn())
-          and (old self).standing(replacement).is_withdrawn())))
-  claim if before.is_withdrawn() { steps_left.to_withdraw == old steps_left.to_withdraw }
+  claim attempt.may_leave(@standing(target), (old self).standing(replacement), steps_left)
+  claim attempt.has_effect(result, @standing(target))
+  claim if attempt.target.is_withdrawn() { steps_left.to_withdraw == old steps_left.to_withdraw }
   claim every other: TextId {
     other == target or @standing(other) == (old self).standing(other)
   }
@@ -191,10 +189,7 @@ pub fn Route.replace(
         or (a == target and b == replacement and (date == issued or date == undated)))
   }
 
-  claim (result is :withdrew) == (@standing(target).is_withdrawn() and not before.is_withdrawn())
-  claim (result is :refused)
-    == (not @standing(target).is_withdrawn() and (is_due or before.date <= issued))
-  claim if is_repeat { identical(self, old self) and steps_left == old steps_left }
+  claim if attempt.is_repeat { identical(self, old self) and steps_left == old steps_left }
 
   effect = @history.replace(target, replacement, issued, now, edit steps_left)
   if effect is :withdrew {

@@ -1,5 +1,6 @@
 // The rules for issues, ends and withdrawals, as they apply to one text. Only claims use these.
 import ./dates { Date, Seconds, undated }
+import ./history { Effect, Steps }
 import ./notice { Notice }
 
 // All that a route knows of a text, apart from its links.
@@ -95,20 +96,6 @@ pub spec fn Standing.after_entry(
   }
 }
 
-// The date through which a replacement of these words withdraws them.
-pub spec fn Standing.reach_of(self, issued: Date, now: Date) -> Date {
-  if issued == undated { max(now, @date) } else { issued }
-}
-
-// Whether withdrawing them through that date would withdraw any more.
-pub spec fn Standing.is_open_to(self, through: Date) -> Bool {
-  through >= @date and not @withdraws(through)
-}
-
-pub spec fn Standing.after_withdrawal(self, through: Date) -> Standing {
-  Standing { ..@taken_down(), withdrawn_through: through }
-}
-
 // Over a poll, a notice comes off only if readers saw it, and always if they no longer do.
 pub spec fn Standing.matches_answers(self, before_poll: Standing) -> Bool {
   if before_poll.is_active {
@@ -132,4 +119,45 @@ pub spec fn Standing.counts_end_of(self, notice: Notice, before_poll: Standing, 
       and end >= given
       and (@is_active or (before_poll.is_unshown and before_poll.ends == end))
   }
+}
+
+// A replacement's attempt to withdraw its target.
+pub spec data Attempt {
+  target: Standing,  // as it was beforehand
+  issued: Date,
+  now: Date,
+  is_repeat: Bool,  // A feed has carried this replacement before.
+  goes_back: Bool,  // The replacement is its target, or a withdrawn, earlier version of it.
+}
+
+// The date through which it would withdraw its target's issues.
+spec fn Attempt.reach(self) -> Date {
+  if @issued == undated { max(@now, @target.date) } else { @issued }
+}
+
+// Whether it's new, and would withdraw more of them.
+spec fn Attempt.reaches_further(self) -> Bool {
+  not @is_repeat and @reach() >= @target.date and not @target.withdraws(@reach())
+}
+
+// Whether the target may be left as `after`. A replacement withdraws it as of its date, or its
+// first arrival. One that goes back withdraws nothing, and nor need one that's withdrawn itself,
+// once the poll has run out of steps for that kind of target.
+pub spec fn Attempt.may_leave(
+  self,
+  after: Standing,
+  replacement: Standing,
+  steps_left: Steps,
+) -> Bool {
+  withdrawn = Standing { ..@target.taken_down(), withdrawn_through: @reach() }
+  is_in_doubt = steps_left.have_run_out(@target.is_withdrawn()) and replacement.is_withdrawn()
+  (after == withdrawn and @reaches_further() and not @goes_back)
+    or (after == @target and (not @reaches_further() or @goes_back or is_in_doubt))
+}
+
+// Whether the effect tells the truth, if the target is left as `after`.
+pub spec fn Attempt.has_effect(self, effect: Effect, after: Standing) -> Bool {
+  (effect is :withdrew) == (after.is_withdrawn() and not @target.is_withdrawn())
+    and (effect is :refused)
+      == (not after.is_withdrawn() and (@reaches_further() or @target.date <= @issued))
 }

@@ -67,9 +67,7 @@ pub fn Board.end_due(edit self, now: Date) -> List<Ended> {
     result.has(Ended { route, text }) == (old self).standing(route, text).is_due(now, @stale_after)
   }
 
-  claim every route: Text, target: Text, text: Text, issued: Date {
-    @has_link(route, target, text, issued) == (old self).has_link(route, target, text, issued)
-  }
+  claim @has_same_links(old self)
 
   var ended = List<Ended>()
   loop {
@@ -100,9 +98,7 @@ fn Board.end_next(edit self, now: Date, edit ended: List<Ended>) -> Bool {
 
   claim result
     or every route: Text, text: Text { not @standing(route, text).is_due(now, @stale_after) }
-  claim every route: Text, target: Text, text: Text, issued: Date {
-    @has_link(route, target, text, issued) == (old self).has_link(route, target, text, issued)
-  }
+  claim @has_same_links(old self)
 
   end = @schedule.take_due(now) else return false
   edit route = @routes.get(end.route) else panic("a route is never removed")

@@ -30,20 +30,10 @@ fn Board.receive(
     @standing(notice.route, notice.text) == was
   }
 
-  // A replacement withdraws its target as of its date, or its first arrival. One that goes back
-  // withdraws nothing, and nor need one that's withdrawn itself, once the poll has run out of
-  // steps for that kind of target.
   claim if notice.target is some(target) and target != notice.text {
-    before = (old self).standing(notice.route, target)
-    after = @standing(notice.route, target)
-    through = before.reach_of(notice.issued, now)
-    is_due = not (old self).has_link(notice.route, target, notice.text, notice.issued)
-      and before.is_open_to(through)
-    goes_back = (old self).goes_back(notice, target)
-    is_in_doubt =
-      steps_left.have_run_out(before.is_withdrawn()) and @is_withdrawn(notice.route, notice.text)
-    (after == before.after_withdrawal(through) and is_due and not goes_back)
-      or (after == before and (not is_due or goes_back or is_in_doubt))
+    attempt = (old self).attempt_by(notice, target, now)
+    replacement = @standing(notice.route, notice.text)
+    attempt.may_leave(@standing(notice.route, target), replacement, steps_left)
   }
 
   // Only a target that's still to be withdrawn uses up the steps that could leave another up.
@@ -52,14 +42,7 @@ fn Board.receive(
       and (target == notice.text or not (old self).is_withdrawn(notice.route, target)))
 
   // The links are exactly the replacements that have been received.
-  claim every route: Text, target: Text, text: Text, issued: Date {
-    @has_link(route, target, text, issued)
-      == ((old self).has_link(route, target, text, issued)
-        or (route == notice.route
-          and text == notice.text
-          and target == notice.target
-          and (issued == notice.issued or issued == undated)))
-  }
+  claim @adds_link_of(notice, old self)
 
   // Nothing else appears, is withdrawn or changes its credit.
   claim every route: Text, text: Text {
@@ -123,9 +106,7 @@ fn Board.id_for(edit self, text: Str) -> TextId {
     @standing(route, other) == (old self).standing(route, other)
   }
 
-  claim every route: Text, target: Text, other: Text, issued: Date {
-    @has_link(route, target, other, issued) == (old self).has_link(route, target, other, issued)
-  }
+  claim @has_same_links(old self)
 
   id = @texts.add(text)
   proof new_ids_change_nothing(old self, self)
@@ -151,9 +132,7 @@ fn Board.add(
     }
   }
 
-  claim every route: Text, target: Text, text: Text, issued: Date {
-    @has_link(route, target, text, issued) == (old self).has_link(route, target, text, issued)
-  }
+  claim @has_same_links(old self)
 
   claim identical(@texts, old @texts) and @stale_after == old @stale_after
   claim if (old @routes).get(notice.route) is some(before) {
@@ -198,46 +177,25 @@ fn Board.replace(
   now: Date,
   edit steps_left: Steps,
 ) -> Effect {
+  proved require notice.target == target
   proved require @texts.id_of(notice.text) == id and @texts.id_of(target) == target_id
   proved require @standing(notice.route, notice.text).first_feed is not none
   proved require @standing(notice.route, notice.text).date >= notice.issued
-  spec before = (old self).standing(notice.route, target)
-  spec through = before.reach_of(notice.issued, now)
-  spec is_repeat = (old self).has_link(notice.route, target, notice.text, notice.issued)
-  spec is_due = not is_repeat and before.is_open_to(through)
-  spec goes_back = (old self).goes_back(notice, target)
+  spec attempt = (old self).attempt_by(notice, target, now)
+  spec replacement = (old self).standing(notice.route, notice.text)
 
-  claim (@standing(notice.route, target) == before.after_withdrawal(through)
-      and is_due
-      and not goes_back)
-    or (@standing(notice.route, target) == before
-      and (not is_due
-        or goes_back
-        or (steps_left.have_run_out(before.is_withdrawn())
-          and (old self).standing(notice.route, notice.text).is_withdrawn())))
-  claim if before.is_withdrawn() { steps_left.to_withdraw == old steps_left.to_withdraw }
+  claim attempt.may_leave(@standing(notice.route, target), replacement, steps_left)
+  claim attempt.has_effect(result, @standing(notice.route, target))
+  claim if attempt.target.is_withdrawn() { steps_left.to_withdraw == old steps_left.to_withdraw }
   claim every route: Text, text: Text {
     if route != notice.route or text != target {
       @standing(route, text) == (old self).standing(route, text)
     }
   }
 
-  claim every route: Text, a: Text, b: Text, issued: Date {
-    @has_link(route, a, b, issued)
-      == ((old self).has_link(route, a, b, issued)
-        or (route == notice.route
-          and a == target
-          and b == notice.text
-          and (issued == notice.issued or issued == undated)))
-  }
-
-  claim (result is :withdrew)
-    == (@standing(notice.route, target).is_withdrawn() and not before.is_withdrawn())
-  claim (result is :refused)
-    == (not @standing(notice.route, target).is_withdrawn()
-      and (is_due or before.date <= notice.issued))
+  claim @adds_link_of(notice, old self)
   claim @stale_after == old @stale_after
-  claim if is_repeat { identical(self, old self) and steps_left == old steps_left }
+  claim if attempt.is_repeat { identical(self, old self) and steps_left == old steps_left }
 
   edit route = @routes.get(notice.route) else panic("the notice has been added")
   route.replace(target_id, id, notice.issued, now, edit steps_left)

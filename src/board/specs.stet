@@ -9,6 +9,24 @@ spec fn Board.standing(self, route: Str, text: Str) -> Standing {
   }
 }
 
+spec fn Board.has_same_links(self, other: Board) -> Bool {
+  every route: Text, target: Text, text: Text, issued: Date {
+    @has_link(route, target, text, issued) == other.has_link(route, target, text, issued)
+  }
+}
+
+// Whether its links are exactly those of `earlier`, and the notice's own if it's a replacement.
+spec fn Board.adds_link_of(self, notice: Notice, earlier: Board) -> Bool {
+  every route: Text, target: Text, text: Text, issued: Date {
+    @has_link(route, target, text, issued)
+      == (earlier.has_link(route, target, text, issued)
+        or (route == notice.route
+          and text == notice.text
+          and target == notice.target
+          and (issued == notice.issued or issued == undated)))
+  }
+}
+
 // Whether the two are the same, or a chain of the feeds' replacements leads from that issue of one
 // to the other's latest, in an order that their dates allow.
 spec fn Board.leads(self, route: Str, earlier: Str, issued: Date, later: Str) -> Bool {
@@ -28,6 +46,16 @@ spec fn Board.goes_back(self, notice: Notice, target: Str) -> Bool {
   target == notice.text
     or (was.withdraws(max(was.date, notice.issued))
       and @leads(notice.route, notice.text, notice.issued, target))
+}
+
+spec fn Board.attempt_by(self, notice: Notice, target: Str, now: Date) -> Attempt {
+  Attempt {
+    target: @standing(notice.route, target),
+    issued: notice.issued,
+    now,
+    is_repeat: @has_link(notice.route, target, notice.text, notice.issued),
+    goes_back: @goes_back(notice, target),
+  }
 }
 
 // Whether receiving each of the notices in turn makes this board into `later`.

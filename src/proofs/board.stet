@@ -25,9 +25,7 @@ proof fn new_ids_change_nothing(before: Board, after: Board) {
     after.standing(route, text) == before.standing(route, text)
   }
 
-  claim every route: Text, target: Text, text: Text, issued: Date {
-    after.has_link(route, target, text, issued) == before.has_link(route, target, text, issued)
-  }
+  claim after.has_same_links(before)
 }
 
 // Whether a replacement goes back doesn't depend on whether its own entry has been added yet.
