@@ -125,7 +125,7 @@ fn Recovered.replay(edit self, record: [u8]) -> Bool {
       @unlogged[feed] = Frozen.of(AppliedPoll { notices, receipts })
     }
     :poll(feed, notices, arrived) => {
-      receipts = @board.receive_without_late_ends(feed, notices, arrived)
+      receipts = @board.receive_in_order(feed, notices, arrived, late_ends: :ignored)
       @unlogged[feed] = Frozen.of(AppliedPoll { notices, receipts })
     }
     :logged(feed) => _ = @unlogged.swap_remove(feed)

@@ -37,56 +37,61 @@ pub fn Board.receive_all(edit self, feed: Str, notices: [Notice], now: Date) -> 
     }
   }
 
-  claim every route: Text, text: Text {
-    @standing(route, text).matches_answers((old self).standing(route, text))
-  }
+  claim @matches_answers(old self)
 
   // So a feed's repeats of these notices can be skipped.
   claim every notice in notices { not @is_news(notice) }
 
+  @receive_in_order(feed, notices, now, :honored)
+}
+
+// Whether a later end can put up an issue that's unshown. Only old journals' polls ignore it.
+pub type LateEnds = honored | ignored
+
+pub fn Board.receive_in_order(
+  edit self,
+  feed: Str,
+  notices: [Notice],
+  now: Date,
+  late_ends: LateEnds,
+) -> List<Receipt> {
+  claim @stale_after == old @stale_after
+  claim @matches_answers(old self)
+
   were_shown = notices.map(notice => @shows(notice))
   var steps_left = steps_per_poll, receipts = List<Receipt>()
   for at, notice in notices {
-    invariant progress_after(old self, feed, notices[..at], now) is some(done)
-      and identical(done.board, self)
-      and done.steps_left == steps_left
-    invariant (old self).counts_ends_so_far(self, notices, at, now)
+    invariant @matches_answers(old self)
+    invariant if late_ends is :honored {
+      progress_after(old self, feed, notices[..at], now) is some(done)
+        and identical(done.board, self)
+        and done.steps_left == steps_left
+    }
+
+    invariant if late_ends is :honored { (old self).counts_ends_so_far(self, notices, at, now) }
+
+    if late_ends is :ignored and @is_late(notice) {
+      receipts.push(@receive(feed, notice.without_end(), now, were_shown[at], edit steps_left))
+      continue
+    }
 
     spec before = self
     receipts.push(@receive(feed, notice, now, were_shown[at], edit steps_left))
-    proof ends_still_count(old self, before, self, feed, notices, at, now)
+    prove if late_ends is :honored {
+      (old self).counts_ends_so_far(self, notices, at + 1, now)
+    } by {
+      ends_still_count(old self, before, self, feed, notices, at, now)
+    }
   }
 
   receipts
 }
 
-// Applies a poll as the versions did that ignored a later end for an unshown issue.
-pub fn Board.receive_without_late_ends(
-  edit self,
-  feed: Str,
-  notices: [Notice],
-  now: Date,
-) -> List<Receipt> {
-  claim @stale_after == old @stale_after
-  claim every route: Text, text: Text {
-    @standing(route, text).matches_answers((old self).standing(route, text))
-  }
-
-  were_shown = notices.map(notice => @shows(notice))
-  var steps_left = steps_per_poll, receipts = List<Receipt>()
-  for at, notice in notices {
-    invariant every route: Text, text: Text {
-      @standing(route, text).matches_answers((old self).standing(route, text))
-    }
-
-    is_late = @routes.get(notice.route) is some(known)
-      and @texts.id_of(notice.text) is some(id)
-      and known.has_unshown(id, notice.issued)
-    applied = if is_late { notice.without_end() } else { notice }
-    receipts.push(@receive(feed, applied, now, were_shown[at], edit steps_left))
-  }
-
-  receipts
+// Whether it's a copy of an issue that's unshown.
+fn Board.is_late(self, notice: Notice) -> Bool {
+  @routes.get(notice.route) is some(known)
+    and @texts.id_of(notice.text) is some(id)
+    and known.has_unshown(id, notice.issued)
 }
 
 fn Board.shows(self, notice: Notice) -> Bool {

@@ -9,6 +9,12 @@ spec fn Board.standing(self, route: Str, text: Str) -> Standing {
   }
 }
 
+spec fn Board.matches_answers(self, before_poll: Board) -> Bool {
+  every route: Text, text: Text {
+    @standing(route, text).matches_answers(before_poll.standing(route, text))
+  }
+}
+
 spec fn Board.has_same_links(self, other: Board) -> Bool {
   every route: Text, target: Text, text: Text, issued: Date {
     @has_link(route, target, text, issued) == other.has_link(route, target, text, issued)

@@ -134,9 +134,7 @@ spec fn Board.counts_ends_so_far(
   done: Int,
   now: Date,
 ) -> Bool {
-  (every route: Text, text: Text {
-    later.standing(route, text).matches_answers(@standing(route, text))
-  })
+  later.matches_answers(self)
     and if agree_on_ends(notices) {
       every at, notice in notices {
         was = @standing(notice.route, notice.text)
