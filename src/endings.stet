@@ -20,7 +20,7 @@ pub fn follow() {
 // What has ended has to be saved and logged, so a shutdown waits for this.
 pub fn catch_up() {
   tasks.uncanceled(forever, () => {
-    Journal.save_ends() catch _ {}  // The first failure was logged.
+    Journal.save_pending() catch _ {}  // The first failure was logged.
     reconciler.end_due(dates.of(Clock.now()))
     log_ends()
   })

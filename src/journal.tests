@@ -10,15 +10,15 @@ test "what the first version withdrew stays withdrawn, though it would now be re
   notices = [("A", ""), ("B", "A"), ("C", "A"), ("A", "C")].map(
     ((text, target)) => Notice("12", text, target)
   )
-  var recovered = Recovered {}
-  expect recovered.replay(bytes.encode(FirstSavedPoll { feed: "rail", notices }))
-  expect recovered.replay(encode(:first_start(0)))
+  var recovered = Recovered {}, upgrade = Upgrade {}
+  expect recovered.replay(bytes.encode(FirstSavedPoll { feed: "rail", notices }), edit upgrade)
+  expect recovered.replay(encode(:first_start(0)), edit upgrade)
   expect recovered.board.active_on("12") == ["B"]
 }
 
 test "a record that isn't a poll is refused" {
-  var recovered = Recovered {}
-  expect not recovered.replay("not a poll")
+  var recovered = Recovered {}, upgrade = Upgrade {}
+  expect not recovered.replay("not a poll", edit upgrade)
 }
 
 test "old polls are applied as of the first start, at every start"

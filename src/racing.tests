@@ -29,7 +29,7 @@ NoJournal is Journal {
   fn unlogged_poll(self, _feed: Str) -> Frozen<AppliedPoll>? { none }
   fn mark_logged(self, _feed: Str) {}
   fn record_ends(self, _now: Date, _ended: [Ended]) {}
-  fn save_ends(self) {}
+  fn save_pending(self) {}
   fn unlogged_ends(self) -> journal.Batches { [] }
   fn mark_ends_logged(self, _batches: Size) {}
 }
