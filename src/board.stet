@@ -16,7 +16,7 @@ pub type Board {
   routes: Map<Text, Route> = Map(),
   texts: Texts = Texts.new(),
   schedule: Schedule = Schedule.new(),
-  // How long a notice with no end of its own stays up, if that's limited.
+  // How long a notice with no end of its own stays up. If it's none, nothing goes stale.
   pub readonly stale_after: Seconds? = none,
 }
   // No route has heard of an id that's still to be given out.

@@ -242,7 +242,7 @@ test "a replacement has its own count, and withdraws its target even if it's sta
   expect active_after("A B<A@50", stale_after: 3) == ""
 }
 
-test "the largest limit ends nothing" {
+test "the largest setting ends nothing" {
   expect active_after("A B@0 C@1", stale_after: Int.max_value()) == "A B C"
 }
 
@@ -323,7 +323,7 @@ test "any mix of dated and undated entries does what the model says" (arrivals: 
 type FewSeconds = Int where 1 <= it <= 5
 data Run { stale_after: FewSeconds?, arrivals: Arrivals }
 
-test "notices go stale as the model says, however the limit changes" (runs: [Run; 3]) {
+test "notices go stale as the model says, however the setting changes" (runs: [Run; 3]) {
   var board = Board.new(), expected = Model {}
   for Run { stale_after, arrivals } in runs {
     board.set_stale_after(stale_after)

@@ -7,19 +7,19 @@ import ./texts { TextId, Texts }
 
 pub type Route {
   pub readonly first_feeds: Map<TextId, Text> = Map(),
-  pub readonly active: Map<TextId, Showing> = Map(),
-  // The issues that have ended or are stale, but never came off the answers. A copy with a later
-  // end can still put one up.
-  unshown: Map<TextId, Showing> = Map(),
+  pub readonly active: Map<TextId, Lifespan> = Map(),
+  // The issues that had ended or were stale when they arrived, and never came off the answers. A
+  // copy with a later end can still put one up.
+  held_back: Map<TextId, Lifespan> = Map(),
   pub readonly history: History = History.new(),
 }
   claim every id, _ in @active { @first_feeds.has(id) and not @history.is_withdrawn(id) }
-  claim every id, _ in @unshown {
+  claim every id, _ in @held_back {
     @first_feeds.has(id) and not @history.is_withdrawn(id) and not @active.has(id)
   }
 
-  claim every id, showing in @active {
-    @history.date_of(id) == undated or showing.counts_from == @history.date_of(id)
+  claim every id, lifespan in @active {
+    @history.date_of(id) == undated or lifespan.ages_from == @history.date_of(id)
   }
 
   claim every id: TextId { @first_feeds.has(id) or @history.date_of(id) == undated }
@@ -29,16 +29,16 @@ pub type Route {
     }
   }
 
-// `ends` is the agency's own. `counts_from` is the notice's date, or else when it was first
-// carried.
-pub data Showing { ends: Date?, counts_from: Date }
+// What decides when an issue comes down. `ends` is the agency's own. Without one, it goes stale
+// some time after `ages_from`, which is its date, or else when it was first carried.
+pub data Lifespan { ends: Date?, ages_from: Date }
 
 // It's none if the notice never goes stale, or only after the last date that there can be.
-fn Showing.stale_at(self, stale_after: Seconds?) -> Date? {
-  if @ends is none { @counts_from.checked_add(try stale_after) } else { none }
+fn Lifespan.stale_at(self, stale_after: Seconds?) -> Date? {
+  if @ends is none { @ages_from.checked_add(try stale_after) } else { none }
 }
 
-fn Showing.is_due(self, now: Date, stale_after: Seconds?) -> Bool {
+fn Lifespan.is_due(self, now: Date, stale_after: Seconds?) -> Bool {
   (@ends else @stale_at(stale_after)) is some(end) and end <= now
 }
 
@@ -69,9 +69,9 @@ pub spec fn Route.standing(self, id: TextId) -> Standing {
     date: @history.date_of(id),
     withdrawn_through: @history.withdrawn_through(id),
     is_active: @active.has(id),
-    is_unshown: @unshown.has(id),
-    ends: @end_of(id) else @unshown.get(id)?.ends,
-    counts_from: @active.get(id)?.counts_from,
+    is_held_back: @held_back.has(id),
+    ends: @end_of(id) else @held_back.get(id)?.ends,
+    ages_from: @active.get(id)?.ages_from,
   }
 }
 
@@ -109,35 +109,35 @@ pub fn Route.add(
   if earlier_feed is none { @first_feeds[id] = feed }
 
   if not is_withdrawn and (earlier_feed is none or is_later or @is_later_end(id, notice)) {
-    counts_from = if notice.issued == undated { now } else { notice.issued }
-    showing = Showing { ends: notice.ends, counts_from }
-    @unshown.swap_remove(id)
-    if showing.is_due(now, stale_after) {
+    ages_from = if notice.issued == undated { now } else { notice.issued }
+    lifespan = Lifespan { ends: notice.ends, ages_from }
+    @held_back.swap_remove(id)
+    if lifespan.is_due(now, stale_after) {
       @active.swap_remove(id)
-      if not was_shown { @unshown[id] = showing }
+      if not was_shown { @held_back[id] = lifespan }
     } else {
-      @active[id] = showing
+      @active[id] = lifespan
     }
   }
 
   earlier_feed
 }
 
-pub fn Route.has_unshown(self, id: TextId, issued: Date) -> Bool {
-  @unshown.has(id) and issued == @history.date_of(id)
+pub fn Route.holds_back(self, id: TextId, issued: Date) -> Bool {
+  @held_back.has(id) and issued == @history.date_of(id)
 }
 
-// Whether it's a copy of an issue that's up or unshown, and gives a later end than any other has.
+// Whether it's a copy of an issue that's up or held back, and gives a later end than any other has.
 pub fn Route.is_later_end(self, id: TextId, notice: Notice) -> Bool {
   given = notice.ends else return false
-  showing = @active.get(id) else @unshown.get(id) else return false
-  notice.issued == @history.date_of(id) and not (showing.ends is some(end) and end >= given)
+  lifespan = @active.get(id) else @held_back.get(id) else return false
+  notice.issued == @history.date_of(id) and not (lifespan.ends is some(end) and end >= given)
 }
 
 pub fn Route.has_due(self, now: Date, stale_after: Seconds?) -> Bool {
   claim result == any id: TextId { @standing(id).is_due(now, stale_after) }
 
-  @active.any((_, showing) => showing.is_due(now, stale_after))
+  @active.any((_, lifespan) => lifespan.is_due(now, stale_after))
 }
 
 pub fn Route.end_if_due(edit self, id: TextId, now: Date, stale_after: Seconds?) -> Bool {
@@ -149,7 +149,7 @@ pub fn Route.end_if_due(edit self, id: TextId, now: Date, stale_after: Seconds?)
 
   claim identical(@history, old @history)
 
-  is_due = @active.get(id) is some(showing) and showing.is_due(now, stale_after)
+  is_due = @active.get(id) is some(lifespan) and lifespan.is_due(now, stale_after)
   if is_due { @active.swap_remove(id) }
   is_due
 }
@@ -194,7 +194,7 @@ pub fn Route.replace(
   effect = @history.replace(target, replacement, issued, now, edit steps_left)
   if effect is :withdrew {
     @active.swap_remove(target)
-    @unshown.swap_remove(target)
+    @held_back.swap_remove(target)
   }
 
   effect

@@ -9,9 +9,9 @@ pub data Standing {
   date: Date = undated,
   withdrawn_through: Date? = none,
   is_active: Bool = false,
-  is_unshown: Bool = false,   // It has ended or is stale, but never came off the answers.
-  ends: Date? = none,         // the agency's own, and only while it's active or unshown
-  counts_from: Date? = none,  // when its count toward going stale began, only while it's active
+  is_held_back: Bool = false,  // It has ended or is stale, but never came off the answers.
+  ends: Date? = none,          // the agency's own, and only while it's active or held back
+  ages_from: Date? = none,     // what its time until stale is measured from, only while it's active
 }
 
 pub spec fn Standing.withdraws(self, issued: Date) -> Bool {
@@ -25,7 +25,7 @@ pub spec fn Standing.has_ended(self) -> Bool {
 }
 
 // It ended while it was up, or the poll that brought its latest issue took it off the answers.
-pub spec fn Standing.has_come_off(self) -> Bool { @has_ended() and not @is_unshown }
+pub spec fn Standing.has_come_off(self) -> Bool { @has_ended() and not @is_held_back }
 
 // Neither a text's date nor its withdrawals ever go back, and an issue that came off stays off.
 pub spec fn Standing.can_follow(self, earlier: Standing) -> Bool {
@@ -38,12 +38,12 @@ pub spec fn Standing.is_due(self, now: Date, stale_after: Seconds?) -> Bool {
   if @ends is some(end) {
     @is_active and end <= now
   } else {
-    @counts_from is some(start) and stale_after is some(seconds) and now - start >= seconds
+    @ages_from is some(start) and stale_after is some(seconds) and now - start >= seconds
   }
 }
 
 spec fn Standing.taken_down(self) -> Standing {
-  Standing { ..self, is_active: false, is_unshown: false, ends: none, counts_from: none }
+  Standing { ..self, is_active: false, is_held_back: false, ends: none, ages_from: none }
 }
 
 // Once the clock has been looked at.
@@ -69,7 +69,7 @@ pub spec fn Standing.takes_end_of(self, notice: Notice) -> Bool {
 pub spec fn Standing.is_changed_by(self, notice: Notice) -> Bool {
   @first_feed is none
     or notice.issued > @date
-    or ((@is_active or @is_unshown) and @takes_end_of(notice))
+    or ((@is_active or @is_held_back) and @takes_end_of(notice))
 }
 
 // Once a feed has carried an entry with these words, which `was_shown` just before its poll.
@@ -82,15 +82,15 @@ pub spec fn Standing.after_entry(
   was_shown: Bool,
 ) -> Standing {
   date = max(@date, notice.issued)
-  may_be_up = (@is_active or @is_unshown or @is_new(notice.issued)) and not @withdraws(date)
+  may_be_up = (@is_active or @is_held_back or @is_new(notice.issued)) and not @withdraws(date)
   first_feed: Text? = if @is_new(notice.issued) { feed } else { @first_feed }
   next = Standing { ..self, first_feed, date }
   if not may_be_up or not @takes_end_of(notice) { return next }
 
-  counts_from = if date == undated { now } else { date }
-  up = Standing { ..next, is_active: true, is_unshown: false, ends: notice.ends, counts_from }
+  ages_from = if date == undated { now } else { date }
+  up = Standing { ..next, is_active: true, is_held_back: false, ends: notice.ends, ages_from }
   if up.is_due(now, stale_after) and not was_shown {
-    Standing { ..up.taken_down(), is_unshown: true, ends: notice.ends }
+    Standing { ..up.taken_down(), is_held_back: true, ends: notice.ends }
   } else {
     up.at(now, stale_after)
   }
@@ -99,7 +99,7 @@ pub spec fn Standing.after_entry(
 // Over a poll, a notice comes off only if readers saw it, and always if they no longer do.
 pub spec fn Standing.matches_answers(self, before_poll: Standing) -> Bool {
   if before_poll.is_active {
-    not @is_unshown
+    not @is_held_back
   } else {
     not @has_come_off() or before_poll.came_off_under(@date)
   }
@@ -111,13 +111,13 @@ pub spec fn Standing.came_off_under(self, issued: Date) -> Bool {
 
 // After a poll, an end that it gave the latest issue keeps that up, or puts it up, unless it has
 // passed or is too late.
-pub spec fn Standing.counts_end_of(self, notice: Notice, before_poll: Standing, now: Date) -> Bool {
+pub spec fn Standing.honors_end_of(self, notice: Notice, before_poll: Standing, now: Date) -> Bool {
   is_too_late = @is_withdrawn() or before_poll.came_off_under(notice.issued)
   if notice.ends is some(given) and given > now and notice.issued == @date and not is_too_late {
-    // It's only unshown if this end had passed, and the clock has been set back since.
+    // It's only held back if this end had passed, and the clock has been set back since.
     @ends is some(end)
       and end >= given
-      and (@is_active or (before_poll.is_unshown and before_poll.ends == end))
+      and (@is_active or (before_poll.is_held_back and before_poll.ends == end))
   }
 }
 

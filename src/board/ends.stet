@@ -4,8 +4,7 @@ part of board
 // A notice that was up until its end came.
 pub data Ended { route: Text, text: Text }
 
-// The limit applies to the notices that are up too. `end_due` takes down those that are now
-// overdue.
+// It applies to the notices that are up too. `end_due` takes down those that are now overdue.
 pub fn Board.set_stale_after(edit self, stale_after: Seconds?) {
   claim @stale_after == stale_after
   claim identical(@routes, old @routes) and identical(@texts, old @texts)
@@ -44,12 +43,12 @@ pub fn Board.end_due(edit self, now: Date) -> List<Ended> {
     notice = @standing(route, text)
     if notice.is_active and notice.ends is none and @stale_after is some(seconds) {
       (notice.date == undated or now < notice.date + seconds)
-        and notice.counts_from is some(start)
+        and notice.ages_from is some(start)
         and now < start + seconds
     }
   }
 
-  // An agency's end stands whatever the limit is, and with no limit nothing else ends.
+  // An agency's end stands whatever `stale_after` is, and without that nothing else ends.
   claim every route: Text, text: Text {
     was = (old self).standing(route, text)
     if was.ends is some(end) and end <= now {

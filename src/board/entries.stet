@@ -25,7 +25,7 @@ fn Board.receive(
     == was.after_entry(feed, notice, now, @stale_after, was_shown)
   claim @stale_after == old @stale_after
 
-  // Only a later issue restarts the count.
+  // Only a later issue changes when it goes stale.
   claim if was.is_active and notice.issued <= was.date and notice.ends is none {
     @standing(notice.route, notice.text) == was
   }

@@ -33,7 +33,7 @@ pub fn Board.receive_all(edit self, feed: Str, notices: [Notice], now: Date) -> 
   claim if agree_on_ends(notices) {
     every notice in notices {
       was = (old self).standing(notice.route, notice.text)
-      @standing(notice.route, notice.text).counts_end_of(notice, was, now)
+      @standing(notice.route, notice.text).honors_end_of(notice, was, now)
     }
   }
 
@@ -45,7 +45,7 @@ pub fn Board.receive_all(edit self, feed: Str, notices: [Notice], now: Date) -> 
   @receive_in_order(feed, notices, now, :honored)
 }
 
-// Whether a later end can put up an issue that's unshown. Only old journals' polls ignore it.
+// Whether a later end can put up an issue that's held back. Only old journals' polls ignore it.
 pub type LateEnds = honored | ignored
 
 pub fn Board.receive_in_order(
@@ -68,9 +68,9 @@ pub fn Board.receive_in_order(
         and done.steps_left == steps_left
     }
 
-    invariant if late_ends is :honored { (old self).counts_ends_so_far(self, notices, at, now) }
+    invariant if late_ends is :honored { (old self).honors_ends_so_far(self, notices, at, now) }
 
-    if late_ends is :ignored and @is_late(notice) {
+    if late_ends is :ignored and @holds_back(notice) {
       receipts.push(@receive(feed, notice.without_end(), now, were_shown[at], edit steps_left))
       continue
     }
@@ -78,20 +78,20 @@ pub fn Board.receive_in_order(
     spec before = self
     receipts.push(@receive(feed, notice, now, were_shown[at], edit steps_left))
     prove if late_ends is :honored {
-      (old self).counts_ends_so_far(self, notices, at + 1, now)
+      (old self).honors_ends_so_far(self, notices, at + 1, now)
     } by {
-      ends_still_count(old self, before, self, feed, notices, at, now)
+      entries_honor_ends(old self, before, self, feed, notices, at, now)
     }
   }
 
   receipts
 }
 
-// Whether it's a copy of an issue that's unshown.
-fn Board.is_late(self, notice: Notice) -> Bool {
+// Whether it's a copy of an issue that's held back.
+fn Board.holds_back(self, notice: Notice) -> Bool {
   @routes.get(notice.route) is some(known)
     and @texts.id_of(notice.text) is some(id)
-    and known.has_unshown(id, notice.issued)
+    and known.holds_back(id, notice.issued)
 }
 
 fn Board.shows(self, notice: Notice) -> Bool {

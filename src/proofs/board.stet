@@ -97,24 +97,28 @@ proof fn entries_make_no_news(
 // What a route's claims say of each of its texts.
 spec fn is_sound(text: Standing) -> Bool {
   (text.first_feed is not none or text.date == undated)
-    and if text.is_active or text.is_unshown {
-      text.first_feed is not none and not text.is_withdrawn() and text.is_active != text.is_unshown
+    and if text.is_active or text.is_held_back {
+      text.first_feed is not none
+        and not text.is_withdrawn()
+        and text.is_active != text.is_held_back
     } else {
       text.ends is none
     }
 }
 
-// Whether the entry's end would count, if it came next in the poll.
+// Whether the entry's end would be honored, if it came next in the poll.
 spec fn is_open_to_end(text: Standing, notice: Notice, before_poll: Standing, now: Date) -> Bool {
   if notice.ends is some(given) and given > now and notice.issued == text.date {
     (if text.has_come_off() { before_poll.came_off_under(text.date) })
-      and if text.is_unshown and text.ends is some(end) and end > now {
-        before_poll.is_unshown and before_poll.ends == end
+      and if text.is_held_back and text.ends is some(end) and end > now {
+        before_poll.is_held_back and before_poll.ends == end
       }
   }
 }
 
-spec fn is_counting(
+// Partway through a poll, whether the entry's end could still be honored, and has been if the entry
+// `is_done`.
+spec fn honors_end_so_far(
   text: Standing,
   notice: Notice,
   before_poll: Standing,
@@ -123,11 +127,13 @@ spec fn is_counting(
 ) -> Bool {
   is_open_to_end(text, notice, before_poll, now)
     and if is_done {
-      text.date >= notice.issued and text.counts_end_of(notice, before_poll, now)
+      text.date >= notice.issued and text.honors_end_of(notice, before_poll, now)
     }
 }
 
-spec fn Board.counts_ends_so_far(
+// Whether `later`, which is this board after the first `done` entries of a poll, is on its way to
+// what `receive_all` claims about ends and answers.
+spec fn Board.honors_ends_so_far(
   self,
   later: Board,
   notices: [Notice],
@@ -138,12 +144,13 @@ spec fn Board.counts_ends_so_far(
     and if agree_on_ends(notices) {
       every at, notice in notices {
         was = @standing(notice.route, notice.text)
-        is_counting(later.standing(notice.route, notice.text), notice, was, now, at < done)
+        honors_end_so_far(later.standing(notice.route, notice.text), notice, was, now, at < done)
       }
     }
 }
 
-proof fn ends_still_count(
+// Receiving the entry at `at` honors its end, and undoes none that an earlier entry gave.
+proof fn entries_honor_ends(
   start: Board,
   before: Board,
   after: Board,
@@ -152,7 +159,7 @@ proof fn ends_still_count(
   at: Int,
   now: Date,
 ) {
-  require 0 <= at < notices.size and start.counts_ends_so_far(before, notices, at, now)
+  require 0 <= at < notices.size and start.honors_ends_so_far(before, notices, at, now)
 
   spec entry = notices[at]
   spec was_shown = start.standing(entry.route, entry.text).is_active
@@ -167,11 +174,11 @@ proof fn ends_still_count(
     }
   }
 
-  claim start.counts_ends_so_far(after, notices, at + 1, now)
+  claim start.honors_ends_so_far(after, notices, at + 1, now)
 
   prove every route: Text, text: Text { is_sound(before.standing(route, text)) }
 }
 
 spec fn is_withdrawal(before: Standing, after: Standing) -> Bool {
-  after.is_withdrawn() and after.date == before.date and not after.is_unshown
+  after.is_withdrawn() and after.date == before.date and not after.is_held_back
 }

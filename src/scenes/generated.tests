@@ -115,26 +115,26 @@ test "dated notices do what the model says, across restarts and changes of the c
   })
 }
 
-// A round lasts 10 s, and its poll comes in its first two. These limits keep clear of that doubt.
-table Limit   | seconds: Int {
-  this_round  | 5
-  next_round  | 15
-  third_round | 25
+// A round lasts 10 s, and its poll comes in its first two. These settings keep clear of that doubt.
+table StaleAfter | seconds: Int {
+  this_round     | 5
+  next_round     | 15
+  third_round    | 25
 }
 
 // An entry is issued some rounds before its own.
 type RoundsAgo = Int where 0 <= it <= 3
 data AgedEntry { wording: Wording, replaces: Wording?, age: RoundsAgo?, lifetime: Lifetime? }
 type AgedPoll = List<AgedEntry> where it.size <= 3
-data StaleRound { agency: Agency, entries: AgedPoll, restart: (Stop, Limit?)? }
+data StaleRound { agency: Agency, entries: AgedPoll, restart: (Stop, StaleAfter?)? }
 
 test "notices go stale as the model says, across restarts that change the setting" (
-  first_limit: Limit?,
+  first_setting: StaleAfter?,
   rounds: [StaleRound; 4],
 ) with scenarios {
-  play(Setup { stale_after: first_limit?.seconds }, () => {
+  play(Setup { stale_after: first_setting?.seconds }, () => {
     zero = wait_for_whole_second()
-    var model = Model { seconds_until_stale: first_limit?.seconds }
+    var model = Model { seconds_until_stale: first_setting?.seconds }
     for number, round in rounds {
       began = zero + 10s * number
       var entries = List<Text>(), carried = List<Carried>()
@@ -163,10 +163,10 @@ test "notices go stale as the model says, across restarts that change the settin
       model.look_at_clock(began.seconds() + 8)
       expect seen_at(began + 8s) == model.active_on(:north)
 
-      (stop, limit) = round.restart else continue
+      (stop, setting) = round.restart else continue
       stop_by(stop)
-      start_with(limit?.seconds)
-      model.seconds_until_stale = limit?.seconds
+      start_with(setting?.seconds)
+      model.seconds_until_stale = setting?.seconds
       model.look_at_clock(began.seconds() + 8)
       expect notices_on("12") == model.active_on(:north)
     }

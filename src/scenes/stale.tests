@@ -109,7 +109,7 @@ test "raising or removing the setting extends what's up, and brings nothing back
     expect seen_after("rail", entries + [listed("Up")]) == ["Ended", "Up"]
     expect seen_at(zero + 12s) == ["Up"]
 
-    // "Up" may pass its old limit while the program is stopped.
+    // "Up" may become overdue by the old setting while the program is stopped.
     stop_by(each(Stop.all))
     wait(each(0s, 8s))
     seconds: Int? = each(30, none)
