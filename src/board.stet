@@ -6,7 +6,7 @@ part board/answers, board/ends, board/polls, board/entries, board/specs, proofs/
 import ./dates { Date, Seconds, undated }
 import ./history { Effect, Steps }
 import ./links { Version }
-import ./notice { Notice, agree_on_ends }
+import ./notice { Arrival, Notice, agree_on_ends }
 import ./route { Route, Status }
 import ./schedule { End, Schedule }
 import ./standing { Attempt, Standing }

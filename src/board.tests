@@ -7,6 +7,12 @@ fn Board.receive_one(edit self, feed: Str, notice: Notice) -> Receipt {
   @receive_all(feed, [notice], now: 0)[0]
 }
 
+// As `receive_one`, but several of these can share one poll's steps.
+fn Board.receive_within(edit self, edit steps_left: Steps, notice: Notice, now: Date) {
+  arrival = Arrival { feed: "rail", now, was_up_before_poll: @shows(notice) }
+  _ = @receive(notice, arrival, edit steps_left)
+}
+
 test "copies that differ only in spacing are one notice, credited to the first feed" {
   var board = Board.new()
   expect board.receive_one("rail", Notice("12", "Lift  closed\n")).earlier_feed is none
@@ -40,7 +46,7 @@ fn active_after(steps: Str, max_links: Size = 1000, stale_after: Seconds? = none
     (issued, ends) = (times else "").cut('-')
     notice = Notice("12", text, target else "", issued.to_int() else undated, ends?.to_int())
     _ = board.end_due(now)
-    _ = board.receive("rail", notice, now, board.shows(notice), edit steps_left)
+    board.receive_within(edit steps_left, notice, now)
     now += 1
   }
 
@@ -107,19 +113,13 @@ test "searches for withdrawn targets can't leave another target up, however many
   )
 
   var board = Board.new(), steps_left = steps_per_poll
-  for notice in chain {
-    _ = board.receive("rail", notice, 0, was_shown: false, edit steps_left)
-  }
+  for notice in chain { board.receive_within(edit steps_left, notice, now: 0) }
 
-  for notice in late {
-    _ = board.receive("rail", notice, 1, was_shown: false, edit steps_left)
-  }
+  for notice in late { board.receive_within(edit steps_left, notice, now: 1) }
 
   expect steps_left == Steps { ..steps_per_poll, to_withdraw_again: 0 }
 
-  for notice in doubtful {
-    _ = board.receive("rail", notice, 1, was_shown: false, edit steps_left)
-  }
+  for notice in doubtful { board.receive_within(edit steps_left, notice, now: 1) }
 
   expect board.active_on("12") == ["D"]
 }
@@ -287,11 +287,11 @@ test "entries with different dates end the same way in whatever order they arriv
 
 // Few dates, so that many are equal. The clock jumps about among them.
 type Tick = Int where 0 <= it <= 5
-data Arrival { text: Letter, target: Letter?, issued: Tick?, ends: Tick?, now: Tick }
-type Arrivals = List<Arrival> where it.size <= 20
+data TimedEntry { text: Letter, target: Letter?, issued: Tick?, ends: Tick?, now: Tick }
+type TimedEntries = List<TimedEntry> where it.size <= 20
 
-fn expect_same_outcome(edit board: Board, edit expected: Model, arrival: Arrival) {
-  Arrival { text, target, issued, ends, now } = arrival
+fn expect_same_outcome(edit board: Board, edit expected: Model, entry: TimedEntry) {
+  TimedEntry { text, target, issued, ends, now } = entry
   expect board.end_due(now).map(ended => ended.text).sorted() == expected.look_at_clock(now)
 
   was_up = expected.active_on(:north).has(text.name)
@@ -315,20 +315,20 @@ fn expect_same_outcome(edit board: Board, edit expected: Model, arrival: Arrival
   expect (receipt.effect is :withdrew) == (expected.withdrawn.size > withdrawals)
 }
 
-test "any mix of dated and undated entries does what the model says" (arrivals: Arrivals) {
+test "any mix of dated and undated entries does what the model says" (entries: TimedEntries) {
   var board = Board.new(), expected = Model {}
-  for arrival in arrivals { expect_same_outcome(edit board, edit expected, arrival) }
+  for entry in entries { expect_same_outcome(edit board, edit expected, entry) }
 }
 
 type FewSeconds = Int where 1 <= it <= 5
-data Run { stale_after: FewSeconds?, arrivals: Arrivals }
+data Run { stale_after: FewSeconds?, entries: TimedEntries }
 
 test "notices go stale as the model says, however the setting changes" (runs: [Run; 3]) {
   var board = Board.new(), expected = Model {}
-  for Run { stale_after, arrivals } in runs {
+  for Run { stale_after, entries } in runs {
     board.set_stale_after(stale_after)
     expected.seconds_until_stale = stale_after
-    for arrival in arrivals { expect_same_outcome(edit board, edit expected, arrival) }
+    for entry in entries { expect_same_outcome(edit board, edit expected, entry) }
   }
 }
 

@@ -14,6 +14,15 @@ pub type Notice {
 
 pub Notice is Bytes
 
+// How a feed's entry for a notice reached the board.
+pub data Arrival {
+  feed: Str,
+  now: Date,
+  // Whether readers could see the notice's words just before its poll. If so, an entry that has
+  // already ended takes them off the answers for good, and otherwise it's only held back.
+  was_up_before_poll: Bool,
+}
+
 pub table Invalid | message: LogLine {
   blank_route     | "its route is blank"
   blank_text      | "its text is blank"

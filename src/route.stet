@@ -1,7 +1,7 @@
 // One route's notices: who first carried each, which are up, and until when.
 import ./dates { Date, Seconds, undated }
 import ./history { Effect, History, Steps }
-import ./notice { Notice }
+import ./notice { Arrival, Notice }
 import ./standing { Attempt, Standing }
 import ./texts { TextId, Texts }
 
@@ -75,19 +75,16 @@ pub spec fn Route.standing(self, id: TextId) -> Standing {
   }
 }
 
-// Returns the feed that had already carried the notice, if it's a copy. `was_shown` is whether its
-// words were up just before the entry's poll.
+// Returns the feed that had already carried the notice, if it's a copy.
 pub fn Route.add(
   edit self,
-  feed: Str,
   id: TextId,
   notice: Notice,
-  now: Date,
+  arrival: Arrival,
   stale_after: Seconds?,
-  was_shown: Bool,
 ) -> Text? {
   spec was = (old self).standing(id)
-  claim @standing(id) == was.after_entry(feed, notice, now, stale_after, was_shown)
+  claim @standing(id) == was.after_entry(notice, arrival, stale_after)
   claim every other: TextId {
     other == id or @standing(other) == (old self).standing(other)
   }
@@ -106,15 +103,15 @@ pub fn Route.add(
   is_withdrawn = @history.is_withdrawn(id)
   is_reissued = is_later and not is_withdrawn and not @active.has(id)
   earlier_feed: Text? = if is_reissued { none } else { @first_feeds.get(id) }
-  if earlier_feed is none { @first_feeds[id] = feed }
+  if earlier_feed is none { @first_feeds[id] = arrival.feed }
 
   if not is_withdrawn and (earlier_feed is none or is_later or @is_later_end(id, notice)) {
-    ages_from = if notice.issued == undated { now } else { notice.issued }
+    ages_from = if notice.issued == undated { arrival.now } else { notice.issued }
     lifespan = Lifespan { ends: notice.ends, ages_from }
     @held_back.swap_remove(id)
-    if lifespan.is_due(now, stale_after) {
+    if lifespan.is_due(arrival.now, stale_after) {
       @active.swap_remove(id)
-      if not was_shown { @held_back[id] = lifespan }
+      if not arrival.was_up_before_poll { @held_back[id] = lifespan }
     } else {
       @active[id] = lifespan
     }

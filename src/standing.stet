@@ -1,7 +1,7 @@
 // The rules for issues, ends and withdrawals, as they apply to one text. Only claims use these.
 import ./dates { Date, Seconds, undated }
 import ./history { Effect, Steps }
-import ./notice { Notice }
+import ./notice { Arrival, Notice }
 
 // All that a route knows of a text, apart from its links.
 pub data Standing {
@@ -72,15 +72,14 @@ pub spec fn Standing.is_changed_by(self, notice: Notice) -> Bool {
     or ((@is_active or @is_held_back) and @takes_end_of(notice))
 }
 
-// Once a feed has carried an entry with these words, which `was_shown` just before its poll.
+// Once a feed has carried an entry with these words.
 pub spec fn Standing.after_entry(
   self,
-  feed: Str,
   notice: Notice,
-  now: Date,
+  arrival: Arrival,
   stale_after: Seconds?,
-  was_shown: Bool,
 ) -> Standing {
+  Arrival { feed, now, was_up_before_poll } = arrival
   date = max(@date, notice.issued)
   may_be_up = (@is_active or @is_held_back or @is_new(notice.issued)) and not @withdraws(date)
   first_feed: Text? = if @is_new(notice.issued) { feed } else { @first_feed }
@@ -89,7 +88,7 @@ pub spec fn Standing.after_entry(
 
   ages_from = if date == undated { now } else { date }
   up = Standing { ..next, is_active: true, is_held_back: false, ends: notice.ends, ages_from }
-  if up.is_due(now, stale_after) and not was_shown {
+  if up.is_due(now, stale_after) and not was_up_before_poll {
     Standing { ..up.taken_down(), is_held_back: true, ends: notice.ends }
   } else {
     up.at(now, stale_after)

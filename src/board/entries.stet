@@ -10,19 +10,10 @@ pub data Receipt {
   is_target_unseen: Bool = false,  // No feed has carried the words that it replaces, on its route.
 }
 
-// `was_shown` is whether the notice's words were up just before its poll.
-fn Board.receive(
-  edit self,
-  feed: Str,
-  notice: Notice,
-  now: Date,
-  was_shown: Bool,
-  edit steps_left: Steps,
-) -> Receipt {
+fn Board.receive(edit self, notice: Notice, arrival: Arrival, edit steps_left: Steps) -> Receipt {
   // A notice is active unless it had been withdrawn or has ended. Its first feed keeps the credit.
   spec was = (old self).standing(notice.route, notice.text)
-  claim @standing(notice.route, notice.text)
-    == was.after_entry(feed, notice, now, @stale_after, was_shown)
+  claim @standing(notice.route, notice.text) == was.after_entry(notice, arrival, @stale_after)
   claim @stale_after == old @stale_after
 
   // Only a later issue changes when it goes stale.
@@ -31,7 +22,7 @@ fn Board.receive(
   }
 
   claim if notice.target is some(target) and target != notice.text {
-    attempt = (old self).attempt_by(notice, target, now)
+    attempt = (old self).attempt_by(notice, target, arrival.now)
     replacement = @standing(notice.route, notice.text)
     attempt.may_leave(@standing(notice.route, target), replacement, steps_left)
   }
@@ -55,7 +46,8 @@ fn Board.receive(
   claim result.earlier_feed == if was.is_new(notice.issued) { none } else { was.first_feed }
   claim (result.status is :active) == @standing(notice.route, notice.text).is_active
   claim (result.status is :withdrawn) == @is_withdrawn(notice.route, notice.text)
-  claim result.was_cut_short == (was_shown and was.is_active and result.status is :ended)
+  claim result.was_cut_short
+    == (arrival.was_up_before_poll and was.is_active and result.status is :ended)
   claim (result.effect is :withdrew)
     == (notice.target is some(target)
       and @is_withdrawn(notice.route, target)
@@ -80,14 +72,14 @@ fn Board.receive(
     identical(self, old self) and steps_left == old steps_left
   }
 
-  proof entries_make_no_news(was, feed, notice, now, @stale_after, was_shown)
+  proof entries_make_no_news(was, notice, arrival, @stale_after)
 
   id = @id_for(notice.text)
-  var receipt = @add(feed, notice, id, now, was_shown)
+  var receipt = @add(notice, id, arrival)
   if notice.target is some(target) {
     target_id = @id_for(target)
     proof entries_keep_chains(old self, self, notice, target)
-    receipt.effect = @replace(notice, id, target, target_id, now, edit steps_left)
+    receipt.effect = @replace(notice, id, target, target_id, arrival.now, edit steps_left)
     receipt.is_target_unseen = @routes.get(notice.route)?.first_feeds.get(target_id) is none
   }
 
@@ -114,18 +106,10 @@ fn Board.id_for(edit self, text: Str) -> TextId {
 }
 
 // Applies all of an entry but its target.
-fn Board.add(
-  edit self,
-  feed: Str,
-  notice: Notice,
-  id: TextId,
-  now: Date,
-  was_shown: Bool,
-) -> Receipt {
+fn Board.add(edit self, notice: Notice, id: TextId, arrival: Arrival) -> Receipt {
   proved require @texts.id_of(notice.text) == id
   spec was = (old self).standing(notice.route, notice.text)
-  claim @standing(notice.route, notice.text)
-    == was.after_entry(feed, notice, now, @stale_after, was_shown)
+  claim @standing(notice.route, notice.text) == was.after_entry(notice, arrival, @stale_after)
   claim every route: Text, text: Text {
     if route != notice.route or text != notice.text {
       @standing(route, text) == (old self).standing(route, text)
@@ -143,7 +127,8 @@ fn Board.add(
   claim result.earlier_feed == if was.is_new(notice.issued) { none } else { was.first_feed }
   claim (result.status is :active) == @standing(notice.route, notice.text).is_active
   claim (result.status is :withdrawn) == @standing(notice.route, notice.text).is_withdrawn()
-  claim result.was_cut_short == (was_shown and was.is_active and result.status is :ended)
+  claim result.was_cut_short
+    == (arrival.was_up_before_poll and was.is_active and result.status is :ended)
   claim result.effect is :nothing and not result.is_target_unseen
   claim if not was.is_changed_by(notice) { identical(self, old self) }
 
@@ -151,7 +136,7 @@ fn Board.add(
   was_active = route.active.has(id)
   earlier_end = route.end_of(id)
   earlier_stale_at = route.stale_at(id, @stale_after)
-  earlier_feed = route.add(feed, id, notice, now, @stale_after, was_shown)
+  earlier_feed = route.add(id, notice, arrival, @stale_after)
   if route.end_of(id) is some(at) and at != earlier_end {
     @schedule.add(End { at, route: notice.route, id })
   }
@@ -164,7 +149,7 @@ fn Board.add(
   }
 
   status = route.status_of(id)
-  was_cut_short = was_shown and was_active and status is :ended
+  was_cut_short = arrival.was_up_before_poll and was_active and status is :ended
   Receipt { earlier_feed, status, was_cut_short, effect: :nothing }
 }
 

@@ -58,7 +58,7 @@ pub fn Board.receive_in_order(
   claim @stale_after == old @stale_after
   claim @matches_answers(old self)
 
-  were_shown = notices.map(notice => @shows(notice))
+  were_up = notices.map(notice => @shows(notice))
   var steps_left = steps_per_poll, receipts = List<Receipt>()
   for at, notice in notices {
     invariant @matches_answers(old self)
@@ -70,13 +70,14 @@ pub fn Board.receive_in_order(
 
     invariant if late_ends is :honored { (old self).honors_ends_so_far(self, notices, at, now) }
 
+    arrival = Arrival { feed, now, was_up_before_poll: were_up[at] }
     if late_ends is :ignored and @holds_back(notice) {
-      receipts.push(@receive(feed, notice.without_end(), now, were_shown[at], edit steps_left))
+      receipts.push(@receive(notice.without_end(), arrival, edit steps_left))
       continue
     }
 
     spec before = self
-    receipts.push(@receive(feed, notice, now, were_shown[at], edit steps_left))
+    receipts.push(@receive(notice, arrival, edit steps_left))
     prove if late_ends is :honored {
       (old self).honors_ends_so_far(self, notices, at + 1, now)
     } by {

@@ -76,19 +76,14 @@ data Progress { board: Board, steps_left: Steps }
 spec fn progress_after(board: Board, feed: Str, notices: [Notice], now: Date) -> Progress? {
   notice = notices.last() else return Progress { board, steps_left: steps_per_poll }
   earlier = try progress_after(board, feed, notices[..notices.size - 1], now)
-  advanced(earlier, feed, notice, now, board.standing(notice.route, notice.text).is_active)
+  was_up_before_poll = board.standing(notice.route, notice.text).is_active
+  advanced(earlier, notice, Arrival { feed, now, was_up_before_poll })
 }
 
 // Only proofs use this. It's ordinary code because a spec function can't call `receive`, which
 // edits the board.
-fn advanced(
-  progress: Progress,
-  feed: Str,
-  notice: Notice,
-  now: Date,
-  was_shown: Bool,
-) -> Progress? {
+fn advanced(progress: Progress, notice: Notice, arrival: Arrival) -> Progress? {
   var next = copy progress
-  _ = next.board.receive(feed, notice, now, was_shown, edit next.steps_left)
+  _ = next.board.receive(notice, arrival, edit next.steps_left)
   next
 }

@@ -79,15 +79,13 @@ proof fn news_makes_the_same_progress(board: Board, feed: Str, notices: [Notice]
 
 proof fn entries_make_no_news(
   was: Standing,
-  feed: Str,
   notice: Notice,
-  now: Date,
+  arrival: Arrival,
   stale_after: Seconds?,
-  was_shown: Bool,
 ) {
   require is_sound(was)
 
-  spec after = was.after_entry(feed, notice, now, stale_after, was_shown)
+  spec after = was.after_entry(notice, arrival, stale_after)
   claim not after.is_changed_by(notice)
   claim every other: Notice {
     if after.is_changed_by(other) { was.is_changed_by(other) }
@@ -162,13 +160,13 @@ proof fn entries_honor_ends(
   require 0 <= at < notices.size and start.honors_ends_so_far(before, notices, at, now)
 
   spec entry = notices[at]
-  spec was_shown = start.standing(entry.route, entry.text).is_active
+  spec was_up_before_poll = start.standing(entry.route, entry.text).is_active
+  spec arrival = Arrival { feed, now, was_up_before_poll }
 
   require every route: Text, text: Text {
     was = before.standing(route, text)
     if route == entry.route and text == entry.text {
-      after.standing(route, text)
-        == was.after_entry(feed, entry, now, before.stale_after, was_shown)
+      after.standing(route, text) == was.after_entry(entry, arrival, before.stale_after)
     } else {
       after.standing(route, text) == was or is_withdrawal(was, after.standing(route, text))
     }
