@@ -74,6 +74,10 @@ pub spec fn History.withdrawn_through(self, id: TextId) -> Date? {
   age_in(@ages, id).cutoff?.through
 }
 
+pub fn History.withdraws(self, id: TextId, issued: Date) -> Bool {
+  age_in(@ages, id).withdraws(issued)
+}
+
 pub fn History.is_withdrawn(self, id: TextId) -> Bool { age_in(@ages, id).is_withdrawn() }
 
 pub spec fn History.current(self, id: TextId) -> Version { current_in(@ages, id) }

@@ -33,6 +33,13 @@ pub type Route {
 // some time after `ages_from`, which is its date, or else when it was first carried.
 pub data Lifespan { ends: Date?, ages_from: Date }
 
+fn Lifespan.new(notice: Notice, now: Date) -> Lifespan {
+  Lifespan {
+    ends: notice.ends,
+    ages_from: if notice.issued == undated { now } else { notice.issued },
+  }
+}
+
 // It's none if the notice never goes stale, or only after the last date that there can be.
 fn Lifespan.stale_at(self, stale_after: Seconds?) -> Date? {
   if @ends is none { @ages_from.checked_add(try stale_after) } else { none }
@@ -97,27 +104,49 @@ pub fn Route.add(
   claim result == if was.is_new(notice.issued) { none } else { was.first_feed }
   claim if not was.is_changed_by(notice) { identical(self, old self) }
 
-  is_later = notice.issued > @history.date_of(id)
-  if is_later { @history.redate(id, notice.issued) }
+  if not @is_changed_by(id, notice) { return @first_feeds.get(id) }
 
-  is_withdrawn = @history.is_withdrawn(id)
-  is_reissued = is_later and not is_withdrawn and not @active.has(id)
-  earlier_feed: Text? = if is_reissued { none } else { @first_feeds.get(id) }
+  earlier_feed = @credited_feed(id, notice.issued)
   if earlier_feed is none { @first_feeds[id] = arrival.feed }
-
-  if not is_withdrawn and (earlier_feed is none or is_later or @is_later_end(id, notice)) {
-    ages_from = if notice.issued == undated { arrival.now } else { notice.issued }
-    lifespan = Lifespan { ends: notice.ends, ages_from }
-    @held_back.swap_remove(id)
-    if lifespan.is_due(arrival.now, stale_after) {
-      @active.swap_remove(id)
-      if not arrival.was_up_before_poll { @held_back[id] = lifespan }
-    } else {
-      @active[id] = lifespan
-    }
+  if notice.issued > @history.date_of(id) { @history.redate(id, notice.issued) }
+  if not @history.is_withdrawn(id) {
+    place(edit @active, edit @held_back, id, Lifespan(notice, arrival.now), arrival, stale_after)
   }
 
   earlier_feed
+}
+
+// Whether the entry has new words, a later date or a later end.
+pub fn Route.is_changed_by(self, id: TextId, notice: Notice) -> Bool {
+  not @first_feeds.has(id) or notice.issued > @history.date_of(id) or @is_later_end(id, notice)
+}
+
+// It's none if that issue is a new notice: its words are new, or they came down before it.
+fn Route.credited_feed(self, id: TextId, issued: Date) -> Text? {
+  first_feed = try @first_feeds.get(id)
+  is_reissued =
+    not @active.has(id) and issued > @history.date_of(id) and not @history.withdraws(id, issued)
+  if is_reissued { none } else { first_feed }
+}
+
+// Puts an issue up, unless it's already due to come down. Then it's held back, or if readers could
+// see its words, it comes off for good. It isn't a method, as the route's claims only hold again
+// once it's done.
+fn place(
+  edit active: Map<TextId, Lifespan>,
+  edit held_back: Map<TextId, Lifespan>,
+  id: TextId,
+  lifespan: Lifespan,
+  arrival: Arrival,
+  stale_after: Seconds?,
+) {
+  held_back.swap_remove(id)
+  if lifespan.is_due(arrival.now, stale_after) {
+    active.swap_remove(id)
+    if not arrival.was_up_before_poll { held_back[id] = lifespan }
+  } else {
+    active[id] = lifespan
+  }
 }
 
 pub fn Route.holds_back(self, id: TextId, issued: Date) -> Bool {
@@ -125,7 +154,7 @@ pub fn Route.holds_back(self, id: TextId, issued: Date) -> Bool {
 }
 
 // Whether it's a copy of an issue that's up or held back, and gives a later end than any other has.
-pub fn Route.is_later_end(self, id: TextId, notice: Notice) -> Bool {
+fn Route.is_later_end(self, id: TextId, notice: Notice) -> Bool {
   given = notice.ends else return false
   lifespan = @active.get(id) else @held_back.get(id) else return false
   notice.issued == @history.date_of(id) and not (lifespan.ends is some(end) and end >= given)

@@ -13,9 +13,7 @@ fn Board.is_news(self, notice: Notice) -> Bool {
 
   known = @routes.get(notice.route) else return true
   id = @texts.id_of(notice.text) else return true
-  not known.first_feeds.has(id)
-    or notice.issued > known.history.date_of(id)
-    or known.is_later_end(id, notice)
+  known.is_changed_by(id, notice)
     or (notice.target is some(target)
       and not @has_link(notice.route, target, notice.text, notice.issued))
 }
