@@ -1,6 +1,6 @@
 import random
 import tasks
-import ./model { Carried, Model }
+import ./model { Carried, Model, each_order }
 import ./notice { share_latest_ends }
 
 fn Board.receive_one(edit self, feed: Str, notice: Notice) -> Receipt {
@@ -60,8 +60,7 @@ test "a replacement takes its target's place, and late copies change nothing" {
 }
 
 test "a chain of replacements ends the same way in whatever order it arrives" {
-  var steps: List<Text> = ["A", "B<A", "C<B", "D<C"], order = List<Text>()
-  while not steps.is_empty() { order.push(steps.remove(each(0..steps.size))) }
+  order = each_order(["A", "B<A", "C<B", "D<C"])
   expect active_after(order.join(" ")) == "D"
 }
 
@@ -125,8 +124,7 @@ test "searches for withdrawn targets can't leave another target up, however many
 }
 
 test "replacements that fork and join end the same way in whatever order they arrive" {
-  var steps: List<Text> = ["B<A", "C<A", "B<C", "D<B", "E<C"], order = List<Text>()
-  while not steps.is_empty() { order.push(steps.remove(each(0..steps.size))) }
+  order = each_order(["B<A", "C<A", "B<C", "D<B", "E<C"])
   expect active_after(order.join(" ")) == "D E"
 }
 
@@ -296,15 +294,8 @@ fn expect_same_outcome(edit board: Board, edit expected: Model, entry: TimedEntr
 
   was_up = expected.active_on(:north).has(text.name)
   withdrawals = expected.withdrawn.size
-  is_new = expected.apply(Carried {
-    line: :north,
-    text: text.name,
-    target: target?.name,
-    issued,
-    ends,
-    now,
-  })
-
+  carried = Carried { line: :north, text: text.name, target: target?.name, issued, ends, now }
+  is_new = expected.apply_poll([carried])[0]
   is_up = expected.active_on(:north).has(text.name)
 
   notice = Notice("north", text.name, target?.name else "", issued else undated, ends)
@@ -335,21 +326,21 @@ test "notices go stale as the model says, however the setting changes" (runs: [R
 // Two texts and three dates, so that most entries are copies of another's issue.
 type Twin = a | b
 type Issued = Int where 0 <= it <= 2
-data Dated { text: Twin, replaces_other: Bool, issued: Issued, ends: Tick? }
-type DatedEntries = List<Dated> where it.size <= 4
-data DatedPoll { entries: DatedEntries, now: Tick }
+data TwinEntry { text: Twin, replaces_other: Bool, issued: Issued, ends: Tick? }
+type TwinEntries = List<TwinEntry> where it.size <= 4
+data TwinPoll { entries: TwinEntries, now: Tick }
 
 test "an issue's latest end counts as the model says, however its copies fall among the polls" (
   stale_after: FewSeconds?,
-  polls: [DatedPoll; 5],
+  polls: [TwinPoll; 5],
 ) {
   var board = Board.new(), expected = Model { seconds_until_stale: stale_after }
   board.set_stale_after(stale_after)
-  for DatedPoll { entries, now } in polls {
+  for TwinPoll { entries, now } in polls {
     expect board.end_due(now).map(ended => ended.text).sorted() == expected.look_at_clock(now)
 
     var notices = List<Notice>(), carried = List<Carried>()
-    for Dated { text, replaces_other, issued, ends } in entries {
+    for TwinEntry { text, replaces_other, issued, ends } in entries {
       target: Text? = if not replaces_other { none } else if text is :a { "b" } else { "a" }
       notices.push(Notice("north", text.name, target else "", issued, ends))
       carried.push(Carried { line: :north, text: text.name, target, issued, ends, now })
@@ -369,7 +360,7 @@ test "tangled replacements leave what the model says" (replacements: Replacement
   var board = Board.new(), expected = Model {}
   for (text, target) in replacements {
     _ = board.receive_one("rail", Notice("north", text.name, target.name))
-    expected.apply(Carried { line: :north, text: text.name, target: target.name })
+    expected.apply_poll([Carried { line: :north, text: text.name, target: target.name }])
     expect board.active_on("north") == expected.active_on(:north)
   }
 }

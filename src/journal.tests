@@ -2,6 +2,20 @@ import system { FakeDisk }
 import tasks
 import ./old_journal
 
+// A journal that saves nothing, for other modules' tests. Those in scenes/ use the real one.
+pub data NoJournal {}
+
+pub NoJournal is Journal {
+  fn append(self, _feed: Str, _notices: [Notice], _arrived: Date) {}
+  fn keep_until_logged(self, _feed: Str, _notices: [Notice], _receipts: [Receipt]) {}
+  fn unlogged_poll(self, _feed: Str) -> Frozen<AppliedPoll>? { none }
+  fn mark_logged(self, _feed: Str) {}
+  fn record_ends(self, _now: Date, _ended: [Ended]) {}
+  fn save_pending(self) {}
+  fn unlogged_ends(self) -> Batches { [] }
+  fn mark_ends_logged(self, _batches: Size) {}
+}
+
 data FirstSavedPoll { feed: Text, notices: List<Notice> }
 
 FirstSavedPoll is Bytes

@@ -2,6 +2,8 @@
 import json
 import ./notice { Notice }
 
+pub type Agency = rail | bus
+
 // There are few routes and texts, so that generated notices often collide.
 pub table Line {
   north
@@ -35,7 +37,18 @@ pub fn Entry.notice(self) -> Notice {
   }
 }
 
+pub fn Entry.carried(self) -> Carried {
+  Carried { line: @line, text: @wording.text, target: @replaces?.text }
+}
+
 pub type Poll = List<Entry> where it.size <= 3
+
+// The test runs once for each order of the items.
+pub fn each_order(items: [Text]) -> List<Text> {
+  var left = copy items, order = List<Text>()
+  while not left.is_empty() { order.push(left.remove(each(0..left.size))) }
+  order
+}
 
 // A slow and obvious version of the rules, which never looks at spacing. In it, undated is -1.
 pub data Model {
@@ -141,15 +154,13 @@ fn Model.leads_to(self, notice: Carried, target: Text) -> Bool {
 // notice, and not a copy.
 pub fn Model.apply_poll(edit self, notices: [Carried]) -> ignorable List<Bool> {
   shown = @shown()
-  are_new = notices.map(notice => @apply_entry(notice))
+  are_new = notices.map(notice => @carry(notice))
   @note_what_came_off(shown)
   are_new
 }
 
-// A poll with one entry.
-pub fn Model.apply(edit self, notice: Carried) -> ignorable Bool { @apply_poll([notice])[0] }
-
-fn Model.apply_entry(edit self, notice: Carried) -> Bool {
+// One step of `apply_poll`.
+fn Model.carry(edit self, notice: Carried) -> Bool {
   Carried { line, text, .. } = notice
   copies = @copies(line, text)
   was_up = @is_up(line, text)
@@ -180,14 +191,6 @@ fn Model.replace(edit self, notice: Carried, target: Text) {
   is_refused = @is_withdrawn(line, text) and @leads_to(notice, target)
   @replacements.push(Replacement { line, text, target, date: notice.date(), through, is_refused })
   if not was_withdrawn and @is_withdrawn(line, target) { @withdrawn.push((line, target)) }
-}
-
-pub fn Model.apply_all(edit self, entries: [Entry]) {
-  @apply_poll(entries.map(entry => Carried {
-    line: entry.line,
-    text: entry.wording.text,
-    target: entry.replaces?.text,
-  }))
 }
 
 pub fn Model.active_on(self, line: Line) -> List<Text> {

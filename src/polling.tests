@@ -5,7 +5,7 @@ import sim
 import system { FakeDisk, FakeLog }
 import web
 import ./board { Board }
-import ./model { Line, Model, Poll, Wording }
+import ./model { Agency, Line, Model, Poll, Wording }
 import ./reconciler { Notices }
 
 shared type Countdown { lines_left: Int }
@@ -61,7 +61,6 @@ test "a poll is still logged if its task is stopped just after publishing it" {
   }
 }
 
-type Agency = rail | bus
 type FewLines = Int where 0 <= it <= 6
 data Run { agency: Agency, entries: Poll, max_lines: FewLines }
 type Runs = List<Run> where it.size <= 6
@@ -94,7 +93,7 @@ test "wherever tasks are stopped, the log has each notice's first feed and each 
         }
 
         withdrawals = model.withdrawn.size
-        model.apply_all([entry])
+        model.apply_poll([entry.carried()])
         for (line, target) in model.withdrawn[withdrawals..] {
           status = if was_carried(model, line, target) { "" } else { " status=unseen" }
           event = "withdrew text=\"{target}\" replacement=\"{text}\"{status} feed="

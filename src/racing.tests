@@ -3,7 +3,7 @@
 import cores
 import ./board { Board, Ended, Receipt }
 import ./dates { Date }
-import ./journal { AppliedPoll, Journal }
+import ./journal { Journal, NoJournal }
 import ./notice { Notice }
 import ./reconciler { Notices }
 
@@ -19,19 +19,6 @@ LockedBoard is Notices {
   fn end_due(edit self, now: Date) -> List<Ended> { @board.end_due(now) }
 
   fn answer(self, route: Str, now: Date) -> List<Text>? { @board.answer(route, now) }
-}
-
-type NoJournal {}
-
-NoJournal is Journal {
-  fn append(self, _feed: Str, _notices: [Notice], _arrived: Date) {}
-  fn keep_until_logged(self, _feed: Str, _notices: [Notice], _receipts: [Receipt]) {}
-  fn unlogged_poll(self, _feed: Str) -> Frozen<AppliedPoll>? { none }
-  fn mark_logged(self, _feed: Str) {}
-  fn record_ends(self, _now: Date, _ended: [Ended]) {}
-  fn save_pending(self) {}
-  fn unlogged_ends(self) -> journal.Batches { [] }
-  fn mark_ends_logged(self, _batches: Size) {}
 }
 
 with Notices = LockedBoard {}, Journal = NoJournal {}

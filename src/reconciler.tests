@@ -1,22 +1,8 @@
 import concurrency_check { Call, Timing }
 import tasks
-import ./board { Board, Ended }
-import ./journal { AppliedPoll }
+import ./board { Board }
+import ./journal { NoJournal }
 import ./model { Line, Model, Poll }
-
-// src/main.tests has the tests that use a real journal.
-shared type NoJournal {}
-
-NoJournal is Journal {
-  fn append(self, _feed: Str, _notices: [Notice], _arrived: Date) {}
-  fn keep_until_logged(self, _feed: Str, _notices: [Notice], _receipts: [Receipt]) {}
-  fn unlogged_poll(self, _feed: Str) -> Frozen<AppliedPoll>? { none }
-  fn mark_logged(self, _feed: Str) {}
-  fn record_ends(self, _now: Date, _ended: [Ended]) {}
-  fn save_pending(self) {}
-  fn unlogged_ends(self) -> journal.Batches { [] }
-  fn mark_ends_logged(self, _batches: Size) {}
-}
 
 with Notices = Board.new(), Journal = NoJournal {}
 
@@ -25,7 +11,7 @@ type Step = poll(Poll) | ask(Line)
 fn explains(edit model: Model, call: Call<Step, List<Text>>) -> Bool {
   match call.request {
     :poll(entries) => {
-      model.apply_all(entries)
+      model.apply_poll(entries.map(entry => entry.carried()))
       true
     }
     :ask(line) => call.result == model.active_on(line)
@@ -49,7 +35,7 @@ test "the answers match the model's after every poll" (polls: List<Poll>) {
   var model = Model {}
   for entries in polls {
     _ = perform(:poll(entries))
-    model.apply_all(entries)
+    model.apply_poll(entries.map(entry => entry.carried()))
     for line in Line.all { expect active_on(line.name) == model.active_on(line) }
   }
 }

@@ -1,5 +1,6 @@
 // Which issue of a notice readers see, when entries have dates.
 import server/scenarios { Peers, checkpoint, consistently, wait }
+import ../model { each_order }
 import ./helpers/agencies { Agencies, at, from_now, listed }
 import ./helpers/scene { notices_on, play, restart, route_log, seen_after }
 
@@ -33,10 +34,8 @@ test "the lift fails again" with scenarios {
 
 test "dated entries leave the same notice in any order, in one poll or in four" with scenarios {
   play(() => {
-    var entries = lift_entries() + [listed("Lift closed until Friday", "Lift closed", at("11:00"))]
-    var order = List<Text>()
-    while not entries.is_empty() { order.push(entries.remove(each(0..entries.size))) }
-    for poll in order.chunks(each(1, 4)) { _ = seen_after("rail", poll) }
+    entries = lift_entries() + [listed("Lift closed until Friday", "Lift closed", at("11:00"))]
+    for poll in each_order(entries).chunks(each(1, 4)) { _ = seen_after("rail", poll) }
     expect notices_on("12") == ["Lift closed until Friday"]
   })
 }

@@ -1,6 +1,6 @@
 // Generated polls and restarts, compared with the model or with what the feeds listed.
 import server/scenarios { Peers, checkpoint, move_clock, wait }
-import ../model { Carried, Line, Model, Poll, Wording }
+import ../model { Agency, Carried, Line, Model, Poll, Wording }
 import ./helpers/agencies { Agencies, at, from_now, listed, serve }
 import ./helpers/scene {
   Setup, Stop, notices_on, play, restart, seen_after, seen_at, slow_poll, start_with, stop_by,
@@ -9,7 +9,6 @@ import ./helpers/scene {
 
 with Peers = Agencies {}
 
-type Agency = rail | bus
 data Round { agency: Agency, entries: Poll, stop: Stop? }
 type Rounds = List<Round> where it.size <= 5
 
@@ -20,7 +19,7 @@ test "readers see what the model says, before and after any restarts" (rounds: R
     for round in rounds {
       serve(round.agency.name, round.entries.map(entry => entry.json()))
       wait(slow_poll)
-      model.apply_all(round.entries)
+      model.apply_poll(round.entries.map(entry => entry.carried()))
       for line in Line.all { expect notices_on(line.name) == model.active_on(line) }
 
       // The feed is emptied, so only the journal can bring its notices back.
