@@ -27,6 +27,8 @@ ConfigFile is Json { null_is_none = false }
 data FeedEntry is Json { name: Name, url: system.Setting }
 
 pub fn load() -> Config {
+  // `cli.read` refuses bad arguments and answers --help. The closure that reads the config can't
+  // capture its result, so that only the operator's text can name a host. It asks again instead.
   _ = cli.read<Options>("reconciler")
   file = settings.load(() => settings.read_json<ConfigFile>(cli.given<Options>().config.path()))
 

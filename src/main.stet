@@ -24,8 +24,11 @@ data ActiveNotices is Json { notices: List<Text> }
 // tasks had had their turns, and a slow save among those would leave it out of date.
 fn show_notices(_: Anyone, edit stream: http.Stream, route: http.WithSlashes) {
   body = json.encode(ActiveNotices { notices: reconciler.active_on(route.text) })
-  if stream.start_response(http.json(200, ""), body.size)
-      and stream.write_shared(Frozen.of(body.into_bytes())) {
+
+  // A stream can only start with a response that has no body. This one gives the status and the
+  // content type, and the real body follows. For HEAD, `write_shared` sends nothing.
+  head = http.json(200, "")
+  if stream.start_response(head, body.size) and stream.write_shared(Frozen.of(body.into_bytes())) {
     _ = stream.write([])  // This flushes it.
   }
 }

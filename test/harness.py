@@ -3,6 +3,7 @@ import contextlib
 import http.server
 import json
 import os
+import re
 import subprocess
 import threading
 import time
@@ -32,8 +33,11 @@ def serve(feed, entries):
     documents[feed] = body
 
 
-def entry(route, text, replaces=""):
-    return {"route": route, "text": text} | ({"replaces": replaces} if replaces else {})
+def entry(route, text, replaces=None, issued=None, ends=None):
+    """`issued` and `ends` are in seconds since the start of 1970."""
+    fields = {"route": route, "text": text} | ({"replaces": replaces} if replaces else {})
+    times = {"issued": issued, "ends": ends}
+    return fields | {name: stamp(at) for name, at in times.items() if at is not None}
 
 
 def stamp(seconds):
@@ -52,9 +56,22 @@ def wait_until(condition, pause=0.05):
         time.sleep(pause)
 
 
-def was_logged(text):
+def read_log():
     with open("log") as log:
-        return text in log.read()
+        return log.read()
+
+
+def was_logged(text):
+    return text in read_log()
+
+
+def texts_logged(event, ending):
+    """The one-word texts of that event's lines, in order. `ending` matches what follows each."""
+    return re.findall(rf'info: {event} text="(\w+)" {ending}', read_log())
+
+
+def ended_on(route):
+    return sorted(texts_logged("ended", f'route="{route}"'))
 
 
 @contextlib.contextmanager
@@ -79,6 +96,20 @@ def check_largest_poll(route, entries, expected):
     serve("rail", entries)
     wait_until(lambda: notices_on(route))
     assert notices_on(route) == expected
+
+
+def stop_during_large_poll(route, size, stop=subprocess.Popen.kill):
+    """Stops the program as soon as a large poll is visible, long before it has all been logged.
+
+    Returns the poll's `size` texts on that route. Its last entry is "Last", on ROUTE-last.
+    """
+    texts = [f"{n:06}" for n in range(size)]
+    with reconciler() as process:
+        serve("rail", [entry(route, text) for text in texts] + [entry(f"{route}-last", "Last")])
+        wait_until(lambda: notices_on(f"{route}-last"), pause=0)
+        stop(process)
+    serve("rail", [])
+    return texts
 
 
 def set_seconds_until_stale(seconds):

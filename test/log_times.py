@@ -4,8 +4,8 @@ import re
 import time
 from datetime import datetime
 
-from harness import (entry, notices_on, reconciler, serve, stamp, start_feeds, wait_until,
-                     was_logged)
+from harness import (entry, notices_on, read_log, reconciler, serve, start_feeds,
+                     stop_during_large_poll, wait_until, was_logged)
 
 TIMED_LINE = re.compile(r"(\d{4}-\d\d-\d\dT\d\d:\d\d:\d\d\.\d{3}Z) ((?:info|warn): .*)\n")
 
@@ -19,21 +19,19 @@ def logged_by_a_start(route):
     stopped = time.time()
 
     lines = []
-    with open("log") as log:
-        for line in log:
-            if " route=" in line:
-                match = TIMED_LINE.fullmatch(line)
-                assert match, f"this doesn't begin with one time: {line}"
-                assert began - 1 < datetime.fromisoformat(match[1]).timestamp() < stopped + 1
-                lines.append(match[2])
+    for line in read_log().splitlines(keepends=True):
+        if " route=" in line:
+            match = TIMED_LINE.fullmatch(line)
+            assert match, f"this doesn't begin with one time: {line}"
+            assert began - 1 < datetime.fromisoformat(match[1]).timestamp() < stopped + 1
+            lines.append(match[2])
     return answer, lines
 
 
 def check_end_while_stopped():
     with reconciler():
         now = int(time.time())
-        times = {"issued": stamp(now - 1), "ends": stamp(now + 4)}
-        serve("rail", [entry("12", "Diverted") | times])
+        serve("rail", [entry("12", "Diverted", issued=now - 1, ends=now + 4)])
         wait_until(lambda: notices_on("12"))
     serve("rail", [])
     time.sleep(max(now + 5 - time.time(), 0))
@@ -41,19 +39,17 @@ def check_end_while_stopped():
     assert answer == [] and 'info: ended text="Diverted" route="12"' in lines
 
 
-def kill_during_large_poll(route):
-    """Returns false if a busy machine let the whole poll be logged first."""
-    entries = [entry(f"{route}-rest", f"{n:06}") for n in range(99_999)] + [entry(route, "Last")]
-    with reconciler():
-        serve("rail", entries)
-        wait_until(lambda: notices_on(route), pause=0)
-    serve("rail", [])
-    return not was_logged(f'route="{route}"')
+def leave_a_poll_unlogged():
+    """Returns the route of its last entry. A busy machine may log a whole poll, so it retries."""
+    for route in "abcde":
+        stop_during_large_poll(route, 99_999)
+        if not was_logged(f'route="{route}-last"'):
+            return f"{route}-last"
+    raise AssertionError("every poll was logged before the kill")
 
 
 def check_recovered_poll():
-    route = next(route for route in "abcde" if kill_during_large_poll(route))
-    answer, lines = logged_by_a_start(route)
+    answer, lines = logged_by_a_start(leave_a_poll_unlogged())
     assert answer == ["Last"]
     assert sum(line.endswith(" recovered=true") for line in lines) == 100_000
 

@@ -12,7 +12,7 @@ import time
 from concurrent.futures import ThreadPoolExecutor
 from pathlib import Path
 
-from harness import documents, entry, serve, stamp, start_feeds, wait_until
+from harness import documents, entry, serve, start_feeds, wait_until
 
 
 def can_trace():
@@ -63,8 +63,8 @@ def check_slow_save(site, save, is_stale):
     settings = {"seconds_until_stale": 2} if is_stale else {}
     with stalled_reconciler(site, name, save, 7, settings) as ask:
         now = int(time.time())
-        times = {} if is_stale else {"issued": stamp(now - 1), "ends": stamp(now + 3)}
-        serve(name, [entry("12", "Diverted") | times])
+        times = {} if is_stale else {"issued": now - 1, "ends": now + 3}
+        serve(name, [entry("12", "Diverted", **times)])
 
         # An undated notice counts from the poll that begins to save it.
         if is_stale:
@@ -80,8 +80,7 @@ def check_many_slow_saves(site, name, offsets):
     with stalled_reconciler(site, name, "3+", 2.5, {}) as ask:
         now = int(time.time())
         ends = [now + offset for offset in offsets]
-        serve(name, [entry("12", f"Until {end}") | {"issued": stamp(now - 1), "ends": stamp(end)}
-                     for end in ends])
+        serve(name, [entry("12", f"Until {end}", issued=now - 1, ends=end) for end in ends])
         wait_until(lambda: was_saved(name, b"Until"))
         documents[name] = b""  # A good poll would end notices too.
         from_readers(6, lambda: wait_until(lambda: b"Until" not in ask(), pause=0.2))

@@ -1,9 +1,8 @@
 #!/usr/bin/env python3
 """Lets the largest poll go stale in the built program, at a start and by the real clock."""
-import re
 import time
 
-from harness import (check_largest_poll, entry, notices_on, reconciler, serve,
+from harness import (check_largest_poll, ended_on, entry, notices_on, reconciler, serve,
                      set_seconds_until_stale, start_feeds, terminate)
 
 TEXTS = [f"{n:06}" for n in range(550_000)]
@@ -12,11 +11,6 @@ TEXTS = [f"{n:06}" for n in range(550_000)]
 def carry_largest_poll(route):
     check_largest_poll(route, [entry(route, text) for text in TEXTS], TEXTS)
     serve("rail", [])
-
-
-def ended(route):
-    with open("log") as log:
-        return sorted(re.findall(rf'info: ended text="(\w+)" route="{route}"', log.read()))
 
 
 def main():
@@ -36,7 +30,7 @@ def main():
         time.sleep(15)
         assert notices_on("b") == []
         terminate(process)
-    assert ended("a") == TEXTS and ended("b") == TEXTS
+    assert ended_on("a") == TEXTS and ended_on("b") == TEXTS
 
     set_seconds_until_stale(2**63 - 1)
     with reconciler():

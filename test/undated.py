@@ -1,14 +1,13 @@
 #!/usr/bin/env python3
-"""Runs the built program against real feeds, with real readers, a kill and the largest polls."""
+"""Runs undated notices through the built program: real readers, stops and the largest polls."""
 import json
 import random
-import re
-import subprocess
 import time
 from concurrent.futures import ThreadPoolExecutor
 
 from harness import (MAX_FEED_BYTES, check_largest_poll, documents, entry, notices_on, reconciler,
-                     serve, start_feeds, terminate, wait_until, was_logged)
+                     serve, start_feeds, stop_during_large_poll, terminate, texts_logged,
+                     wait_until, was_logged)
 
 
 def read_until_last_version():
@@ -78,30 +77,18 @@ def check_oversized_poll():
     wait_until(lambda: notices_on("g") == ["Padded"])
 
 
-def stop_during_large_poll(route, stop):
-    """Stops the program as soon as a large poll is visible, long before it has all been logged."""
-    texts = [f"{n:06}" for n in range(70_000)]
-    with reconciler() as process:
-        serve("rail", [entry(route, text) for text in texts] + [entry(f"{route}-last", "Last")])
-        wait_until(lambda: notices_on(f"{route}-last"), pause=0)
-        stop(process)
-    serve("rail", [])
-    return texts
-
-
 def first_carried(route):
-    with open("log") as log:
-        return re.findall(rf'first carried text="(\w+)".* feed="rail" route="{route}"', log.read())
+    return texts_logged("first carried", rf'.* feed="rail" route="{route}"')
 
 
 def check_log_across_sigterm():
-    texts = stop_during_large_poll("stopped", terminate)
+    texts = stop_during_large_poll("stopped", 70_000, terminate)
     assert first_carried("stopped") == texts
     assert not was_logged("task stopped")
 
 
 def check_log_across_kill():
-    texts = stop_during_large_poll("killed", subprocess.Popen.kill)
+    texts = stop_during_large_poll("killed", 70_000)
     with reconciler():
         assert sorted(set(first_carried("killed"))) == texts
     assert len(first_carried("stopped")) == len(texts), "a finished poll was logged again"
