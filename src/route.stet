@@ -104,9 +104,9 @@ pub fn Route.add(
   claim result == if was.is_new(notice.issued) { none } else { was.first_feed }
   claim if not was.is_changed_by(notice) { identical(self, old self) }
 
-  if not @is_changed_by(id, notice) { return @first_feeds.get(id) }
-
   earlier_feed = @credited_feed(id, notice.issued)
+  if earlier_feed is not none and not @is_updated_by(id, notice) { return earlier_feed }
+
   if earlier_feed is none { @first_feeds[id] = arrival.feed }
   if notice.issued > @history.date_of(id) { @history.redate(id, notice.issued) }
   if not @history.is_withdrawn(id) {
@@ -116,12 +116,13 @@ pub fn Route.add(
   earlier_feed
 }
 
-// Whether the entry has new words, a later date or a later end.
-pub fn Route.is_changed_by(self, id: TextId, notice: Notice) -> Bool {
-  not @first_feeds.has(id) or notice.issued > @history.date_of(id) or @is_later_end(id, notice)
+// Whether the entry gives its words a later date, or their latest issue a later end.
+pub fn Route.is_updated_by(self, id: TextId, notice: Notice) -> Bool {
+  notice.issued > @history.date_of(id) or @is_later_end(id, notice)
 }
 
-// It's none if that issue is a new notice: its words are new, or they came down before it.
+// It's none if that issue is a new notice: no feed has carried its words, or they're down, and it
+// was issued later than all their copies and withdrawals.
 fn Route.credited_feed(self, id: TextId, issued: Date) -> Text? {
   first_feed = try @first_feeds.get(id)
   is_reissued =

@@ -13,7 +13,8 @@ fn Board.is_news(self, notice: Notice) -> Bool {
 
   known = @routes.get(notice.route) else return true
   id = @texts.id_of(notice.text) else return true
-  known.is_changed_by(id, notice)
+  not known.first_feeds.has(id)
+    or known.is_updated_by(id, notice)
     or (notice.target is some(target)
       and not @has_link(notice.route, target, notice.text, notice.issued))
 }
