@@ -19,7 +19,7 @@ route 12's notices, and then stops both servers.
     reconciler=$!
     sleep 3
     curl -s http://127.0.0.1:8080/routes/12/notices
-    kill $reconciler $feeds
+    kill $reconciler; wait $reconciler; kill $feeds
 
 The answer is:
 

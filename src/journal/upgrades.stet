@@ -3,7 +3,7 @@
 //
 // 1. The first version's, which are undated, and ignored a second replacement's link.
 // 2. Undated polls that keep every link.
-// 3. Dated polls, which ignored a later end for an issue that was never shown.
+// 3. Dated polls, which ignored a later end for an issue that was held back.
 part of journal
 
 // A record from before notices had dates. One with no notices stands for `logged`.
